@@ -1,0 +1,104 @@
+// The list of the car's readings, which the crew writes as a CSV file.
+import csv
+
+// A rate counts samples per 1,000 seconds, so that slow rates are whole numbers too.
+pub type Rate = Int where 0 <= it <= 100_000
+
+// On the air, a sample's label has one byte for its reading and four for its number.
+pub const label_bytes = 5
+pub const max_readings = 256
+
+// This lets any sample fit in one 255-byte radio packet.
+const max_value_bytes = 200
+
+pub type Name = Text where is_name(it), "must be letters, digits and underscores"
+pub type Width = Int where 1 <= it <= 4
+pub type Count = Int where 1 <= it <= max_value_bytes
+pub type Places = Int where 0 <= it <= 9
+pub type Importance = Int where 1 <= it <= 100
+pub type PeriodMs = Int where 10 <= it <= 1_000_000
+type Hertz = Decimal(3)
+
+pub data Reading {
+  name: Name,
+  unit: Text = "",
+  bytes: Width,      // the size of each signed number in a sample
+  count: Count = 1,  // how many numbers a sample has
+  decimals: Places = 0,
+  importance: Importance = 1,
+  fresh_ms: PeriodMs,  // the freshness target, which is also how often the car takes a sample
+  min_rate: Rate = 0,  // This is above 0 just for a battery safety reading.
+} where bytes * count <= max_value_bytes and min_rate <= rate_for_period(fresh_ms)
+
+pub type Readings = List<Reading> where 1 <= it.size <= max_readings
+
+pub data InvalidList { message: Text }
+
+// Every column has to be there, so that a misspelled heading can't leave the battery with no
+// minimums.
+data Row is csv.Csv {
+  name: Name,
+  unit: Text?,
+  bytes: Width,
+  count: Count?,
+  decimals: Places?,
+  importance: Importance,
+  fresh_ms: PeriodMs,
+  safety_min_hz: Hertz?,
+}
+
+fn is_name(text: Str) -> Bool {
+  text.size > 0 and text.bytes.all(byte => byte.is_letter() or byte.is_digit() or byte == '_')
+}
+
+fn rate_for_period(period: PeriodMs) -> Rate { 1_000_000.ceil_div(period) }
+
+pub fn Reading.is_safety(self) -> Bool { @min_rate > 0 }
+
+// The rate at which every sample is sent, so that the freshness target is met.
+pub fn Reading.full_rate(self) -> Rate { rate_for_period(@fresh_ms) }
+
+// What one sample costs on the air, in bytes.
+pub fn Reading.size(self) -> Int {
+  claim label_bytes < result <= label_bytes + max_value_bytes
+
+  label_bytes + @bytes * @count
+}
+
+fn Row.reading(self) -> Reading {
+  count = @count else 1
+  if @bytes * count > max_value_bytes {
+    fail InvalidList { message: "{@name}: a sample can have at most {max_value_bytes} bytes" }
+  }
+
+  min_rate = @safety_min_hz?.units else 0
+  if @safety_min_hz is not none and min_rate <= 0 {
+    fail InvalidList { message: "{@name}: safety_min_hz must be above 0, or left empty" }
+  }
+
+  if min_rate > rate_for_period(@fresh_ms) {
+    fail InvalidList { message: "{@name}: safety_min_hz is faster than one sample per fresh_ms" }
+  }
+
+  Reading {
+    name: @name,
+    unit: @unit else "",
+    bytes: @bytes,
+    count,
+    decimals: @decimals else 0,
+    importance: @importance,
+    fresh_ms: @fresh_ms,
+    min_rate,
+  }
+}
+
+pub fn parse(text: Str) -> Readings {
+  rows = csv.decode<Row>(text, ',') catch e { fail InvalidList { message: "{e}" } }
+  var list = List<Reading>(), names = Set<Text>()
+  for row in rows {
+    if not names.add(row.name) { fail InvalidList { message: "{row.name} is listed twice" } }
+    list.push(row.reading())
+  }
+
+  Readings.of(list) else fail InvalidList { message: "expected 1 to {max_readings} readings" }
+}

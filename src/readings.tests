@@ -1,0 +1,38 @@
+const header = "name,bytes,count,importance,fresh_ms,safety_min_hz,unit,decimals\n"
+
+fn problem(rows: Str) -> Text {
+  _ = parse("{header}{rows}") catch e { return e.message }
+  "accepted"
+}
+
+test "a row becomes a reading" {
+  expect parse("{header}volts,2,,9,200,0.5,,\ncells,2,36,3,3000,,,\n") == [
+    Reading { name: "volts", bytes: 2, importance: 9, fresh_ms: 200, min_rate: 500 },
+    Reading { name: "cells", bytes: 2, count: 36, importance: 3, fresh_ms: 3000 },
+  ]
+}
+
+test "a reading's size includes its label, and its full rate misses no sample" {
+  cells = Reading { name: "cells", bytes: 2, count: 36, fresh_ms: 3000 }
+  expect cells.size() == 77 and cells.full_rate() == 334
+}
+
+test problem {
+  ""                             => "expected 1 to 256 readings"
+  "a,1,,1,10,,,\na,1,,1,10,,,\n" => "a is listed twice"
+  "a,4,50,1,10,100,,\n"          => "accepted"
+  "a,4,51,1,10,,,\n"             => "a: a sample can have at most 200 bytes"
+  "a,1,,1,1000,0,,\n"            => "a: safety_min_hz must be above 0, or left empty"
+  "a,1,,1,1000,1.001,,\n"        => "a: safety_min_hz is faster than one sample per fresh_ms"
+}
+
+test "a bad cell is named by its column" {
+  expect problem("a b,1,,1,10,,,\n").contains("name")
+  expect problem("a,5,,1,10,,,\n").contains("bytes")
+  expect problem("a,1,,1,0,,,\n").contains("fresh_ms")
+}
+
+test "the safety column can't be left out by a typo" {
+  misspelled = header.replace("safety_min_hz", "safety_hz")
+  expect parse("{misspelled}a,1,,1,100,1,,\n") fails e and e.message.starts_with("safety_min_hz")
+}
