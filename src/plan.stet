@@ -1,0 +1,135 @@
+// Divides a budget among the readings and the recovery of history.
+//
+// Costs here are in thousandths of a byte per second, which is a rate times a size. That keeps the
+// comparison with the budget exact.
+import ./readings { Rate, Reading, Readings }
+
+// This is well above what the longest list of readings costs at its full rates.
+pub const max_budget = 1_000_000_000
+
+pub type BytesPerSecond = Int where 0 <= it <= max_budget
+
+// `rates` has a rate for each reading, in the order of the list.
+pub data Plan { rates: List<Rate>, history: BytesPerSecond }
+
+// Between its limits, a reading's rate is its weight times a level that all the readings share.
+type Weight = Int where 1 <= it <= 2_000_000
+
+// At the top level, even the smallest weight gives the fastest rate.
+const level_unit = 1_000_000
+const top_level = 100_000 * level_unit
+type Level = Int where 0 <= it <= top_level
+
+// These state the rules in terms of what goes on the air, and share no code with the planner.
+pub spec fn air_cost(list: [Reading], rates: [Rate]) -> Int {
+  range_list(0, list.size).sum(i => (rates.get(i) else 0) * air_size(list[i]))
+}
+
+spec fn air_size(reading: Reading) -> Int { 5 + reading.bytes * reading.count }
+
+pub spec fn is_within(list: [Reading], plan: Plan, budget: Int) -> Bool {
+  plan.rates.size == list.size and air_cost(list, plan.rates) + plan.history * 1000 <= budget * 1000
+}
+
+pub spec fn puts_safety_first(list: [Reading], plan: Plan) -> Bool {
+  plan.rates.size == list.size
+    and ((every i in 0..list.size { plan.rates[i] >= list[i].min_rate })
+      or (plan.history == 0 and every i in 0..list.size { plan.rates[i] <= list[i].min_rate }))
+}
+
+pub spec fn puts_history_last(list: [Reading], plan: Plan) -> Bool {
+  plan.rates.size == list.size
+    and (plan.history == 0
+      or every i in 0..list.size { plan.rates[i] * list[i].fresh_ms >= 1_000_000 })
+}
+
+pub fn cost(list: Readings, rates: [Rate]) -> Int {
+  require rates.size == list.size
+  claim result == air_cost(list, rates) and result >= 0
+
+  var total = 0
+  for i, reading in list {
+    invariant total >= 0
+    invariant total == range_list(0, i).sum(k => (rates.get(k) else 0) * air_size(list[k]))
+
+    total += rates[i] * reading.size()
+  }
+
+  total
+}
+
+// The smallest budget that covers these rates.
+pub fn budget_for(list: Readings, rates: [Rate]) -> BytesPerSecond {
+  require rates.size == list.size
+
+  cost(list, rates).ceil_div(1000)
+}
+
+pub fn min_rates(list: Readings) -> List<Rate> { list.map(reading => reading.min_rate) }
+
+pub fn full_rates(list: Readings) -> List<Rate> { list.map(reading => reading.full_rate()) }
+
+// Rates in proportion to sqrt(importance / (size * target)) make the sum of importance * age /
+// target as small as the budget allows.
+fn weight(reading: Reading) -> Weight {
+  (reading.importance * 1_000_000_000_000 / (reading.size() * reading.fresh_ms)).isqrt()
+}
+
+fn rates_at(level: Level, low: [Rate], high: [Rate], weights: [Weight]) -> List<Rate> {
+  require low.size == high.size == weights.size
+  proved require every i in 0..low.size { low[i] <= high[i] }
+  claim result.size == low.size and every i in 0..low.size { low[i] <= result[i] <= high[i] }
+
+  List.filled_by(low.size, i => Rate(max(low[i], min(high[i], level * weights[i] / level_unit))))
+}
+
+// Raises the rates together from `low` toward `high`, as far as `limit` allows.
+fn share(list: Readings, low: [Rate], high: [Rate], weights: [Weight], limit: Int) -> List<Rate> {
+  require list.size == low.size == high.size == weights.size
+  proved require air_cost(list, low) <= limit and every i in 0..list.size { low[i] <= high[i] }
+  claim result.size == list.size and air_cost(list, result) <= limit
+  claim every i in 0..list.size { low[i] <= result[i] <= high[i] }
+
+  var best = copy low, fits: Level = 0, too_high = top_level + 1
+  while too_high - fits > 1 {
+    invariant too_high <= top_level + 1
+    invariant best.size == list.size and air_cost(list, best) <= limit
+    invariant every i in 0..list.size { low[i] <= best[i] <= high[i] }
+
+    level = fits + (too_high - fits) / 2
+    rates = rates_at(level, low, high, weights)
+    if cost(list, rates) <= limit { (best, fits) = (rates, level) } else { too_high = level }
+  }
+
+  best
+}
+
+pub fn choose(list: Readings, budget: BytesPerSecond) -> Plan {
+  claim is_within(list, result, budget)
+  claim puts_safety_first(list, result)
+  claim puts_history_last(list, result)
+
+  // A planner that asked for nothing would meet those, so these say what has to be asked for.
+  claim if air_cost(list, min_rates(list)) <= budget * 1000 {
+    every i in 0..list.size { result.rates[i] >= list[i].min_rate }
+  }
+
+  claim if air_cost(list, full_rates(list)) <= budget * 1000 {
+    result.rates == full_rates(list) and not is_within(list, result, budget - 1)
+  }
+
+  limit = budget * 1000
+  (least, most) = (min_rates(list), full_rates(list))
+  spare = limit - cost(list, most)
+  if spare >= 0 { return Plan { rates: most, history: spare / 1000 } }
+
+  rates = if cost(list, least) <= limit {
+    share(list, least, most, list.map(reading => weight(reading)), limit)
+  } else {
+    // Each safety reading gets the same fraction of its minimum.
+    weights: List<Weight> = list.map(reading => Weight(max(reading.min_rate, 1)))
+    share(list, List.filled(list.size, Rate(0)), least, weights, limit)
+  }
+
+  Plan { rates, history: 0 }
+}
