@@ -19,17 +19,32 @@ fn with_tool(scene: fn()) {
   )
 }
 
-test "the list of readings is read" {
+test "plan prints the rates for a budget" {
   with_tool(() => {
-    expect run_command("--readings readings.csv").stdout == "pack_voltage\nspeed\ncell_voltages\n"
+    expect run_command("plan 100 --readings readings.csv").stdout == """
+        READING        RATE  FULL RATE   B/s
+      * pack_voltage   2 Hz       2 Hz  14.0
+        speed          2 Hz       2 Hz  14.0
+        cell_voltages  1 Hz       1 Hz  25.0
+        (history)                       47.0
+
+      """
+  })
+}
+
+test "plan warns when the safety minimums don't fit" {
+  with_tool(() => {
+    expect not run_command("plan 7 --readings readings.csv").stdout.contains("WARNING")
+    expect run_command("plan 6 --readings readings.csv").stdout.contains("WARNING")
+    expect run_command("plan -1 --readings readings.csv").exit_code == 2
   })
 }
 
 test "a list that can't be used is refused" {
   with_tool(() => {
-    expect run_command("--readings x")
+    expect run_command("plan 1 --readings x")
       == CommandResult { exit_code: 2, stderr: "tuner: x: no such file or folder\n" }
-    expect run_command("--readings bad.csv")
+    expect run_command("plan 1 --readings bad.csv")
       == CommandResult { exit_code: 2, stderr: "tuner: bad.csv: pack_voltage is listed twice\n" }
   })
 }
