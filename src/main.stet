@@ -1,10 +1,13 @@
 // Keeps a fading radio link to a solar car useful. README.md describes the commands.
 import cli
 import io
+import net
 import system
 import ./display
+import ./drive
 import ./plan
 import ./readings { Readings }
+import ./simulator
 
 // Tunes a solar car's telemetry to what its radio link can carry.
 data Options {
@@ -14,8 +17,23 @@ data Options {
 
 type Command =
   | plan(budget: plan.BytesPerSecond)  // print the rates for a budget, in bytes per second
+  | car(CarOptions)                    // simulate a car and its radio
+
+data CarOptions {
+  listen: net.Address,       // where the van can reach it
+  route: drive.Route,        // the radio's bytes per second, as in 2000:20s,300:10s,0:5s,reboot
+  noise: drive.Percent = 0,  // the percentage of packets that are lost at random
+  log: LogLength = 1h,       // how far back the car's log goes
+}
+
+type LogLength = Duration where it >= 0s
 
 Options is cli.Cli { readings as "--readings FILE", command as "COMMAND" }
+
+CarOptions is cli.Cli {
+  listen as "--listen HOST:PORT"
+  route as "--route ROUTE"
+}
 
 fn complain(exit_code: u8, message: Str) -> u8 {
   io.report(exit_code, "tuner: {system.unquoted_line(message)}")
@@ -31,6 +49,13 @@ fn print_plan(list: Readings, budget: plan.BytesPerSecond) -> u8 {
   0
 }
 
+fn simulate_car(list: Readings, options: CarOptions) -> u8 {
+  CarOptions { listen, route, noise, log } = options
+  socket = net.listen_udp(listen.host, listen.port) catch e { return complain(2, "{e}") }
+  simulator.serve(socket, list, drive.Conditions { route, noise, log_length: log })
+  complain(1, "the socket was closed")
+}
+
 fn main() -> u8 {
   options = cli.read<Options>("tuner") catch e { return cli.report(e) }
   list = load_readings(options.readings) catch e {
@@ -39,5 +64,6 @@ fn main() -> u8 {
 
   match options.command {
     :plan(budget) => print_plan(list, budget)
+    :car(car) => simulate_car(list, car)
   }
 }

@@ -1,5 +1,8 @@
 // These tests run the real main on simulated machines.
-import server/scenarios { CommandResult, run_command }
+import server/scenarios {
+  CommandResult, run_command, start_command, udp_connect_to, wait, write_bytes,
+}
+import ./wire
 
 with scenarios
 
@@ -46,5 +49,24 @@ test "a list that can't be used is refused" {
       == CommandResult { exit_code: 2, stderr: "tuner: x: no such file or folder\n" }
     expect run_command("plan 1 --readings bad.csv")
       == CommandResult { exit_code: 2, stderr: "tuner: bad.csv: pack_voltage is listed twice\n" }
+  })
+}
+
+test "the simulated car answers a request over UDP" {
+  with_tool(() => {
+    _ = start_command("car --readings readings.csv --listen 127.0.0.1:7411 --route 1000:9s")
+    wait(1s)
+    udp_connect_to("van", 7411)
+    parsed = readings.parse(list)
+    ticket = wire.Ticket { run: 1, number: 1 }
+    request = wire.Request {
+      ticket,
+      list_id: wire.list_id(parsed),
+      plan: plan.choose(parsed, 0),
+      wanted: [],
+    }
+
+    reply = wire.decode_frame(write_bytes("van", request.encode(), 1s).bytes(), parsed)
+    expect reply?.body is some(:status(status)) and status.ticket == ticket
   })
 }
