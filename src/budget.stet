@@ -1,0 +1,86 @@
+// Decides how many bytes per second the link can be asked for.
+//
+// The only way to learn that a link has swelled is to ask for more, so the budget climbs until the
+// radio starts to queue, and then drops below what got through.
+import ./meter { Measurement, Percent }
+import ./plan { BytesPerSecond }
+
+// With less than this, there would be nothing to measure.
+const least = 8
+
+// A queue this long means that the radio is being given more than it can carry.
+const max_delay = 200ms
+
+// Hills garble some packets at any rate, so lighter loss only counts when there's a queue too.
+const heavy_loss = 25
+const overflow_loss = 5
+
+// Each good second climbs faster than the last, by `growth_step` percent.
+const growth_step = 2
+const max_growth = 50
+
+pub type Budget {
+  pub readonly current: BytesPerSecond,
+  safety: BytesPerSecond,
+  growth: Percent = max_growth,
+  usual_loss: Percent = 0,
+  delay_at_cut: Duration? = none,  // This is kept until the queue has drained.
+  before_dropout: BytesPerSecond? = none,
+}
+
+// `safety` is what the battery safety minimums cost, which is where the budget starts.
+pub fn Budget.new(safety: BytesPerSecond) -> Budget {
+  Budget { current: max(safety, least), safety }
+}
+
+fn Budget.cut_to(edit self, target: Int) {
+  @current = max(least, min(@current, target))
+  @growth = 0
+}
+
+// Once it has been cut, the budget waits for the queue to drain. Cutting it every second meanwhile
+// would leave nothing.
+fn Budget.handle_queue(edit self, measured: Measurement) {
+  is_worse = @delay_at_cut is none or (@delay_at_cut is some(was) and measured.delay > was + 100ms)
+  if is_worse or measured.loss > overflow_loss {
+    @cut_to(measured.through * 4 / 5)
+    @delay_at_cut = measured.delay
+  }
+}
+
+fn Budget.grow_toward(edit self, ceiling: Int) {
+  @growth = min(@growth + growth_step, max_growth)
+  grown = @current + @current * @growth / 100 + 1
+  @current = max(@current, min(grown, min(ceiling, plan.max_budget)))
+}
+
+// `live` is what the live readings were being asked to use.
+pub fn Budget.adjust(edit self, measured: Measurement, live: BytesPerSecond) {
+  @usual_loss = (@usual_loss * 3 + measured.loss) / 4
+  if measured.delay > max_delay { return @handle_queue(measured) }
+
+  @delay_at_cut = none
+  if min(measured.loss, @usual_loss) <= heavy_loss {
+    // Capacity that has never been used hasn't been measured.
+    @grow_toward(2 * max(measured.through, live) + least)
+  } else if @current > @safety {
+    // With no queue this may be noise, which sending fewer safety readings wouldn't cure.
+    @cut_to(max(measured.through, @safety))
+  } else {
+    @grow_toward(@safety)
+  }
+}
+
+// Nothing is getting through, so the first thing that does should be the safety readings.
+pub fn Budget.drop_out(edit self) {
+  if @before_dropout is none { @before_dropout = @current }
+  @cut_to(@safety)
+}
+
+// A reboot explains the silence, so the budget is restored in full. Otherwise the link has only
+// just come out of a fade.
+pub fn Budget.reconnect(edit self, has_rebooted: Bool) {
+  was = @before_dropout.take() else return
+  @current = max(@current, if has_rebooted { was } else { was / 2 })
+  (@growth, @usual_loss, @delay_at_cut) = (max_growth / 5, 0, none)
+}

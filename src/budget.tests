@@ -1,0 +1,47 @@
+fn budget_at(current: BytesPerSecond) -> Budget { Budget { current, safety: 50, growth: 0 } }
+
+// Returns the budget after each measurement, for live readings that use 100 B/s.
+fn Budget.follow(edit self, measurements: [(Size, Percent, Duration)]) -> List<Int> {
+  var seen = List<Int>()
+  for (through, loss, delay) in measurements {
+    @adjust(Measurement { through, loss, delay }, 100)
+    seen.push(@current)
+  }
+
+  seen
+}
+
+test "a clear link is probed faster and faster, up to twice what's in use" {
+  var budget = budget_at(1000)
+  expect budget.follow([(1000, 0, 0s), (1021, 0, 0s), (1062, 0, 0s)]) == [1021, 1062, 1126]
+  expect budget.follow(List.filled(20, (700, 0, 0s))).last() == 1408
+  expect budget.follow([(0, 0, 0s)]) == [1408]
+}
+
+test "a queue cuts the budget below what got through, and again only if it gets worse" {
+  var budget = budget_at(1000)
+  expect budget.follow([(500, 0, 1s), (450, 0, 900ms), (300, 0, 2s), (200, 10, 2s)])
+    == [400, 400, 240, 160]
+}
+
+test "a moment of loss changes nothing, and lasting loss cuts the budget to what got through" {
+  var budget = budget_at(1000)
+  expect budget.follow([(400, 60, 0s), (400, 60, 0s)]) == [1000, 400]
+}
+
+test "noise never takes the safety minimums away, but a queue can" {
+  var budget = budget_at(1000)
+  expect budget.follow(List.filled(30, (5, 90, 0s))).last() == 50
+  expect budget.follow([(25, 0, 1s)]) == [20]
+  expect budget.follow(List.filled(30, (5, 90, 0s))).last() == 50
+}
+
+test "after a dropout the budget comes back by half, or in full if the car rebooted" {
+  var budget = budget_at(1000)
+  has_rebooted = each(false, true)
+  budget.drop_out()
+  budget.drop_out()
+  expect budget.current == 50
+  budget.reconnect(has_rebooted)
+  expect budget.current == if has_rebooted { 1000 } else { 500 }
+}
