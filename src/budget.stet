@@ -10,6 +10,10 @@ const least = 8
 
 // A queue this long means that the radio is being given more than it can carry.
 const max_delay = 200ms
+const long_delay = 1s
+
+// A queue this long is the first sign that the link is nearly full.
+const slight_delay = 50ms
 
 // Hills garble some packets at any rate, so lighter loss only counts when there's a queue too.
 const heavy_loss = 25
@@ -24,6 +28,7 @@ pub type Budget {
   safety: BytesPerSecond,
   growth: Percent = max_growth,
   usual_loss: Percent = 0,
+  last_delay: Duration = 0s,
   delay_at_cut: Duration? = none,  // This is kept until the queue has drained.
   before_dropout: BytesPerSecond? = none,
 }
@@ -40,11 +45,16 @@ fn Budget.cut_to(edit self, target: Int) {
 
 // Once it has been cut, the budget waits for the queue to drain. Cutting it every second meanwhile
 // would leave nothing.
-fn Budget.handle_queue(edit self, measured: Measurement) {
+fn Budget.handle_queue(edit self, measured: Measurement, last_delay: Duration) {
   is_worse = @delay_at_cut is none or (@delay_at_cut is some(was) and measured.delay > was + 100ms)
   if is_worse or measured.loss > overflow_loss {
-    @cut_to(measured.through * 4 / 5)
+    // One second's count is rough on a narrow link, so the safety minimums only give way in steps.
+    lowest = if @current > @safety { @safety } else { @current * 4 / 5 }
+    @cut_to(max(measured.through * 4 / 5, lowest))
     @delay_at_cut = measured.delay
+  } else if measured.delay > long_delay and measured.delay > last_delay - max_delay {
+    // On a narrow link most bytes are the frames' own, so the first cut may barely drain it.
+    @cut_to(max(@current * 4 / 5, @safety))
   }
 }
 
@@ -57,9 +67,11 @@ fn Budget.grow_toward(edit self, ceiling: Int) {
 // `live` is what the live readings were being asked to use.
 pub fn Budget.adjust(edit self, measured: Measurement, live: BytesPerSecond) {
   @usual_loss = (@usual_loss * 3 + measured.loss) / 4
-  if measured.delay > max_delay { return @handle_queue(measured) }
+  last_delay = replace(edit @last_delay, measured.delay)
+  if measured.delay > max_delay { return @handle_queue(measured, last_delay) }
 
   @delay_at_cut = none
+  if measured.delay > slight_delay { @growth /= 2 }
   if min(measured.loss, @usual_loss) <= heavy_loss {
     // Capacity that has never been used hasn't been measured.
     @grow_toward(2 * max(measured.through, live) + least)

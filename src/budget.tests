@@ -18,10 +18,21 @@ test "a clear link is probed faster and faster, up to twice what's in use" {
   expect budget.follow([(0, 0, 0s)]) == [1408]
 }
 
+test "the first sign of a queue slows the climb" {
+  var budget = Budget { ..budget_at(1000), growth: 20 }
+  expect budget.follow([(1000, 0, 100ms)]) == [1121]
+}
+
 test "a queue cuts the budget below what got through, and again only if it gets worse" {
   var budget = budget_at(1000)
   expect budget.follow([(500, 0, 1s), (450, 0, 900ms), (300, 0, 2s), (200, 10, 2s)])
     == [400, 400, 240, 160]
+}
+
+test "a long queue that's slow to drain cuts the budget further, as far as the safety minimums" {
+  var budget = budget_at(1000)
+  expect budget.follow([(100, 0, 5s), (100, 0, 4s), (100, 0, 3.9s), (100, 0, 3.9s), (100, 0, 3.9s)])
+    == [80, 80, 64, 51, 50]
 }
 
 test "a moment of loss changes nothing, and lasting loss cuts the budget to what got through" {
@@ -32,7 +43,7 @@ test "a moment of loss changes nothing, and lasting loss cuts the budget to what
 test "noise never takes the safety minimums away, but a queue can" {
   var budget = budget_at(1000)
   expect budget.follow(List.filled(30, (5, 90, 0s))).last() == 50
-  expect budget.follow([(25, 0, 1s)]) == [20]
+  expect budget.follow([(25, 0, 1s), (25, 0, 2s), (25, 0, 3s)]) == [40, 32, 25]
   expect budget.follow(List.filled(30, (5, 90, 0s))).last() == 50
 }
 

@@ -1,0 +1,116 @@
+// All that the van knows and decides. It uses no ports: it's given the time and what was heard, and
+// returns what to send.
+import ./board { Board, Value }
+import ./budget { Budget }
+import ./link { Boot, Link }
+import ./meter { Measurement, Meter }
+import ./plan { Plan }
+import ./readings { Readings }
+import ./wire { Frame, Request, Sample }
+
+pub const request_interval = 1s
+const max_events = 4
+
+pub table Change | message: Str {
+  connected      | "connected"
+  dropped_out    | "the link dropped out"
+  reconnected    | "reconnected"
+  rebooted       | "the car rebooted, and its rates were restored"
+}
+
+pub data Event { at: MonotonicTime, change: Change }
+
+pub type Tuner {
+  pub readonly list: Readings,
+  pub readonly link: Link,
+  meter: Meter = Meter.new(),
+  pub readonly measured: Measurement? = none,
+  pub readonly budget: Budget,
+  pub readonly plan: Plan,
+  pub readonly board: Board,
+  pub readonly events: Deque<Event> = Deque(),
+}
+  claim plan.is_within(@list, @plan, @budget.current)
+  claim plan.puts_safety_first(@list, @plan)
+  claim plan.puts_history_last(@list, @plan)
+  claim every method { board.never_goes_back(old @board, @board) }
+
+pub fn Tuner.new(list: Readings, run: u32, now: MonotonicTime) -> Tuner {
+  first_budget = Budget.new(plan.budget_for(list, plan.min_rates(list)))
+  Tuner {
+    list,
+    link: Link.new(run, wire.list_id(list), now),
+    budget: first_budget,
+    plan: plan.choose(list, first_budget.current),
+    board: Board.new(list.size),
+  }
+}
+
+fn Tuner.note(edit self, change: Change, now: MonotonicTime) {
+  @events.push_back(Event { at: now, change })
+  if @events.size > max_events { _ = @events.pop_front() }
+}
+
+// The budget and the plan only ever change together.
+fn Tuner.change_budget(edit self, change: fn(edit Budget)) {
+  change(edit @budget)
+  @plan = plan.choose(@list, @budget.current)
+}
+
+fn Tuner.forget_measurements(edit self) { (@meter, @measured) = (Meter.new(), none) }
+
+// Returns what to send to the car, once every `request_interval`. Each request has the whole plan,
+// so the first one that a rebooted car hears restores its rates.
+pub fn Tuner.next_request(edit self, now: MonotonicTime) -> Request {
+  claim result.plan == @plan
+
+  if @link.notice_silence(now) {
+    @note(:dropped_out, now)
+    @forget_measurements()
+    @change_budget((edit it) => it.drop_out())
+  }
+
+  Request { ticket: @link.next_ticket(now), list_id: wire.list_id(@list), plan: @plan, wanted: [] }
+}
+
+fn Tuner.reconnect(edit self, change: Change, now: MonotonicTime) {
+  @note(change, now)
+  @forget_measurements()
+  @change_budget((edit it) => it.reconnect(change is :rebooted))
+}
+
+fn Tuner.measure(edit self, frame: Frame, now: MonotonicTime) {
+  bytes = match frame.body {
+    :status(_) => 0
+    :samples(_, samples) => samples.sum(sample => @list[sample.id.reading].size())
+  }
+
+  measured = @meter.note(frame.uptime, frame.sent, bytes, now) else return
+  @measured = measured
+  live = plan.budget_for(@list, @plan.rates)
+  @change_budget((edit it) => it.adjust(measured, live))
+}
+
+fn Tuner.show(edit self, boot: Boot, sample: Sample) {
+  number = sample.id.number
+  taken_at = boot.began + Duration.from_ms(Int(number) * @list[sample.id.reading].fresh_ms)
+  @board.offer(sample.id.reading, Value { boot: boot.order, number, bytes: sample.value, taken_at })
+}
+
+// Takes in a datagram from the radio.
+pub fn Tuner.hear(edit self, datagram: [u8], now: MonotonicTime) {
+  frame = wire.decode_frame(datagram, @list) else return
+  was_up = @link.state is :up
+  match @link.hear(frame, now) {
+    :ignored => return
+    :same_boot => if not was_up { @reconnect(:reconnected, now) }
+    :new_boot(none) => @reconnect(:connected, now)
+    :new_boot(some(_)) => @reconnect(:rebooted, now)
+  }
+
+  @measure(frame, now)
+  boot = @link.boot else panic("a frame is only accepted from a known boot")
+  if frame.body is :samples(_, samples) {
+    for sample in samples { @show(boot, sample) }
+  }
+}

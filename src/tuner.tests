@@ -1,0 +1,109 @@
+// These tests put a tuner and a simulated drive in a closed loop, with no sockets between them.
+import ./car
+import ./drive { Conditions, Drive, Route }
+
+const demo_text: Str = embed "../demo/readings.csv"
+
+// Its safety minimums cost 21 B/s, and its full rates 476 B/s.
+fn demo_list() -> Readings {
+  readings.parse(demo_text) catch e { panic("{e.message}") }
+}
+
+type Chase { tuner: Tuner, drive: Drive, start: MonotonicTime, elapsed: Duration = 0s }
+
+fn Chase.new(
+  route: Str,
+  noise: drive.Percent = 0,
+  log_length: Duration = 1h,
+  seed: u64 = 1,
+) -> Chase {
+  (list, start) = (demo_list(), Clock.monotonic())
+  conditions = Conditions { route: Route.read(route) else panic("a bad route"), noise, log_length }
+  Chase { tuner: Tuner.new(list, 1, start), drive: Drive.new(list, conditions, seed), start }
+}
+
+fn Chase.now(self) -> MonotonicTime { @start + @elapsed }
+
+fn Chase.step(edit self) {
+  if @elapsed.ms() % request_interval.ms() == 0 {
+    request = @tuner.next_request(@now())
+    _ = @drive.hear(request.encode(), @elapsed)
+  }
+
+  @elapsed += car.tick
+  for datagram in @drive.advance(@elapsed) { @tuner.hear(datagram, @now()) }
+}
+
+fn Chase.run_to(edit self, end: Duration) {
+  while @elapsed < end { @step() }
+}
+
+fn Chase.age(self, reading: Size) -> Duration {
+  @now() - (@tuner.board.values[reading]?.taken_at else @start)
+}
+
+fn Chase.changes(self) -> List<Change> { @tuner.events.map(event => event.change) }
+
+// Runs on, and returns the average budget and the greatest age of the pack's voltage.
+fn Chase.watch_to(edit self, end: Duration) -> (Int, Duration) {
+  var total = 0, steps = 0, oldest = 0s
+  while @elapsed < end {
+    @step()
+    (total, steps, oldest) = (total + @tuner.budget.current, steps + 1, max(oldest, @age(0)))
+  }
+
+  (total / steps, oldest)
+}
+
+test "on a good link every reading soon meets its target, with the car's own value" {
+  var chase = Chase.new("3000:99s")
+  chase.run_to(20s)
+  for i, reading in chase.tuner.list {
+    value = chase.tuner.board.values[i] else panic("{reading.name} has no value")
+    expect chase.age(i).ms() <= reading.fresh_ms
+    expect value.bytes == car.value_of(reading, value.number)
+  }
+}
+
+test "the budget follows the link down a hill and up again" {
+  var chase = Chase.new("3000:20s,400:60s,3000:99s")
+  chase.run_to(30s)
+
+  // Frames' own fields take about 170 B/s.
+  (average, oldest) = chase.watch_to(80s)
+  expect 150 < average < 280 and oldest < 1.5s
+  chase.run_to(95s)
+  expect chase.tuner.plan.rates == plan.full_rates(chase.tuner.list)
+}
+
+test "safety readings stay fresh on a link that can carry little else" {
+  var chase = Chase.new("3000:20s,120:999s")
+  chase.run_to(60s)
+  expect chase.watch_to(200s).1 < 3s
+}
+
+test "random loss doesn't make the budget collapse" {
+  var chase = Chase.new("3000:999s", noise: 10)
+  chase.run_to(20s)
+  expect chase.watch_to(120s).0 > 476
+}
+
+test "values age through a dropout, and come back after it" {
+  var chase = Chase.new("3000:20s,0:30s,3000:99s")
+  chase.run_to(49s)
+  expect chase.tuner.link.state is :down and chase.age(0) >= 29s
+  chase.run_to(52s)
+  expect chase.age(0) < 1s and chase.changes() == [:connected, :dropped_out, :reconnected]
+}
+
+test "a rebooted car gets its rates back" {
+  var chase = Chase.new(each("3000:20s,reboot,3000:99s", "3000:15s,0:5s,reboot,3000:99s"))
+  chase.run_to(14s)
+  chosen = copy chase.drive.car.plan.rates
+  expect chosen == plan.full_rates(chase.tuner.list)
+  chase.run_to(20s)
+  expect chase.drive.car.plan.rates.all(rate => rate == 0)
+  chase.run_to(21.5s)
+  expect chase.drive.car.plan.rates == chosen and chase.changes().last() == :rebooted
+  expect chase.age(0) < 1s and chase.tuner.board.values[0]?.boot == 2
+}
