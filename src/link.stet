@@ -16,6 +16,11 @@ pub type State = searching | up | down | wrong_list
 // by our clock, and errs on the early side, so that ages err on the old side.
 pub data Boot { id: u32, order: Size, began: MonotonicTime, uptime: Uptime }
 
+// What the car's clock would say at that time, if the boot lasted until then.
+pub fn Boot.uptime_at(self, time: MonotonicTime) -> Uptime {
+  (time - @began).ms().clamp(@uptime, wire.max_uptime)
+}
+
 pub type Verdict = ignored | same_boot | new_boot(previous: Boot?)
 
 data Awaited { number: Size, sent_at: MonotonicTime }

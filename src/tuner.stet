@@ -6,7 +6,8 @@ import ./link { Boot, Link }
 import ./meter { Measurement, Meter }
 import ./plan { Plan }
 import ./readings { Readings }
-import ./wire { Frame, Request, Sample }
+import ./recovery { Recovery, Tally }
+import ./wire { Frame, Request, Sample, SampleId, Source, Uptime }
 
 pub const request_interval = 1s
 const max_events = 4
@@ -20,6 +21,9 @@ pub table Change | message: Str {
 
 pub data Event { at: MonotonicTime, change: Change }
 
+// A sample that has arrived for the first time.
+pub data Record { boot: u32, sample: Sample, source: Source, taken_at: MonotonicTime }
+
 pub type Tuner {
   pub readonly list: Readings,
   pub readonly link: Link,
@@ -28,6 +32,7 @@ pub type Tuner {
   pub readonly budget: Budget,
   pub readonly plan: Plan,
   pub readonly board: Board,
+  recovery: Recovery,
   pub readonly events: Deque<Event> = Deque(),
 }
   claim plan.is_within(@list, @plan, @budget.current)
@@ -43,6 +48,7 @@ pub fn Tuner.new(list: Readings, run: u32, now: MonotonicTime) -> Tuner {
     budget: first_budget,
     plan: plan.choose(list, first_budget.current),
     board: Board.new(list.size),
+    recovery: Recovery.new(list),
   }
 }
 
@@ -70,7 +76,13 @@ pub fn Tuner.next_request(edit self, now: MonotonicTime) -> Request {
     @change_budget((edit it) => it.drop_out())
   }
 
-  Request { ticket: @link.next_ticket(now), list_id: wire.list_id(@list), plan: @plan, wanted: [] }
+  wanted: List<SampleId> = if @link.state is :up and @link.boot is some(boot) {
+    @recovery.choose(boot.uptime, @plan.history)
+  } else {
+    []
+  }
+
+  Request { ticket: @link.next_ticket(now), list_id: wire.list_id(@list), plan: @plan, wanted }
 }
 
 fn Tuner.reconnect(edit self, change: Change, now: MonotonicTime) {
@@ -91,26 +103,52 @@ fn Tuner.measure(edit self, frame: Frame, now: MonotonicTime) {
   @change_budget((edit it) => it.adjust(measured, live))
 }
 
-fn Tuner.show(edit self, boot: Boot, sample: Sample) {
-  number = sample.id.number
-  taken_at = boot.began + Duration.from_ms(Int(number) * @list[sample.id.reading].fresh_ms)
-  @board.offer(sample.id.reading, Value { boot: boot.order, number, bytes: sample.value, taken_at })
+fn Tuner.accept(edit self, boot: Boot, source: Source, samples: [Sample]) -> List<Record> {
+  var records = List<Record>()
+  for sample in samples {
+    SampleId { reading, number } = sample.id
+    taken_at = boot.began + Duration.from_ms(Int(number) * @list[reading].fresh_ms)
+    @board.offer(reading, Value { boot: boot.order, number, bytes: sample.value, taken_at })
+    if @recovery.receive(sample.id) {
+      records.push(Record { boot: boot.id, sample, source, taken_at })
+    }
+  }
+
+  records
 }
 
-// Takes in a datagram from the radio.
-pub fn Tuner.hear(edit self, datagram: [u8], now: MonotonicTime) {
-  frame = wire.decode_frame(datagram, @list) else return
+// Takes in a datagram from the radio, and returns the samples in it that are new.
+pub fn Tuner.hear(edit self, datagram: [u8], now: MonotonicTime) -> List<Record> {
+  frame = wire.decode_frame(datagram, @list) else return []
   was_up = @link.state is :up
-  match @link.hear(frame, now) {
-    :ignored => return
+  verdict = @link.hear(frame, now)
+  boot = @link.boot else return []
+  match verdict {
+    :ignored => return []
     :same_boot => if not was_up { @reconnect(:reconnected, now) }
     :new_boot(none) => @reconnect(:connected, now)
-    :new_boot(some(_)) => @reconnect(:rebooted, now)
+    :new_boot(some(previous)) => {
+      @recovery.start_over(previous.uptime_at(boot.began))
+      @reconnect(:rebooted, now)
+    }
   }
 
   @measure(frame, now)
-  boot = @link.boot else panic("a frame is only accepted from a known boot")
-  if frame.body is :samples(_, samples) {
-    for sample in samples { @show(boot, sample) }
+  match frame.body {
+    :samples(source, samples) => @accept(boot, source, samples)
+    :status(status) => {
+      @recovery.expire(status.oldest, frame.uptime)
+      []
+    }
   }
+}
+
+// While the car is unheard it's taken to be still logging, so the gaps go on growing.
+pub fn Tuner.tally(self, reading: Size, now: MonotonicTime) -> Tally {
+  uptime: Uptime = match @link.boot {
+    none => 0
+    some(boot) => if @link.state is :up { boot.uptime } else { boot.uptime_at(now) }
+  }
+
+  @recovery.tally(reading, uptime)
 }

@@ -9,7 +9,13 @@ fn demo_list() -> Readings {
   readings.parse(demo_text) catch e { panic("{e.message}") }
 }
 
-type Chase { tuner: Tuner, drive: Drive, start: MonotonicTime, elapsed: Duration = 0s }
+type Chase {
+  tuner: Tuner,
+  drive: Drive,
+  start: MonotonicTime,
+  elapsed: Duration = 0s,
+  records: List<Record> = [],
+}
 
 fn Chase.new(
   route: Str,
@@ -31,7 +37,7 @@ fn Chase.step(edit self) {
   }
 
   @elapsed += car.tick
-  for datagram in @drive.advance(@elapsed) { @tuner.hear(datagram, @now()) }
+  for datagram in @drive.advance(@elapsed) { @records.append(@tuner.hear(datagram, @now())) }
 }
 
 fn Chase.run_to(edit self, end: Duration) {
@@ -106,4 +112,53 @@ test "a rebooted car gets its rates back" {
   chase.run_to(21.5s)
   expect chase.drive.car.plan.rates == chosen and chase.changes().last() == :rebooted
   expect chase.age(0) < 1s and chase.tuner.board.values[0]?.boot == 2
+}
+
+fn Chase.total(self) -> Tally {
+  tallies = List.filled_by(@tuner.list.size, i => @tuner.tally(i, @now()))
+  Tally {
+    gaps: tallies.sum(each => each.gaps),
+    missing: tallies.sum(each => each.missing),
+    lost: tallies.sum(each => each.lost),
+  }
+}
+
+// The numbers of the pack voltage's samples, which are taken five times a second.
+fn Chase.voltage_numbers(self) -> List<u32> {
+  @records
+    .map(record => record.sample.id)
+    .filter(id => id.reading == 0)
+    .map(id => id.number)
+    .sorted()
+}
+
+test "what a fade and a dropout missed is fetched, once, and never shown in place of newer values" {
+  var chase = Chase.new("3000:20s,300:10s,0:20s,3000:999s", noise: each(0, 5))
+  chase.run_to(49s)
+  expect chase.tuner.tally(0, chase.now()).missing >= 18 * 5
+  chase.run_to(53s)
+  expect chase.watch_to(100s).1 < 1.5s
+  expect chase.voltage_numbers()[..450] == List.filled_by(450, i => u32(i))
+  expect chase.total().missing < 20 and chase.total().lost == 0
+}
+
+test "a link with nothing to spare fetches no history" {
+  var chase = Chase.new("400:999s")
+
+  // The first climb has to overshoot the link, to find out that it has nothing to spare.
+  chase.run_to(15s)
+  chase.records = []
+  chase.run_to(90s)
+  expect chase.records.all(record => record.source is :live) and chase.total().missing > 1000
+}
+
+test "history that the car no longer has is counted as lost" {
+  var chase = each(
+    Chase.new("3000:20s,0:30s,reboot,3000:999s"),
+    Chase.new("3000:20s,0:60s,3000:999s", log_length: 30s),
+  )
+  chase.run_to(120s)
+  tally = chase.tuner.tally(0, chase.now())
+  expect tally.missing == 0 and 30 * 5 <= tally.lost <= 35 * 5
+  expect 599 <= chase.voltage_numbers().size + tally.lost <= 602
 }

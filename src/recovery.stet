@@ -1,0 +1,90 @@
+// Keeps account of the car's history, and chooses which missed samples to ask for.
+import ./gaps { Gaps, Number }
+import ./plan { BytesPerSecond }
+import ./readings { Reading, Readings }
+import ./wire { SampleId, Uptime }
+
+// A sample that's newer than this may still be on its way.
+const settling_ms = 1000
+
+// A sample isn't asked for again until this many later requests have gone out.
+const requests_in_flight = 2
+
+// This keeps a request to about one network packet.
+const max_wanted = 1000
+
+pub data Tally { gaps: Size, missing: Int, lost: Int }
+
+type Track { gaps: Gaps = Gaps.new(), lost: Int = 0 }
+
+pub type Recovery { list: Readings, tracks: List<Track>, in_flight: Deque<Set<SampleId>> = Deque() }
+
+pub fn Recovery.new(list: Readings) -> Recovery {
+  Recovery { list, tracks: List.filled(list.size, Track {}) }
+}
+
+fn taken_before(reading: Reading, uptime: Uptime) -> Number { uptime.ceil_div(reading.fresh_ms) }
+
+fn settled(uptime: Uptime) -> Uptime { max(0, uptime - settling_ms) }
+
+// Returns true if the sample hadn't arrived before.
+pub fn Recovery.receive(edit self, id: SampleId) -> Bool {
+  @tracks[id.reading].gaps.fill(id.number)
+}
+
+// The car's log now only goes back to `oldest`.
+pub fn Recovery.expire(edit self, oldest: Uptime, uptime: Uptime) {
+  for i, reading in @list {
+    edit track = @tracks[i]
+    track.lost += track.gaps.give_up_before(taken_before(reading, min(oldest, settled(uptime))))
+  }
+}
+
+// The car rebooted this long after its last boot, and its log is gone.
+pub fn Recovery.start_over(edit self, lasted: Uptime) {
+  for i, reading in @list {
+    edit track = @tracks[i]
+    track = Track { lost: track.lost + track.gaps.missing(taken_before(reading, lasted)) }
+  }
+
+  @in_flight = Deque()
+}
+
+pub fn Recovery.tally(self, reading: Size, uptime: Uptime) -> Tally {
+  track = @tracks[reading]
+  taken = taken_before(@list[reading], settled(uptime))
+  Tally {
+    gaps: track.gaps.spans.count(span => span.from < taken),
+    missing: track.gaps.missing(taken),
+    lost: track.lost,
+  }
+}
+
+// Safety readings come first, then the more important ones, and within each the newest samples.
+fn Recovery.most_wanted(self, uptime: Uptime, allowance: BytesPerSecond) -> List<SampleId> {
+  var order = List.filled_by(@list.size, i => i), wanted = List<SampleId>(), bytes = 0
+  order.sort_by(i => (not @list[i].is_safety(), -@list[i].importance))
+  for i in order {
+    taken = taken_before(@list[i], settled(uptime))
+    for span in reverse @tracks[i].gaps.spans {
+      for number in reverse span.from..min(span.to, taken) {
+        if bytes >= allowance or wanted.size == max_wanted { return wanted }
+        id = SampleId { reading: u8(i), number: u32(number) }
+        if @in_flight.any(asked => asked.has(id)) { continue }
+        wanted.push(id)
+        bytes += @list[i].size()
+      }
+    }
+  }
+
+  wanted
+}
+
+// Chooses the samples for one request, which are enough to fill a second at this allowance. The
+// last may not fit in that second, but it's the allowance that sets the car's pace.
+pub fn Recovery.choose(edit self, uptime: Uptime, allowance: BytesPerSecond) -> List<SampleId> {
+  wanted = @most_wanted(uptime, allowance)
+  @in_flight.push_back(Set.of(wanted))
+  if @in_flight.size > requests_in_flight { _ = @in_flight.pop_front() }
+  wanted
+}
