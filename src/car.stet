@@ -17,7 +17,7 @@ type Channel { next_number: Int = 0, credit: Int = credit_per_sample - 1 }
 
 pub type Car {
   list: Readings,
-  boot: u32,
+  pub readonly boot: u32,
   log_ms: Size,
   pub readonly plan: Plan,
   channels: List<Channel>,

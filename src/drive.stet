@@ -50,9 +50,9 @@ pub type Drive {
   conditions: Conditions,
   rng: random.Rng,
   pub readonly car: Car,
-  pub readonly capacity: BytesPerSecond = 0,
+  capacity: BytesPerSecond = 0,
   now: Duration = 0s,
-  booted_at: Duration = 0s,
+  pub readonly booted_at: Duration = 0s,
   next_leg: Size = 0,
   leg_ends: Duration = 0s,
   queue: Deque<List<u8>> = Deque(),

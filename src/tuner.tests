@@ -1,4 +1,5 @@
 // These tests put a tuner and a simulated drive in a closed loop, with no sockets between them.
+import random
 import ./car
 import ./drive { Conditions, Drive, Route }
 
@@ -161,4 +162,78 @@ test "history that the car no longer has is counted as lost" {
   tally = chase.tuner.tally(0, chase.now())
   expect tally.missing == 0 and 30 * 5 <= tally.lost <= 35 * 5
   expect 599 <= chase.voltage_numbers().size + tally.lost <= 602
+}
+
+data Flight { arrives: Duration, to_car: Bool, datagram: List<u8> }
+
+// A network that loses, repeats and reorders datagrams, and holds some of them for many seconds.
+type Mischief { rng: random.Rng, flights: List<Flight> = [] }
+
+fn Mischief.send(edit self, datagram: [u8], to_car: Bool, now: Duration) {
+  for _ in 0..[0, 1, 1, 1, 1, 1, 1, 2][@rng.below(8)] {
+    delay = if @rng.below(6) == 0 { 100ms * @rng.below(120) } else { 0s }
+    @flights.push(Flight { arrives: now + delay, to_car, datagram })
+  }
+}
+
+fn Mischief.arrivals(edit self, now: Duration) -> List<Flight> {
+  arrived = @flights.filter(flight => flight.arrives <= now)
+  @flights.retain(flight => flight.arrives > now)
+  arrived
+}
+
+// This works from the bytes on the air, and in floats, to share nothing with the planner.
+fn check_request(datagram: [u8], list: Readings, budget: Int) {
+  request = wire.decode_request(datagram) else panic("the tuner's requests are valid")
+  var total = F64(request.plan.history), has_shortfall = false, has_other = total > 0.0
+  for i, rate in request.plan.rates {
+    total += F64(rate) / 1000.0 * F64(5 + list[i].bytes * list[i].count)
+    if rate < list[i].min_rate { has_shortfall = true }
+    if rate > list[i].min_rate { has_other = true }
+  }
+
+  expect total <= F64(budget) + 1e-9 and not (has_shortfall and has_other)
+  expect request.wanted.is_empty() or request.plan.history > 0
+}
+
+test "the rules hold on a network that loses, repeats and reorders, through reboots" (seed: u64) {
+  var chase = Chase.new("3000:14s,reboot,150:6s,0:4s,3000:8s,reboot,3000:2s,reboot", seed: seed)
+  var network = Mischief { rng: random.new(seed) }, seen = Set<(u32, SampleId)>()
+  var boot_times = Map<u32, Duration>(), boot_ids = Map<Int, u32>()
+  var newest = List.filled(chase.tuner.list.size, -1s)
+  list = demo_list()
+  for tenth in 0..500 {
+    chase.elapsed = 100ms * tenth
+    (elapsed, now) = (chase.elapsed, chase.now())
+    if tenth % 10 == 0 {
+      datagram = chase.tuner.next_request(now).encode()
+      check_request(datagram, list, chase.tuner.budget.current)
+      network.send(datagram, true, elapsed)
+    }
+
+    for datagram in chase.drive.advance(elapsed) { network.send(datagram, false, elapsed) }
+    boot_times[chase.drive.car.boot] = chase.drive.booted_at
+    for flight in network.arrivals(elapsed) {
+      if flight.to_car {
+        _ = chase.drive.hear(flight.datagram, elapsed)
+        continue
+      }
+
+      for record in chase.tuner.hear(flight.datagram, now) {
+        expect seen.add((record.boot, record.sample.id))
+      }
+
+      if chase.tuner.link.boot is some(boot) { boot_ids[boot.order] = boot.id }
+    }
+
+    // By the simulation's own clock, no value goes back in time or looks fresher than it is.
+    for i, shown in chase.tuner.board.values {
+      value = shown else continue
+      truly_taken = boot_times[boot_ids[value.boot]] + 1ms * value.number * list[i].fresh_ms
+      expect truly_taken >= newest[i] and value.taken_at <= chase.start + truly_taken
+      newest[i] = truly_taken
+    }
+  }
+
+  expect newest[0] > 34s
 }
