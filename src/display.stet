@@ -1,7 +1,9 @@
 // Lays out what the crew sees, as plain text.
 import unicode
+import ./board { Value }
 import ./plan { BytesPerSecond }
 import ./readings { Rate, Reading, Readings }
+import ./tuner { Tuner }
 
 type Thousandths = Decimal(3)
 
@@ -15,7 +17,14 @@ fn name_text(reading: Reading) -> Text {
   if reading.is_safety() { "* {reading.name}" } else { "  {reading.name}" }
 }
 
-const shortfall_warning = "WARNING: the budget can't cover the battery safety minimums\n"
+fn shortfall_warning(list: Readings, budget: BytesPerSecond) -> Str {
+  is_short = budget < plan.budget_for(list, plan.min_rates(list))
+  if is_short {
+    "WARNING: the budget can't cover the battery safety minimums\n"
+  } else {
+    ""
+  }
+}
 
 // Shows what the tuner would ask for with this budget.
 pub fn plan_table(list: Readings, budget: BytesPerSecond) -> Text {
@@ -33,7 +42,105 @@ pub fn plan_table(list: Readings, budget: BytesPerSecond) -> Text {
   }
 
   rows.push(["  (history)", "", "", "{chosen.history}.0"])
-  is_short = budget < plan.budget_for(list, plan.min_rates(list))
-  warning = if is_short { shortfall_warning } else { "" }
-  "{unicode.format_table(rows, [:left, :right, :right, :right])}{warning}"
+  unicode.format_table(rows, [:left, :right, :right, :right]) + shortfall_warning(list, budget)
+}
+
+// This rounds up, so that nothing looks fresher or more complete than it is.
+fn duration_text(length: Duration) -> Text {
+  tenths = max(length, 0s).micros().ceil_div(100_000)
+  if tenths < 100 { return "{tenths / 10}.{tenths % 10}s" }
+  seconds = tenths.ceil_div(10)
+  if seconds < 120 { return "{seconds}s" }
+  minutes = seconds.ceil_div(60)
+  if minutes < 120 { "{minutes}m" } else { "{minutes / 60}h{(minutes % 60).zero_pad(2)}m" }
+}
+
+// A value of several numbers is shown as their range.
+fn value_text(reading: Reading, value: Value) -> Text {
+  numbers = reading.numbers(value.bytes).sorted()
+  low = reading.number_text(numbers[0])
+  range = if numbers.size == 1 {
+    low
+  } else {
+    "{low}..{reading.number_text(numbers[numbers.size - 1])}"
+  }
+
+  "{range} {reading.unit}"
+}
+
+// Even at its full rate, a value is as old as its target plus the trip before the next one comes.
+const trip_allowance = 1s
+
+fn reading_row(state: Tuner, i: Size, now: MonotonicTime) -> List<Text> {
+  reading = state.list[i]
+  period = Duration.from_ms(reading.fresh_ms)
+  (value, age) = if state.board.values[i] is some(shown) {
+    mark = if now - shown.taken_at > period + trip_allowance { "!" } else { " " }
+    (value_text(reading, shown), "{duration_text(now - shown.taken_at)}{mark}")
+  } else {
+    ("-", "-!")
+  }
+
+  tally = state.tally(i, now)
+  [
+    name_text(reading),
+    value,
+    age,
+    rate_text(state.plan.rates[i]),
+    if tally.gaps == 0 { "-" } else { "{tally.gaps}" },
+    if tally.missing == 0 { "-" } else { duration_text(period * tally.missing) },
+    if tally.lost == 0 { "-" } else { duration_text(period * tally.lost) },
+  ]
+}
+
+fn link_line(state: Tuner, now: MonotonicTime) -> Text {
+  silence = duration_text(now - state.link.heard_at)
+  match state.link.state {
+    :searching => "SEARCHING for the car for {silence}"
+    :down => "NO CONTACT for {silence}, reconnecting"
+    :wrong_list => "WRONG LIST: the car's readings aren't the ones in this file"
+    :up => if state.measured is some(it) {
+      "LINK UP: {it.through} B/s through, {it.loss}% lost, {it.delay.ms()} ms queued"
+    } else {
+      "LINK UP: measuring"
+    }
+  }
+}
+
+const max_unanswered = 10s
+
+pub fn live_screen(state: Tuner, now: MonotonicTime) -> Text {
+  (list, budget) = (state.list, state.budget.current)
+  live = plan.budget_for(list, state.plan.rates)
+  var screen = "{link_line(state, now)}\n"
+  screen += "Budget {budget} B/s: {live} for live values, {state.plan.history} for history\n"
+  screen += shortfall_warning(list, budget)
+  if state.link.state is :up and now - state.link.answered_at > max_unanswered {
+    screen += "WARNING: the car isn't answering requests, so its rates may differ from these\n"
+  }
+
+  var rows: List<List<Text>> = [["  READING", "VALUE", "AGE ", "RATE", "GAPS", "MISSING", "LOST"]]
+  for i in List.filled_by(list.size, i => i).sorted_by(i => not list[i].is_safety()) {
+    rows.push(reading_row(state, i, now))
+  }
+
+  screen += unicode.format_table(rows, [:left, :left, :right, :right, :right, :right, :right])
+  screen += "* battery safety   ! older than its target\n"
+  for event in state.events {
+    screen += "{duration_text(now - event.at)} ago: {event.change.message}\n"
+  }
+
+  screen
+}
+
+// Draws over the last screen. What doesn't fit is left out, or the safety readings would scroll off
+// the top.
+pub fn for_terminal(screen: Str, columns: Int, height: Int) -> Text {
+  lines = screen.lines()
+  room = max(height - 1, 1)
+  shown = if lines.size <= room { lines.size } else { room - 1 }
+  var out = "\u{1b}[H"
+  for line in lines[..shown] { out += "{line.first_bytes(max(columns - 1, 0))}\u{1b}[K\n" }
+  if shown < lines.size { out += "({lines.size - shown} more lines)\u{1b}[K\n" }
+  "{out}\u{1b}[J"
 }

@@ -65,6 +65,22 @@ pub fn Reading.size(self) -> Int {
   label_bytes + @bytes * @count
 }
 
+// The numbers in a sample's value, in units of their last decimal place.
+pub fn Reading.numbers(self, value: [u8]) -> List<Int> {
+  value.chunks(@bytes).map(digits => {
+    var number = Int(i8.wrap(digits[0]))
+    for byte in digits[1..] { number = number * 256 + byte }
+    number
+  })
+}
+
+pub fn Reading.number_text(self, number: Int) -> Text {
+  if @decimals == 0 { return "{number}" }
+  scale = 10.pow(@decimals)
+  sign = if number < 0 { "-" } else { "" }
+  "{sign}{number.abs() / scale}.{(number.abs() % scale).zero_pad(@decimals)}"
+}
+
 fn Row.reading(self) -> Reading {
   count = @count else 1
   if @bytes * count > max_value_bytes {

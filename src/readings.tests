@@ -17,6 +17,12 @@ test "a reading's size includes its label, and its full rate misses no sample" {
   expect cells.size() == 77 and cells.full_rate() == 334
 }
 
+test "a value is signed big-endian numbers" {
+  amps = Reading { name: "amps", bytes: 2, count: 3, decimals: 2, fresh_ms: 100 }
+  expect amps.numbers([0x7f, 0xff, 0xff, 0xfb, 0x80, 0]).map(number => amps.number_text(number))
+    == ["327.67", "-0.05", "-327.68"]
+}
+
 test problem {
   ""                             => "expected 1 to 256 readings"
   "a,1,,1,10,,,\na,1,,1,10,,,\n" => "a is listed twice"
