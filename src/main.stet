@@ -2,12 +2,15 @@
 import cli
 import io
 import net
+import settings
+import sockets
 import system
 import ./display
 import ./drive
 import ./plan
 import ./readings { Readings }
 import ./simulator
+import ./van
 
 // Tunes a solar car's telemetry to what its radio link can carry.
 data Options {
@@ -16,8 +19,13 @@ data Options {
 }
 
 type Command =
+  | run(RunOptions)                    // tune the link, and show the readings until Ctrl-C
   | plan(budget: plan.BytesPerSecond)  // print the rates for a budget, in bytes per second
   | car(CarOptions)                    // simulate a car and its radio
+
+data RunOptions {
+  car: settings.Peer,  // the radio's UDP address
+}
 
 data CarOptions {
   listen: net.Address,       // where the van can reach it
@@ -29,6 +37,8 @@ data CarOptions {
 type LogLength = Duration where it >= 0s
 
 Options is cli.Cli { readings as "--readings FILE", command as "COMMAND" }
+
+RunOptions is cli.Cli { car as "--car HOST:PORT" }
 
 CarOptions is cli.Cli {
   listen as "--listen HOST:PORT"
@@ -42,6 +52,16 @@ fn complain(exit_code: u8, message: Str) -> u8 {
 fn load_readings(file: cli.File) -> Readings {
   text = io.read_text(file.path()) catch e { fail readings.InvalidList { message: "{e.reason}" } }
   readings.parse(text)
+}
+
+fn run_tuner(list: Readings, options: RunOptions) -> u8 {
+  (exit_code, received) = sockets.until_signal([:int, :term, :hup], 10s, () => {
+    van.run(list, options.car) catch e { return complain(1, "{e}") }
+    0
+  })
+
+  if exit_code == 0 and received is some(signal) { Signals.exit_with_signal(signal) }
+  exit_code
 }
 
 fn print_plan(list: Readings, budget: plan.BytesPerSecond) -> u8 {
@@ -63,6 +83,7 @@ fn main() -> u8 {
   }
 
   match options.command {
+    :run(run) => run_tuner(list, run)
     :plan(budget) => print_plan(list, budget)
     :car(car) => simulate_car(list, car)
   }

@@ -1,6 +1,7 @@
 // These tests run the real main on simulated machines.
 import server/scenarios {
-  CommandResult, run_command, start_command, udp_connect_to, wait, write_bytes,
+  CommandResult, HostProcess, heal_network, host, move_clock, partition, run_command, start_command,
+  udp_connect_to, wait, write_bytes,
 }
 import ./wire
 
@@ -68,5 +69,91 @@ test "the simulated car answers a request over UDP" {
 
     reply = wire.decode_frame(write_bytes("van", request.encode(), 1s).bytes(), parsed)
     expect reply?.body is some(:status(status)) and status.ticket == ticket
+  })
+}
+
+fn start_car(route: Str) -> HostProcess {
+  host("car").write_file("readings.csv", list)
+  host("car").start_command("car --readings readings.csv --listen 0.0.0.0:7411 --route {route}")
+}
+
+const run_arguments = "run --readings readings.csv --car car:7411"
+
+fn last_screen(tuner: HostProcess) -> Text {
+  tuner.stdout().trim_end().split_text("\n\n").last() else panic("a split has a last part")
+}
+
+// The words of a reading's row, from its name on.
+fn row(screen: Str, name: Str) -> List<Text> {
+  line = screen.lines().first_where(line => line.contains(name)) else panic("no row for {name}")
+  line[2..].words().map(word => copy word)
+}
+
+fn is_fresh_and_complete(screen: Str) -> Bool {
+  screen.starts_with("LINK UP") and ["pack_voltage", "speed", "cell_voltages"].all(name => {
+    words = row(screen, name)
+    not words[3].ends_with("!") and words[6..8] == ["-", "-"]
+  })
+}
+
+test "the tuner finds a car that starts later, and rides out a dropout" {
+  with_tool(() => {
+    tuner = start_command(run_arguments)
+    wait(15s)
+    expect last_screen(tuner).contains("SEARCHING")
+
+    _ = start_car("1000:999s")
+    wait(15s)
+    expect is_fresh_and_complete(last_screen(tuner))
+
+    partition([host("car")])
+    wait(25s)
+    expect last_screen(tuner).contains("NO CONTACT")
+    expect row(last_screen(tuner), "speed")[3].ends_with("s!")
+
+    heal_network()
+    wait(30s)
+    expect is_fresh_and_complete(last_screen(tuner))
+    expect row(last_screen(tuner), "speed")[8] == "-"
+
+    tuner.signal(:int)
+    expect tuner.wait_for_exit(2s) == 130
+  })
+}
+
+test "a car that's switched off and on gets its rates back" {
+  with_tool(() => {
+    car = start_car("1000:999s")
+    tuner = start_command(run_arguments)
+    wait(15s)
+    car.signal(:kill)
+    wait(5s)
+    _ = start_car("1000:999s")
+    wait(5s)
+    screen = last_screen(tuner)
+    expect screen.contains("the car rebooted") and row(screen, "speed")[4..6] == ["2", "Hz"]
+    expect row(screen, "speed")[8] != "-" and not row(screen, "speed")[3].ends_with("!")
+  })
+}
+
+test "time that the laptop spent asleep counts toward a value's age" {
+  with_tool(() => {
+    car = start_car("1000:999s")
+    tuner = start_command(run_arguments)
+    wait(10s)
+    car.signal(:kill)
+    wait(1s)
+    move_clock(10m)
+    wait(2s)
+    expect row(last_screen(tuner), "speed")[3] == "11m!"
+  })
+}
+
+test "a terminal is redrawn in place" {
+  with_tool(() => {
+    _ = start_car("1000:999s")
+    tuner = start_command(run_arguments, has_terminal: true)
+    wait(5s)
+    expect tuner.terminal_output().contains("\u{1b}[HLINK UP")
   })
 }

@@ -1,0 +1,110 @@
+// Runs the tuner. Asking, listening and drawing are separate tasks, so that none holds up another.
+import io
+import net
+import settings
+import tasks
+import ./display
+import ./readings { Readings }
+import ./tuner { Tuner }
+import ./wire
+
+// After this much silence the socket is opened anew, in case the radio or the van has a new
+// address.
+const redial_after = 10s
+
+shared port Van = Station { next_request, hear, silence, screen, set_radio_problem }
+
+type Station { tuner: Tuner, clock: WakingClock, radio_problem: Text? = none }
+
+// The monotonic clock stops while a laptop sleeps, which would make old values look fresh. So this
+// adds any time by which the date has jumped ahead of it.
+type WakingClock { last_tick: MonotonicTime, last_date: Moment, slept: Duration = 0s }
+
+fn WakingClock.now(edit self) -> MonotonicTime {
+  (tick, date) = (Clock.monotonic(), Clock.now())
+  jump = (date - @last_date) - (tick - @last_tick)
+  if jump > 1s { @slept += jump }
+  (@last_tick, @last_date) = (tick, date)
+  tick + @slept
+}
+
+fn Station.new(list: Readings) -> Station {
+  var clock = WakingClock { last_tick: Clock.monotonic(), last_date: Clock.now() }
+  Station { tuner: Tuner.new(list, u32(Random.below(1 << 32)), clock.now()), clock }
+}
+
+fn Station.next_request(edit self) -> List<u8> { @tuner.next_request(@clock.now()).encode() }
+
+fn Station.hear(edit self, datagram: [u8]) { _ = @tuner.hear(datagram, @clock.now()) }
+
+fn Station.silence(edit self) -> Duration { @clock.now() - @tuner.link.heard_at }
+
+fn Station.set_radio_problem(edit self, take problem: Text?) { @radio_problem = problem }
+
+fn Station.screen(edit self) -> Text {
+  var warnings = ""
+  if @radio_problem is some(problem) { warnings += "WARNING: can't reach the radio: {problem}\n" }
+  warnings + display.live_screen(@tuner, @clock.now())
+}
+
+// Returns once this socket has been tried for a while, and the car is silent.
+fn keep_asking(socket: net.Socket) {
+  opened_at = Clock.monotonic()
+  while Clock.monotonic() - opened_at < redial_after or Van.silence() < redial_after {
+    // A request that can't be sent is like one that the radio lost, and the next says it all again.
+    _ = Udp.write(socket, Van.next_request())
+    if tasks.sleep(tuner.request_interval) is not :woke { return }
+  }
+}
+
+fn keep_listening(socket: net.Socket) {
+  while not tasks.is_canceled() {
+    var datagram = List<u8>()
+    match Udp.receive(socket, edit datagram, wire.max_datagram_bytes) {
+      :ok(_, _) => Van.hear(datagram)
+      :refused | :timed_out => {}  // Nothing listens while the car is rebooting.
+      :closed | :canceled | :malformed => return
+    }
+  }
+}
+
+fn keep_connected(car: settings.Peer) {
+  loop {
+    match Udp.connect(car.host, car.port) {
+      :ok(socket) => {
+        Van.set_radio_problem(none)
+        tasks.cancel_when(() => keep_asking(socket), () => keep_listening(socket))
+      }
+      :refused(reason) => Van.set_radio_problem("{reason}")
+      :denied => Van.set_radio_problem("the system forbids it")
+      :too_many => Van.set_radio_problem("there's no socket to spare")
+      :timed_out | :canceled | :malformed => Van.set_radio_problem("looking up its name failed")
+    }
+
+    if tasks.sleep(tuner.request_interval) is not :woke { return }
+  }
+}
+
+// A terminal is redrawn in place, and anything else gets a new screen every second.
+fn keep_showing() {
+  is_terminal = Terminal.is_terminal(:output)
+  while tasks.sleep(if is_terminal { 250ms } else { 1s }) is :woke {
+    screen = Van.screen()
+    output = if not is_terminal {
+      "{screen}\n"
+    } else if Terminal.size(:output) is :ok(columns, rows) and rows > 0 {
+      display.for_terminal(screen, columns, rows)
+    } else {
+      display.for_terminal(screen, 80, 24)
+    }
+
+    io.write_stdout(output) catch io.Error { reason: :canceled, .. } { return }
+  }
+}
+
+// Runs until it's canceled, or the display can't be written.
+pub fn run(list: Readings, car: settings.Peer) {
+  with Van = Station.new(list) {
+    _ = tasks.all(() => keep_showing(), () => keep_connected(car))
+  }
+}
