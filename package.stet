@@ -5,3 +5,4 @@ limits src/main.stet
   may read $--readings
   may listen on $--listen
   may connect to $--car
+  may edit $--history

@@ -7,6 +7,7 @@ import sockets
 import system
 import ./display
 import ./drive
+import ./history { History }
 import ./plan
 import ./readings { Readings }
 import ./simulator
@@ -25,6 +26,7 @@ type Command =
 
 data RunOptions {
   car: settings.Peer,  // the radio's UDP address
+  history: cli.File,   // where to keep samples.csv
 }
 
 data CarOptions {
@@ -38,7 +40,10 @@ type LogLength = Duration where it >= 0s
 
 Options is cli.Cli { readings as "--readings FILE", command as "COMMAND" }
 
-RunOptions is cli.Cli { car as "--car HOST:PORT" }
+RunOptions is cli.Cli {
+  car as "--car HOST:PORT"
+  history as "--history FOLDER"
+}
 
 CarOptions is cli.Cli {
   listen as "--listen HOST:PORT"
@@ -55,8 +60,15 @@ fn load_readings(file: cli.File) -> Readings {
 }
 
 fn run_tuner(list: Readings, options: RunOptions) -> u8 {
+  var saved = History.open(options.history.path()) catch e {
+    return complain(
+      2,
+      if e.reason is :busy { "another tuner is using that history" } else { "{e}" },
+    )
+  }
+
   (exit_code, received) = sockets.until_signal([:int, :term, :hup], 10s, () => {
-    van.run(list, options.car) catch e { return complain(1, "{e}") }
+    van.run(list, options.car, edit saved) catch e { return complain(1, "{e}") }
     0
   })
 

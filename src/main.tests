@@ -1,8 +1,9 @@
 // These tests run the real main on simulated machines.
 import server/scenarios {
-  CommandResult, HostProcess, heal_network, host, move_clock, partition, run_command, start_command,
-  udp_connect_to, wait, write_bytes,
+  CommandResult, HostProcess, checkpoint, heal_network, host, move_clock, partition, read_file,
+  run_command, set_disk_fault, start_command, udp_connect_to, wait, write_bytes,
 }
+import time
 import ./wire
 
 with scenarios
@@ -77,7 +78,7 @@ fn start_car(route: Str) -> HostProcess {
   host("car").start_command("car --readings readings.csv --listen 0.0.0.0:7411 --route {route}")
 }
 
-const run_arguments = "run --readings readings.csv --car car:7411"
+const run_arguments = "run --readings readings.csv --car car:7411 --history log"
 
 fn last_screen(tuner: HostProcess) -> Text {
   tuner.stdout().trim_end().split_text("\n\n").last() else panic("a split has a last part")
@@ -155,5 +156,78 @@ test "a terminal is redrawn in place" {
     tuner = start_command(run_arguments, has_terminal: true)
     wait(5s)
     expect tuner.terminal_output().contains("\u{1b}[HLINK UP")
+  })
+}
+
+fn saved_rows() -> List<List<Text>> {
+  saved = read_file("log/samples.csv") else panic("there's no history")
+  expect saved.starts_with("time,reading,value,boot,number,source\n")
+  saved.lines()[1..].map(line => line.split(',').map(cell => copy cell))
+}
+
+// Each reading's samples are saved once each, from the car's boot for at least this long.
+fn expect_whole_history(seconds: Int) {
+  rows = saved_rows().filter(cells => cells.last() is some("live" | "recovered"))
+  for (name, per_second) in [("pack_voltage", 2), ("speed", 2), ("cell_voltages", 1)] {
+    numbers = rows.filter(cells => cells[1] == name).filter_map(cells => cells[4].to_int()).sorted()
+    expect numbers == List.filled_by(numbers.size, i => i) and numbers.size >= seconds * per_second
+  }
+}
+
+test "every sample is saved once, with the time when it was taken" {
+  with_tool(() => {
+    booted = Moment.from_ms(checkpoint().at)
+    _ = start_car("1000:10s,0:15s,1000:999s")
+    tuner = start_command(run_arguments)
+    wait(50.7s)
+    tuner.signal(:term)
+    expect tuner.wait_for_exit(2s) == 143
+    expect_whole_history(50)
+
+    missed = saved_rows().first_where(cells => cells[1] == "speed" and cells[4] == "30")
+    [date, _, value, _, _, source] = (missed else [])[..] else panic("a row has six cells")
+    expect value == "83.4" and source == "recovered"
+    expect time.parse(date) is some(taken_at) and (taken_at - (booted + 15s)).abs() < 200ms
+  })
+}
+
+test "a full disk doesn't stop the display, and nothing is missing once it has room" {
+  with_tool(() => {
+    _ = start_car("1000:999s")
+    tuner = start_command(run_arguments)
+    wait(5s)
+    set_disk_fault(:full)
+    wait(15s)
+    expect last_screen(tuner).contains("can't save history")
+    expect not row(last_screen(tuner), "speed")[3].ends_with("!")
+    set_disk_fault(:ok)
+    wait(3s)
+    expect not last_screen(tuner).contains("WARNING")
+    expect_whole_history(20)
+
+    set_disk_fault(:full)
+    wait(2s)
+    tuner.signal(:int)
+    expect tuner.wait_for_exit(2s) == 1 and tuner.stderr().contains("some history wasn't saved")
+  })
+}
+
+test "a slow disk doesn't hold up the radio" {
+  with_tool(() => {
+    _ = start_car("1000:999s")
+    tuner = start_command(run_arguments)
+    wait(5s)
+    set_disk_fault(:slow(20s))
+    wait(15s)
+    expect is_fresh_and_complete(last_screen(tuner)) and tuner.stdout().count("Budget") >= 19
+  })
+}
+
+test "two tuners can't share a history" {
+  with_tool(() => {
+    _ = start_command(run_arguments)
+    wait(1s)
+    expect run_command(run_arguments)
+      == CommandResult { exit_code: 2, stderr: "tuner: another tuner is using that history\n" }
   })
 }

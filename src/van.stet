@@ -1,9 +1,12 @@
-// Runs the tuner. Asking, listening and drawing are separate tasks, so that none holds up another.
+// Runs the tuner. Asking, listening, drawing and saving are separate tasks, so that none holds up
+// another.
+import error
 import io
 import net
 import settings
 import tasks
 import ./display
+import ./history { History }
 import ./readings { Readings }
 import ./tuner { Tuner }
 import ./wire
@@ -12,9 +15,23 @@ import ./wire
 // address.
 const redial_after = 10s
 
-shared port Van = Station { next_request, hear, silence, screen, set_radio_problem }
+shared port Van = Station {
+  next_request,
+  hear,
+  silence,
+  screen,
+  take_rows,
+  set_radio_problem,
+  set_disk_problem,
+}
 
-type Station { tuner: Tuner, clock: WakingClock, radio_problem: Text? = none }
+type Station {
+  tuner: Tuner,
+  clock: WakingClock,
+  new_rows: Text = "",
+  radio_problem: Text? = none,
+  disk_problem: Text? = none,
+}
 
 // The monotonic clock stops while a laptop sleeps, which would make old values look fresh. So this
 // adds any time by which the date has jumped ahead of it.
@@ -35,15 +52,25 @@ fn Station.new(list: Readings) -> Station {
 
 fn Station.next_request(edit self) -> List<u8> { @tuner.next_request(@clock.now()).encode() }
 
-fn Station.hear(edit self, datagram: [u8]) { _ = @tuner.hear(datagram, @clock.now()) }
+fn Station.hear(edit self, datagram: [u8]) {
+  (now, date) = (@clock.now(), Clock.now())
+  for record in @tuner.hear(datagram, now) {
+    @new_rows += history.row(@tuner.list, record, date - (now - record.taken_at))
+  }
+}
+
+fn Station.take_rows(edit self) -> Text { replace(edit @new_rows, "") }
 
 fn Station.silence(edit self) -> Duration { @clock.now() - @tuner.link.heard_at }
 
 fn Station.set_radio_problem(edit self, take problem: Text?) { @radio_problem = problem }
 
+fn Station.set_disk_problem(edit self, take problem: Text?) { @disk_problem = problem }
+
 fn Station.screen(edit self) -> Text {
   var warnings = ""
   if @radio_problem is some(problem) { warnings += "WARNING: can't reach the radio: {problem}\n" }
+  if @disk_problem is some(problem) { warnings += "WARNING: can't save history: {problem}\n" }
   warnings + display.live_screen(@tuner, @clock.now())
 }
 
@@ -102,9 +129,31 @@ fn keep_showing() {
   }
 }
 
+// A disk that fails doesn't stop the display, which the crew needs more.
+fn keep_saving(edit saved: History) {
+  while tasks.sleep(1s) is :woke {
+    saved.add(Van.take_rows()) catch e {
+      Van.set_disk_problem("{e}")
+      continue
+    }
+
+    Van.set_disk_problem(none)
+  }
+}
+
 // Runs until it's canceled, or the display can't be written.
-pub fn run(list: Readings, car: settings.Peer) {
+pub fn run(list: Readings, car: settings.Peer, edit saved: History) {
   with Van = Station.new(list) {
-    _ = tasks.all(() => keep_showing(), () => keep_connected(car))
+    var display_failure: io.Error? = none
+    _ = tasks.all(
+      () => keep_saving(edit saved),
+      () => keep_showing(),
+      () => keep_connected(car),
+    ) catch e {
+      display_failure = e
+    }
+
+    saved.add(Van.take_rows()) catch e { fail error.other("some history wasn't saved: {e}") }
+    if display_failure is some(e) { fail e }
   }
 }
