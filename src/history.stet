@@ -3,8 +3,11 @@ import cores
 import io
 import tasks
 import time
+import ./gaps { Gaps }
 import ./readings { Readings }
+import ./recovery { Past }
 import ./tuner { Record }
+import ./wire { Source }
 
 // A row ends with a word, so that one which a crash cut short can't pass for a whole one.
 const header = "time,reading,value,boot,number,source\n"
@@ -18,6 +21,14 @@ pub fn row(list: Readings, record: Record, taken_at: Moment) -> Text {
   "{date},{reading.name},{value},{record.boot},{id.number},{record.source.name}\n"
 }
 
+data SavedSample { name: Str, boot: u32, number: u32 }
+
+fn read_row(line: [u8]) -> SavedSample? {
+  [_, name, _, boot, number, source] = (try line.utf8()).split(',').list()[..] else return none
+  _ = try Source.from_name(source)
+  SavedSample { name, boot: try u32.of(try boot.to_int()), number: try u32.of(try number.to_int()) }
+}
+
 pub type History { file: Path, lock: io.Lock, unsaved: Text = "" }
 
 // Fails with `busy` if another tuner has the folder, since each would repeat the other's rows.
@@ -25,6 +36,25 @@ pub fn History.open(folder: Path) -> History {
   io.make_folders(folder)
   lock = io.lock("{folder}/", 0s)
   History { file: "{folder}/samples.csv", lock }
+}
+
+// Finds what earlier runs saved from the last boot that they saw, so that it isn't fetched again.
+// A row that a crash damaged is passed over, which leaves its sample to be fetched.
+pub fn History.read_past(self, list: Readings) -> Past? {
+  input = io.reader(@file) catch io.Error { reason: :missing, .. } { return none }
+  var positions = Map<Text, Size>(), past: Past? = none
+  for i, reading in list { positions[reading.name] = i }
+  input.each_line(line => {
+    saved = read_row(line) else return
+    position = positions.get(saved.name) else return
+    if past?.boot != saved.boot {
+      past = Past { boot: saved.boot, gaps: List.filled(list.size, Gaps.new()) }
+    }
+
+    if edit past is some(it) { _ = it.gaps[position].fill(saved.number) }
+  })
+
+  past
 }
 
 // Rows that can't be written are kept, and go out with the next ones.

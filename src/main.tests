@@ -1,7 +1,7 @@
 // These tests run the real main on simulated machines.
 import server/scenarios {
   CommandResult, HostProcess, checkpoint, heal_network, host, move_clock, partition, read_file,
-  run_command, set_disk_fault, start_command, udp_connect_to, wait, write_bytes,
+  run_command, set_disk_fault, start_command, udp_connect_to, wait, write_bytes, write_file,
 }
 import time
 import ./wire
@@ -165,9 +165,11 @@ fn saved_rows() -> List<List<Text>> {
   saved.lines()[1..].map(line => line.split(',').map(cell => copy cell))
 }
 
-// Each reading's samples are saved once each, from the car's boot for at least this long.
+// No sample is saved twice, and none is missing from the car's last boot for at least this long.
 fn expect_whole_history(seconds: Int) {
-  rows = saved_rows().filter(cells => cells.last() is some("live" | "recovered"))
+  whole = saved_rows().filter(cells => cells.last() is some("live" | "recovered"))
+  expect Set.of(whole.map(cells => (cells[1], cells[3], cells[4]))).size == whole.size
+  rows = whole.filter(cells => cells[3] == whole[whole.size - 1][3])
   for (name, per_second) in [("pack_voltage", 2), ("speed", 2), ("cell_voltages", 1)] {
     numbers = rows.filter(cells => cells[1] == name).filter_map(cells => cells[4].to_int()).sorted()
     expect numbers == List.filled_by(numbers.size, i => i) and numbers.size >= seconds * per_second
@@ -229,5 +231,56 @@ test "two tuners can't share a history" {
     wait(1s)
     expect run_command(run_arguments)
       == CommandResult { exit_code: 2, stderr: "tuner: another tuner is using that history\n" }
+  })
+}
+
+test "a tuner that's restarted fetches only what its history lacks" {
+  with_tool(() => {
+    _ = start_car("1000:999s")
+    first = start_command(run_arguments)
+    wait(15s)
+    first.signal(:kill)
+    wait(10s)
+
+    // The last row is torn inside its number.
+    saved = read_file("log/samples.csv") else panic("there's no history")
+    torn = saved.cut_last(',').0
+    write_file("log/samples.csv", torn[..torn.size - 1])
+
+    _ = start_command(run_arguments)
+    wait(20s)
+    expect_whole_history(43)
+  })
+}
+
+test "a history from an earlier boot hides nothing of this one" {
+  with_tool(() => {
+    car = start_car("1000:999s")
+    first = start_command(run_arguments)
+    wait(15s)
+    for process in [first, car] { process.signal(:kill) }
+    wait(1s)
+    _ = start_car("1000:999s")
+    _ = start_command(run_arguments)
+    wait(15s)
+    expect saved_rows().count(cells => cells[1] == "speed" and cells[4] == "3") == 2
+  })
+}
+
+test "whatever fails, a later run completes the history" {
+  with_tool(() => {
+    car = start_car("1000:999s")
+    simulate(() => {
+      tuner = start_command(run_arguments)
+      wait(4s)
+      tuner.signal(:term)
+      _ = tuner.wait_for_exit(1m)
+    })
+
+    // The simulation may have killed the car too.
+    if car.exit_code() is not none { _ = start_car("1000:999s") }
+    _ = start_command(run_arguments)
+    wait(30s)
+    expect_whole_history(25)
   })
 }

@@ -15,12 +15,21 @@ const max_wanted = 1000
 
 pub data Tally { gaps: Size, missing: Int, lost: Int }
 
+// What an earlier run of the tuner still lacked from one boot of the car, for each reading.
+pub data Past { boot: u32, gaps: List<Gaps> }
+
 type Track { gaps: Gaps = Gaps.new(), lost: Int = 0 }
 
 pub type Recovery { list: Readings, tracks: List<Track>, in_flight: Deque<Set<SampleId>> = Deque() }
 
 pub fn Recovery.new(list: Readings) -> Recovery {
   Recovery { list, tracks: List.filled(list.size, Track {}) }
+}
+
+pub fn Recovery.resume(edit self, past: Past) {
+  require past.gaps.size == @tracks.size
+
+  @tracks = past.gaps.map(lacked => Track { gaps: lacked })
 }
 
 fn taken_before(reading: Reading, uptime: Uptime) -> Number { uptime.ceil_div(reading.fresh_ms) }

@@ -6,7 +6,7 @@ import ./link { Boot, Link }
 import ./meter { Measurement, Meter }
 import ./plan { Plan }
 import ./readings { Readings }
-import ./recovery { Recovery, Tally }
+import ./recovery { Past, Recovery, Tally }
 import ./wire { Frame, Request, Sample, SampleId, Source, Uptime }
 
 pub const request_interval = 1s
@@ -33,6 +33,7 @@ pub type Tuner {
   pub readonly plan: Plan,
   pub readonly board: Board,
   recovery: Recovery,
+  past: Past?,  // This waits here until the car says which boot it's on.
   pub readonly events: Deque<Event> = Deque(),
 }
   claim plan.is_within(@list, @plan, @budget.current)
@@ -40,7 +41,7 @@ pub type Tuner {
   claim plan.puts_history_last(@list, @plan)
   claim every method { board.never_goes_back(old @board, @board) }
 
-pub fn Tuner.new(list: Readings, run: u32, now: MonotonicTime) -> Tuner {
+pub fn Tuner.new(list: Readings, run: u32, now: MonotonicTime, take past: Past? = none) -> Tuner {
   first_budget = Budget.new(plan.budget_for(list, plan.min_rates(list)))
   Tuner {
     list,
@@ -49,6 +50,7 @@ pub fn Tuner.new(list: Readings, run: u32, now: MonotonicTime) -> Tuner {
     plan: plan.choose(list, first_budget.current),
     board: Board.new(list.size),
     recovery: Recovery.new(list),
+    past,
   }
 }
 
@@ -126,7 +128,10 @@ pub fn Tuner.hear(edit self, datagram: [u8], now: MonotonicTime) -> List<Record>
   match verdict {
     :ignored => return []
     :same_boot => if not was_up { @reconnect(:reconnected, now) }
-    :new_boot(none) => @reconnect(:connected, now)
+    :new_boot(none) => {
+      if @past.take() is some(past) and past.boot == boot.id { @recovery.resume(past) }
+      @reconnect(:connected, now)
+    }
     :new_boot(some(previous)) => {
       @recovery.start_over(previous.uptime_at(boot.began))
       @reconnect(:rebooted, now)

@@ -8,6 +8,7 @@ import tasks
 import ./display
 import ./history { History }
 import ./readings { Readings }
+import ./recovery { Past }
 import ./tuner { Tuner }
 import ./wire
 
@@ -45,9 +46,9 @@ fn WakingClock.now(edit self) -> MonotonicTime {
   tick + @slept
 }
 
-fn Station.new(list: Readings) -> Station {
+fn Station.new(list: Readings, take past: Past?) -> Station {
   var clock = WakingClock { last_tick: Clock.monotonic(), last_date: Clock.now() }
-  Station { tuner: Tuner.new(list, u32(Random.below(1 << 32)), clock.now()), clock }
+  Station { tuner: Tuner.new(list, u32(Random.below(1 << 32)), clock.now(), past), clock }
 }
 
 fn Station.next_request(edit self) -> List<u8> { @tuner.next_request(@clock.now()).encode() }
@@ -143,7 +144,7 @@ fn keep_saving(edit saved: History) {
 
 // Runs until it's canceled, or the display can't be written.
 pub fn run(list: Readings, car: settings.Peer, edit saved: History) {
-  with Van = Station.new(list) {
+  with Van = Station.new(list, saved.read_past(list)) {
     var display_failure: io.Error? = none
     _ = tasks.all(
       () => keep_saving(edit saved),
