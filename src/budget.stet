@@ -12,16 +12,20 @@ const least = 8
 const max_delay = 200ms
 const long_delay = 1s
 
-// A queue this long is the first sign that the link is nearly full.
+// Either of these is a first sign that the link is nearly full.
 const slight_delay = 50ms
+const slight_loss = 25
 
-// Hills garble some packets at any rate, so lighter loss only counts when there's a queue too.
-const heavy_loss = 25
+// Hills garble some packets at any rate, so lighter loss only cuts the budget if there's a queue.
+const heavy_loss = 35
 const overflow_loss = 5
 
 // Each good second climbs faster than the last, by `growth_step` percent.
 const growth_step = 2
 const max_growth = 50
+
+// Near what the link last carried when it was full, the climb is no faster than this.
+const careful_growth = 6
 
 pub type Budget {
   pub readonly current: BytesPerSecond,
@@ -29,6 +33,7 @@ pub type Budget {
   growth: Percent = max_growth,
   usual_loss: Percent = 0,
   last_delay: Duration = 0s,
+  last_capacity: Size = 0,
   delay_at_cut: Duration? = none,  // This is kept until the queue has drained.
   before_dropout: BytesPerSecond? = none,
 }
@@ -51,17 +56,19 @@ fn Budget.handle_queue(edit self, measured: Measurement, last_delay: Duration) {
     // One second's count is rough on a narrow link, so the safety minimums only give way in steps.
     lowest = if @current > @safety { @safety } else { @current * 4 / 5 }
     @cut_to(max(measured.through * 4 / 5, lowest))
-    @delay_at_cut = measured.delay
+    (@delay_at_cut, @last_capacity) = (measured.delay, measured.through)
   } else if measured.delay > long_delay and measured.delay > last_delay - max_delay {
     // On a narrow link most bytes are the frames' own, so the first cut may barely drain it.
     @cut_to(max(@current * 4 / 5, @safety))
   }
 }
 
-fn Budget.grow_toward(edit self, ceiling: Int) {
-  @growth = min(@growth + growth_step, max_growth)
-  grown = @current + @current * @growth / 100 + 1
-  @current = max(@current, min(grown, min(ceiling, plan.max_budget)))
+// Climbs to the target, or sinks slowly if it's above it.
+fn Budget.approach(edit self, target: Int) {
+  is_near_capacity = @last_capacity * 3 / 4 <= @current <= @last_capacity * 5 / 4
+  @growth = min(@growth + growth_step, if is_near_capacity { careful_growth } else { max_growth })
+  highest = min(@current + @current * @growth / 100 + 1, plan.max_budget)
+  @current = max(target, least).clamp(@current - @current / 20, highest)
 }
 
 // `live` is what the live readings were being asked to use.
@@ -71,15 +78,15 @@ pub fn Budget.adjust(edit self, measured: Measurement, live: BytesPerSecond) {
   if measured.delay > max_delay { return @handle_queue(measured, last_delay) }
 
   @delay_at_cut = none
-  if measured.delay > slight_delay { @growth /= 2 }
-  if min(measured.loss, @usual_loss) <= heavy_loss {
-    // Capacity that has never been used hasn't been measured.
-    @grow_toward(2 * max(measured.through, live) + least)
-  } else if @current > @safety {
+  if measured.delay > slight_delay or measured.loss > slight_loss { @growth /= 2 }
+  if measured.loss <= heavy_loss {
+    // Capacity that isn't being used isn't being measured, and may be gone.
+    @approach(max(measured.through, live) * 3 / 2 + least)
+  } else if @current <= @safety {
     // With no queue this may be noise, which sending fewer safety readings wouldn't cure.
+    @approach(@safety)
+  } else if @usual_loss > heavy_loss {
     @cut_to(max(measured.through, @safety))
-  } else {
-    @grow_toward(@safety)
   }
 }
 

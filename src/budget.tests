@@ -11,16 +11,26 @@ fn Budget.follow(edit self, measurements: [(Size, Percent, Duration)]) -> List<I
   seen
 }
 
-test "a clear link is probed faster and faster, up to twice what's in use" {
+test "a clear link is probed faster and faster, up to half again of what's in use" {
   var budget = budget_at(1000)
   expect budget.follow([(1000, 0, 0s), (1021, 0, 0s), (1062, 0, 0s)]) == [1021, 1062, 1126]
-  expect budget.follow(List.filled(20, (700, 0, 0s))).last() == 1408
-  expect budget.follow([(0, 0, 0s)]) == [1408]
+  expect budget.follow(List.filled(20, (800, 0, 0s))).last() == 1208
 }
 
-test "the first sign of a queue slows the climb" {
+test "a budget that isn't being used sinks" {
+  var budget = budget_at(1000)
+  expect budget.follow([(100, 0, 0s), (100, 0, 0s)]) == [950, 903]
+  expect budget.follow(List.filled(60, (100, 0, 0s))).last() == 158
+}
+
+test "the climb is careful near what the link last carried" {
+  var budget = Budget { ..budget_at(1000), growth: 20, last_capacity: 1000 }
+  expect budget.follow([(1000, 0, 0s)]) == [1061]
+}
+
+test "the first sign of a queue or of loss slows the climb" {
   var budget = Budget { ..budget_at(1000), growth: 20 }
-  expect budget.follow([(1000, 0, 100ms)]) == [1121]
+  expect budget.follow([(1000, 0, 100ms), (1000, 30, 0s), (1000, 40, 0s)]) == [1121, 1211, 1211]
 }
 
 test "a queue cuts the budget below what got through, and again only if it gets worse" {
@@ -35,9 +45,9 @@ test "a long queue that's slow to drain cuts the budget further, as far as the s
     == [80, 80, 64, 51, 50]
 }
 
-test "a moment of loss changes nothing, and lasting loss cuts the budget to what got through" {
+test "a moment of loss holds the budget, and lasting loss cuts the budget to what got through" {
   var budget = budget_at(1000)
-  expect budget.follow([(400, 60, 0s), (400, 60, 0s)]) == [1000, 400]
+  expect budget.follow([(300, 70, 0s), (300, 70, 0s), (300, 70, 0s)]) == [1000, 1000, 300]
 }
 
 test "noise never takes the safety minimums away, but a queue can" {

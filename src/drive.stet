@@ -115,19 +115,27 @@ pub fn Drive.hear(edit self, datagram: [u8], now: Duration) -> Bool {
   true
 }
 
-// Returns the datagrams that have reached the van since the last call.
-pub fn Drive.advance(edit self, now: Duration) -> List<List<u8>> {
-  @follow_route(now)
-  for frame in @car.advance(Uptime((now - @booted_at).ms())) { @transmit(frame) }
-  @airtime += @capacity * (now - @now).ms()
-  @now = now
-
-  var arrived = List<List<u8>>()
+fn Drive.use_airtime(edit self, edit arrived: List<List<u8>>) {
   while @queue.first() is some(next) and next.size * 1000 <= @airtime {
     packet = @queue.pop_front() else panic("the queue has a first packet")
     @airtime -= packet.size * 1000
     @queued_bytes -= packet.size
     if not @is_garbled() { arrived.push(packet) }
+  }
+}
+
+// Returns the datagrams that have reached the van since the last call.
+pub fn Drive.advance(edit self, now: Duration) -> List<List<u8>> {
+  @follow_route(now)
+  @airtime += @capacity * (now - @now).ms()
+  @now = now
+
+  // The radio sends while the car is handing it frames, so a fast one isn't limited by its queue.
+  var arrived = List<List<u8>>()
+  @use_airtime(edit arrived)
+  for frame in @car.advance(Uptime((now - @booted_at).ms())) {
+    @transmit(frame)
+    @use_airtime(edit arrived)
   }
 
   // Behind a hill the radio still transmits, but nobody hears it. Idle airtime can't be saved up.

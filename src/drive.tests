@@ -34,6 +34,21 @@ test "what gets through follows the route, which repeats" {
   expect 1400 < totals[4..8].sum() <= 1600 and boots == 1
 }
 
+test "a fast radio carries more in a tick than its queue holds" {
+  conditions = Conditions { route: Route { legs: [:stretch(1_000_000, 9)] } }
+  many = Readings(List.filled(50, list[0]))
+  var drive = Drive.new(many, conditions, 1)
+  request = wire.Request {
+    ticket: wire.Ticket { run: 1, number: 0 },
+    list_id: wire.list_id(many),
+    plan: plan.choose(many, 50_000),
+    wanted: [],
+  }
+
+  expect drive.hear(request.encode(), 0s)
+  expect drive.advance(100ms).sum(packet => packet.size) > 10_000
+}
+
 test "each reboot has a new number" { expect flood("5000:2s,reboot", 6).1 == 3 }
 
 test "a route reads back, and a bad one is refused" {
