@@ -1,0 +1,25 @@
+#!/bin/sh
+# Runs each command of $PROGRAM on the longest list, with the largest and fastest readings.
+set -eu
+
+echo name,unit,bytes,count,decimals,importance,fresh_ms,safety_min_hz > readings.csv
+echo r0,V,4,50,9,100,10,100 >> readings.csv
+for i in $(seq 255); do echo "r$i,V,4,50,9,1,10,"; done >> readings.csv
+
+# Each reading takes 20,500 B/s at its full rate.
+"$PROGRAM" plan 1000000000 --readings readings.csv | grep -q '(history) *994752000.0'
+test "$("$PROGRAM" plan 20500 --readings readings.csv | grep -c ' off ')" = 255
+
+timeout 100 "$PROGRAM" car --readings readings.csv --listen "127.0.0.1:$PORT" --route 1000000:999s &
+car=$!
+"$PROGRAM" run --readings readings.csv --car "127.0.0.1:$PORT" --history log > screens &
+tuner=$!
+trap 'kill $car $tuner 2> /dev/null || true' EXIT
+
+for _ in $(seq 60); do
+  sleep 1
+  if grep -qs ',r255,' log/samples.csv; then exit 0; fi
+done
+
+echo "the last reading never arrived"
+exit 1
