@@ -1,13 +1,16 @@
 # Notes
 
 ## Open questions
-- **What does the real car speak?** SPEC.md names no radio or protocol. The tuner will use a
-  protocol of its own over UDP, and come with a simulated car that speaks it.
+- **What does the real car speak?** SPEC.md names no radio or protocol. The tuner uses its own,
+  in PROTOCOL.md, and comes with a simulated car that speaks it. It has no authentication, so anyone
+  who can send on the link can pose as either end.
 - **What if the budget can't cover the battery safety minimums?** Two rules then disagree. The
   budget wins, because asking for more only queues stale values in the radio. Safety readings share
-  all of it, and nothing else is sent.
+  all of it, in proportion to their minimums. Nothing else is asked for, and the screen warns.
 - **Does the car's log survive a reboot?** It's taken not to, like the rates. What hadn't been
-  fetched by then is shown as lost.
+  fetched by then is shown as lost, along with the time that the car was off.
+- **What counts as history?** One sample of each reading per freshness target, from the car's boot.
+  So samples that a lowered rate skipped are gaps too, as are those from before the tuner started.
 
 ## What must always hold
 1. The tuner never asks for more bytes per second than the current budget, history included.
@@ -18,3 +21,28 @@
    supply it.
 6. A value never looks fresher than it is.
 7. After a dropout or a reboot, the readings come back without anyone touching the tuner.
+
+## Other rules
+- The budget counts samples' bytes from the car, with their labels. The frames' own fields and the
+  van's requests are outside it, and just lower what's measured. On a link of under about 100 B/s
+  they leave too little to keep the safety readings fresh.
+- The budget starts at the cost of the safety minimums, and is never below 8 B/s. It's an estimate,
+  which overshoots the link for a few seconds whenever it probes for more.
+- A queue of over 200 ms cuts the budget. So does lasting loss of over 35% with no queue, but never
+  below the safety minimums. Lighter loss with no queue is taken for noise.
+- A new budget reaches the car with the next request, within a second.
+- Three seconds of silence is a dropout, during which only the safety minimums are asked for. The
+  budget then resumes at half of what it was, or in full if the car rebooted.
+- History is fetched for safety readings first, then by importance, and newest first, at up to 1,000
+  samples a second.
+- A recovered sample is shown if it's newer than the value on the display.
+- A value gets its `!` a second after it passes its target. Ages are rounded up, and count time that
+  the laptop was asleep.
+- LOST counts the boots that this run of the tuner has seen.
+- If the car's list of readings differs, the screen says so and none of its samples are used.
+- samples.csv is in order of arrival, and is written every second. Its times are UTC, by the van's
+  clock. A row that a crash damaged stays there, and its sample is fetched again.
+- If the disk fails, the screen warns, and rows wait in memory. If some are still unsaved at the
+  end, the tuner exits with 1.
+- If the output isn't a terminal, a new screen is printed every second.
+- A bad option, a bad list or a history folder that another tuner is using exits with 2.
