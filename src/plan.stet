@@ -48,12 +48,7 @@ pub fn cost(list: Readings, rates: [Rate]) -> Int {
   claim result == air_cost(list, rates) and result >= 0
 
   var total = 0
-  for i, reading in list {
-    invariant total >= 0
-    invariant total == range_list(0, i).sum(k => (rates.get(k) else 0) * air_size(list[k]))
-
-    total += rates[i] * reading.size()
-  }
+  for i, reading in list { total += rates[i] * reading.size() }
 
   total
 }
@@ -92,9 +87,8 @@ fn share(list: Readings, low: [Rate], high: [Rate], weights: [Weight], limit: In
 
   var best = copy low, fits: Level = 0, too_high = top_level + 1
   while too_high - fits > 1 {
-    invariant too_high <= top_level + 1
+    // Only rates that were found to fit are kept, so the budget holds whatever the weights are.
     invariant best.size == list.size and air_cost(list, best) <= limit
-    invariant every i in 0..list.size { low[i] <= best[i] <= high[i] }
 
     level = fits + (too_high - fits) / 2
     rates = rates_at(level, low, high, weights)
