@@ -60,9 +60,20 @@ pub fn budget_for(list: Readings, rates: [Rate]) -> BytesPerSecond {
   cost(list, rates).ceil_div(1000)
 }
 
-pub fn min_rates(list: Readings) -> List<Rate> { list.map(reading => reading.min_rate) }
+pub fn min_rates(list: Readings) -> List<Rate> {
+  claim result.size == list.size and every i in 0..list.size { result[i] == list[i].min_rate }
 
-pub fn full_rates(list: Readings) -> List<Rate> { list.map(reading => reading.full_rate()) }
+  list.map(reading => reading.min_rate)
+}
+
+pub fn full_rates(list: Readings) -> List<Rate> {
+  // Each is the slowest rate that sends a sample in every target's time.
+  claim result.size == list.size and every i in 0..list.size {
+    (result[i] - 1) * list[i].fresh_ms < 1_000_000 <= result[i] * list[i].fresh_ms
+  }
+
+  list.map(reading => reading.full_rate())
+}
 
 // Rates in proportion to sqrt(importance / (size * target)) make the sum of importance * age /
 // target as small as the budget allows.
