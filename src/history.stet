@@ -29,7 +29,8 @@ fn read_row(line: [u8]) -> SavedSample? {
   SavedSample { name, boot: try u32.of(try boot.to_int()), number: try u32.of(try number.to_int()) }
 }
 
-pub type History { file: Path, lock: io.Lock, unsaved: Text = "" }
+// `saved_size` is the file's size before the first try at writing the unsaved rows.
+pub type History { file: Path, lock: io.Lock, unsaved: Text = "", saved_size: Size? = none }
 
 // Fails with `busy` if another tuner has the folder, since each would repeat the other's rows.
 pub fn History.open(folder: Path) -> History {
@@ -57,16 +58,30 @@ pub fn History.read_past(self, list: Readings) -> Past? {
   past
 }
 
+// A slow disk mustn't hold up the radio, and a write that was abandoned might be done twice.
+fn on_disk<R: Owned>(work: concurrent fn() -> R fails io.Error) -> R {
+  tasks.uncanceled(forever, () => cores.without_blocking(work))
+}
+
+// A write that fails is normally undone, but a failing disk can refuse that too. A file that has
+// grown by more than we could have written isn't ours to cut.
+fn remove_failed_write(file: Path, saved_size: Size, rows: Str) {
+  var log = io.open_appender(file, none)
+  if 0 < log.size - saved_size <= header.size + rows.size { log.cut_to(saved_size) }
+}
+
 // Rows that can't be written are kept, and go out with the next ones.
 pub fn History.add(edit self, rows: Str) {
   @unsaved.add(rows)
   if @unsaved.is_empty() { return }
 
-  // A slow disk mustn't hold up the radio, and a write that was abandoned might be done twice.
   (file, unsaved) = (@file, @unsaved)
-  tasks.uncanceled(
-    forever,
-    () => cores.without_blocking(() => io.append_lines(file, unsaved, header)),
-  )
-  @unsaved = ""
+  if @saved_size is some(size) {
+    on_disk(() => remove_failed_write(file, size, unsaved))
+  } else {
+    @saved_size = on_disk(() => io.stat(file)?.size else 0)
+  }
+
+  on_disk(() => io.append_lines(file, unsaved, header))
+  (@unsaved, @saved_size) = ("", none)
 }

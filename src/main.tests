@@ -284,3 +284,20 @@ test "whatever fails, a later run completes the history" {
     expect_whole_history(25)
   })
 }
+
+test "a failed write that the disk won't undo isn't saved twice" {
+  with_tool(() => {
+    _ = start_car("1000:999s")
+    faults = "error(Disk.sync_yielding, 3, failed(other)), error(Disk.truncate_and_reopen, 1, failed(other))"
+    simulate(replay: faults, () => {
+      tuner = start_command(run_arguments)
+      wait(4s)
+      tuner.signal(:term)
+      _ = tuner.wait_for_exit(1m)
+    })
+
+    _ = start_command(run_arguments)
+    wait(30s)
+    expect_whole_history(25)
+  })
+}
