@@ -24,6 +24,7 @@ pub fn row(list: Readings, record: Record, taken_at: Moment) -> Text {
 data SavedSample { name: Str, boot: u32, number: u32 }
 
 fn read_row(line: [u8]) -> SavedSample? {
+  if line.has(0) { return none }  // A power cut can leave zeros in place of part of a row.
   [_, name, _, boot, number, source] = (try line.utf8()).split(',').list()[..] else return none
   _ = try Source.from_name(source)
   SavedSample { name, boot: try u32.of(try boot.to_int()), number: try u32.of(try number.to_int()) }
@@ -63,6 +64,14 @@ fn on_disk<R: Owned>(work: concurrent fn() -> R fails io.Error) -> R {
   tasks.uncanceled(forever, () => cores.without_blocking(work))
 }
 
+// Returns the file's size. A new file gets its header in a save of its own, since a power cut can
+// spoil an append.
+fn prepare(file: Path) -> Size {
+  if io.stat(file) is some(found) { return found.size }
+  io.save(file, header)
+  header.size
+}
+
 // A write that fails is normally undone, but a failing disk can refuse that too. A file that has
 // grown by more than we could have written isn't ours to cut.
 fn remove_failed_write(file: Path, saved_size: Size, rows: Str) {
@@ -79,7 +88,7 @@ pub fn History.add(edit self, rows: Str) {
   if @saved_size is some(size) {
     on_disk(() => remove_failed_write(file, size, unsaved))
   } else {
-    @saved_size = on_disk(() => io.stat(file)?.size else 0)
+    @saved_size = on_disk(() => prepare(file))
   }
 
   on_disk(() => io.append_lines(file, unsaved, header))

@@ -165,9 +165,14 @@ fn saved_rows() -> List<List<Text>> {
   saved.lines()[1..].map(line => line.split(',').map(cell => copy cell))
 }
 
+// A crash may have cut a row short, or left zeros in it.
+fn is_whole(cells: [Text]) -> Bool {
+  cells.last() is some("live" | "recovered") and not cells.any(cell => cell.contains("\0"))
+}
+
 // No sample is saved twice, and none is missing from the car's last boot for at least this long.
 fn expect_whole_history(seconds: Int) {
-  whole = saved_rows().filter(cells => cells.last() is some("live" | "recovered"))
+  whole = saved_rows().filter(cells => is_whole(cells))
   expect Set.of(whole.map(cells => (cells[1], cells[3], cells[4]))).size == whole.size
   rows = whole.filter(cells => cells[3] == whole[whole.size - 1][3])
   for (name, per_second) in [("pack_voltage", 2), ("speed", 2), ("cell_voltages", 1)] {
@@ -288,7 +293,7 @@ test "whatever fails, a later run completes the history" {
 test "a failed write that the disk won't undo isn't saved twice" {
   with_tool(() => {
     _ = start_car("1000:999s")
-    faults = "error(Disk.sync_yielding, 3, failed(other)), error(Disk.truncate_and_reopen, 1, failed(other))"
+    faults = "error(Disk.sync_yielding, 4, failed(other)), error(Disk.truncate_and_reopen, 1, failed(other))"
     simulate(replay: faults, () => {
       tuner = start_command(run_arguments)
       wait(4s)
@@ -299,5 +304,20 @@ test "a failed write that the disk won't undo isn't saved twice" {
     _ = start_command(run_arguments)
     wait(30s)
     expect_whole_history(25)
+  })
+}
+
+test "a row that a power cut left zeros in is fetched again" {
+  with_tool(() => {
+    _ = start_car("1000:999s")
+    first = start_command(run_arguments)
+    wait(15s)
+    first.signal(:kill)
+    wait(1s)
+    saved = read_file("log/samples.csv") else panic("there's no history")
+    write_file("log/samples.csv", saved.replace(":00:05", "\0\0\0\0\0\0"))
+    _ = start_command(run_arguments)
+    wait(20s)
+    expect_whole_history(30)
   })
 }
