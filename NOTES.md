@@ -11,6 +11,8 @@
   fetched by then is shown as lost, along with the time that the car was off.
 - **What counts as history?** One sample of each reading per freshness target, from the car's boot.
   So samples that a lowered rate skipped are gaps too, as are those from before the tuner started.
+- **How good is the car's clock?** It's taken to run within 0.1% of the van's, as a crystal easily
+  does. Ages allow for that much drift, and a worse clock can make a value look a little fresher.
 
 ## What must always hold
 1. The tuner never asks for more bytes per second than the current budget, history included.

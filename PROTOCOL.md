@@ -4,7 +4,8 @@ before, and one that's damaged is ignored. `u8` and `u32` are big-endian, and `v
 LEB128 number. Both ends number the readings by their order in the list, from 0.
 
 The car takes sample *n* of a reading *n* × `fresh_ms` after it boots, and logs it. A sample's value
-is `count` signed big-endian numbers of `bytes` bytes each.
+is `count` signed big-endian numbers of `bytes` bytes each. The car's clock has to run within 0.1%
+of the van's.
 
 ## From the van
 A request goes out every second. It says everything, so none has to be repeated or acknowledged.

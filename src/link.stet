@@ -1,4 +1,5 @@
 // Knows whether the car is in contact, which boot it's on, and how its clock lines up with ours.
+import ./sync { Sync }
 import ./wire { Frame, Status, Ticket, Uptime }
 
 // The car answers a request every second, so this much silence is a dropout.
@@ -13,8 +14,8 @@ const max_drift = 1s
 pub type State = searching | up | down | wrong_list
 
 // `id` is the car's own name for a boot, and `order` counts the boots that we've seen. `began` is
-// by our clock, and errs on the early side, so that ages err on the old side.
-pub data Boot { id: u32, order: Size, began: MonotonicTime, uptime: Uptime }
+// by our clock, and takes the car's to run at the same speed. `sync` is from the latest answer.
+pub data Boot { id: u32, order: Size, began: MonotonicTime, uptime: Uptime, sync: Sync }
 
 // What the car's clock would say at that time, if the boot lasted until then.
 pub fn Boot.uptime_at(self, time: MonotonicTime) -> Uptime {
@@ -75,15 +76,17 @@ fn Link.hear_answer(edit self, frame: Frame, status: Status, sent_at: MonotonicT
 
   // The car read its clock after the request left, so it can't have booted earlier than this.
   began = sent_at - Duration.from_ms(frame.uptime)
+  synced = Sync { asked_at: sent_at, uptime: frame.uptime }
   if edit @boot is some(boot) and boot.id == frame.boot {
-    (boot.began, boot.uptime) = (began, max(boot.uptime, frame.uptime))
+    (boot.began, boot.uptime, boot.sync) = (began, max(boot.uptime, frame.uptime), synced)
     return :same_boot
   }
 
   // Answers to the other tickets may be from an earlier boot, and would look like another reboot.
   @awaited = Deque()
   order = (@boot?.order else 0) + 1
-  :new_boot(replace(edit @boot, Boot { id: frame.boot, order, began, uptime: frame.uptime }))
+  next = Boot { id: frame.boot, order, began, uptime: frame.uptime, sync: synced }
+  :new_boot(replace(edit @boot, next))
 }
 
 fn Link.hear_other(edit self, frame: Frame, now: MonotonicTime) -> Verdict {

@@ -109,8 +109,19 @@ fn Tuner.accept(edit self, boot: Boot, source: Source, samples: [Sample]) -> Lis
   var records = List<Record>()
   for sample in samples {
     SampleId { reading, number } = sample.id
-    taken_at = boot.began + Duration.from_ms(Int(number) * @list[reading].fresh_ms)
-    @board.offer(reading, Value { boot: boot.order, number, bytes: sample.value, taken_at })
+    uptime = Uptime(Int(number) * @list[reading].fresh_ms)
+    taken_at = boot.began + Duration.from_ms(uptime)
+
+    // The history gets the likeliest time, and the display the earliest, so that ages err on the
+    // old side.
+    earliest = min(taken_at, boot.sync.earliest(uptime))
+    @board.offer(reading, Value {
+      boot: boot.order,
+      number,
+      bytes: sample.value,
+      taken_at: earliest,
+    })
+
     if @recovery.receive(sample.id) {
       records.push(Record { boot: boot.id, sample, source, taken_at })
     }

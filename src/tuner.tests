@@ -10,10 +10,14 @@ fn demo_list() -> Readings {
   readings.parse(demo_text) catch e { panic("{e.message}") }
 }
 
+// How many microseconds too long each of the car's seconds is. PROTOCOL.md sets the limits.
+type Drift = Int where -1000 <= it <= 1000
+
 type Chase {
   tuner: Tuner,
   drive: Drive,
   start: MonotonicTime,
+  drift: Drift,
   elapsed: Duration = 0s,
   records: List<Record> = [],
 }
@@ -23,22 +27,34 @@ fn Chase.new(
   noise: drive.Percent = 0,
   log_length: Duration = 1h,
   seed: u64 = 1,
+  drift: Drift = 0,
 ) -> Chase {
   (list, start) = (demo_list(), Clock.monotonic())
   conditions = Conditions { route: Route.read(route) else panic("a bad route"), noise, log_length }
-  Chase { tuner: Tuner.new(list, 1, start), drive: Drive.new(list, conditions, seed), start }
+  Chase { tuner: Tuner.new(list, 1, start), drive: Drive.new(list, conditions, seed), start, drift }
 }
 
 fn Chase.now(self) -> MonotonicTime { @start + @elapsed }
 
+// The drive runs on the car's clock.
+fn Chase.drive_time(self) -> Duration { @elapsed * 1_000_000 / (1_000_000 + @drift) }
+
+fn Chase.van_time(self, drive_time: Duration) -> MonotonicTime {
+  @start + drive_time * (1_000_000 + @drift) / 1_000_000
+}
+
+fn Chase.listen(edit self) {
+  @elapsed += car.tick
+  for datagram in @drive.advance(@drive_time()) { @records.append(@tuner.hear(datagram, @now())) }
+}
+
 fn Chase.step(edit self) {
   if @elapsed.ms() % request_interval.ms() == 0 {
     request = @tuner.next_request(@now())
-    _ = @drive.hear(request.encode(), @elapsed)
+    _ = @drive.hear(request.encode(), @drive_time())
   }
 
-  @elapsed += car.tick
-  for datagram in @drive.advance(@elapsed) { @records.append(@tuner.hear(datagram, @now())) }
+  @listen()
 }
 
 fn Chase.run_to(edit self, end: Duration) {
@@ -101,6 +117,31 @@ test "values age through a dropout, and come back after it" {
   expect chase.tuner.link.state is :down and chase.age(0) >= 29s
   chase.run_to(52s)
   expect chase.age(0) < 1s and chase.changes() == [:connected, :dropped_out, :reconnected]
+}
+
+// No age is less than the true one, or more than `slack` above it.
+fn Chase.check_ages(self, slack: Duration) {
+  for i, shown in @tuner.board.values {
+    value = shown else continue
+    truly_taken = @van_time(1ms * value.number * @tuner.list[i].fresh_ms)
+    expect truly_taken - slack <= value.taken_at <= truly_taken
+  }
+}
+
+test "a car whose clock drifts doesn't make values look fresher, even if it stops answering" {
+  var chase = Chase.new("3000:999s", drift: each(-1000, -30, 0, 30, 1000))
+  while chase.elapsed < 60s {
+    chase.step()
+    chase.check_ages(25ms)
+  }
+
+  // The car hears no more requests, and goes on sending the safety readings.
+  while chase.elapsed < 160s {
+    chase.listen()
+    chase.check_ages(210ms)
+  }
+
+  expect chase.age(0) < 1.5s
 }
 
 test "a rebooted car gets its rates back" {
@@ -196,8 +237,12 @@ fn check_request(datagram: [u8], list: Readings, budget: Int) {
   expect request.wanted.is_empty() or request.plan.history > 0
 }
 
-test "the rules hold on a network that loses, repeats and reorders, through reboots" (seed: u64) {
-  var chase = Chase.new("3000:14s,reboot,150:6s,0:4s,3000:8s,reboot,3000:2s,reboot", seed: seed)
+test "the rules hold on a network that loses, repeats and reorders, through reboots" (
+  seed: u64,
+  drift: Drift,
+) {
+  route = "3000:14s,reboot,150:6s,0:4s,3000:8s,reboot,3000:2s,reboot"
+  var chase = Chase.new(route, seed: seed, drift: drift)
   var network = Mischief { rng: random.new(seed) }, seen = Set<(u32, SampleId)>()
   var boot_times = Map<u32, Duration>(), boot_ids = Map<Int, u32>()
   var newest = List.filled(chase.tuner.list.size, -1s)
@@ -211,11 +256,14 @@ test "the rules hold on a network that loses, repeats and reorders, through rebo
       network.send(datagram, true, elapsed)
     }
 
-    for datagram in chase.drive.advance(elapsed) { network.send(datagram, false, elapsed) }
+    for datagram in chase.drive.advance(chase.drive_time()) {
+      network.send(datagram, false, elapsed)
+    }
+
     boot_times[chase.drive.car.boot] = chase.drive.booted_at
     for flight in network.arrivals(elapsed) {
       if flight.to_car {
-        _ = chase.drive.hear(flight.datagram, elapsed)
+        _ = chase.drive.hear(flight.datagram, chase.drive_time())
         continue
       }
 
@@ -230,7 +278,7 @@ test "the rules hold on a network that loses, repeats and reorders, through rebo
     for i, shown in chase.tuner.board.values {
       value = shown else continue
       truly_taken = boot_times[boot_ids[value.boot]] + 1ms * value.number * list[i].fresh_ms
-      expect truly_taken >= newest[i] and value.taken_at <= chase.start + truly_taken
+      expect truly_taken >= newest[i] and value.taken_at <= chase.van_time(truly_taken)
       newest[i] = truly_taken
     }
   }

@@ -1,0 +1,47 @@
+// What one answer from the car tells us about its clock, which may run fast or slow.
+import ./wire { Uptime }
+
+// PROTOCOL.md lets the car's clock gain or lose this much in each of its milliseconds.
+const drift_per_ms = 1us
+
+// An uptime is rounded to a millisecond, at each end of the time between two of them.
+const rounding = 2ms
+
+// The car's clock showed `uptime` when it answered a request that had left at `asked_at`.
+pub data Sync { asked_at: MonotonicTime, uptime: Uptime }
+
+// Over one stretch of time, the two clocks agree to within 0.1% and 2 ms.
+pub spec fn keeps_time(car_ms: Int, ours: Duration) -> Bool {
+  leeway = max(car_ms, -car_ms) + 2000
+  car_ms * 1000 - leeway <= ours.micros() <= car_ms * 1000 + leeway
+}
+
+// A clock that keeps time could have shown `uptime` at `time`, if the request took long enough.
+pub spec fn Sync.allows(self, uptime: Int, time: MonotonicTime) -> Bool {
+  any answered_at: MonotonicTime {
+    answered_at >= @asked_at and keeps_time(uptime - @uptime, time - answered_at)
+  }
+}
+
+// The earliest time at which the car's clock can have shown this uptime.
+pub fn Sync.earliest(self, uptime: Uptime) -> MonotonicTime {
+  claim every time: MonotonicTime {
+    if @allows(uptime, time) { result <= time }
+  }
+
+  // It's no earlier than it has to be, short of the ends of our own clock.
+  claim if MonotonicTime.distant_past() < result < MonotonicTime.distant_future() {
+    keeps_time(uptime - @uptime, result - @asked_at)
+  }
+
+  since = uptime - @uptime
+  @asked_at + (1ms * since - drift_per_ms * since.abs() - rounding)
+}
+
+test "the further a sample is from the answer, the more its time is in doubt" {
+  now = Clock.monotonic()
+  sync = Sync { asked_at: now, uptime: 3_600_000 }
+  expect sync.earliest(3_600_000) == now - 2ms
+  expect sync.earliest(3_601_000) == now + 997ms
+  expect sync.earliest(0) == now - 1h - 3602ms
+}
