@@ -40,7 +40,8 @@
 - A recovered sample is shown if it's newer than the value on the display.
 - A value gets its `!` a second after it passes its target. Ages are rounded up, and count time that
   the laptop was asleep.
-- LOST counts the boots that this run of the tuner has seen.
+- LOST counts the boots that this run of the tuner has seen. Each is taken to have lasted until the
+  latest moment at which the next can have begun.
 - If the car's list of readings differs, the screen says so and none of its samples are used.
 - samples.csv is in order of arrival, and is written every second. Its times are UTC, by the van's
   clock. A row that a crash damaged stays there, and its sample is fetched again.

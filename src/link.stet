@@ -17,9 +17,9 @@ pub type State = searching | up | down | wrong_list
 // by our clock, and takes the car's to run at the same speed. `sync` is from the latest answer.
 pub data Boot { id: u32, order: Size, began: MonotonicTime, uptime: Uptime, sync: Sync }
 
-// What the car's clock would say at that time, if the boot lasted until then.
+// The most that the car's clock could say at that time, if the boot lasted until then.
 pub fn Boot.uptime_at(self, time: MonotonicTime) -> Uptime {
-  (time - @began).ms().clamp(@uptime, wire.max_uptime)
+  max(@uptime, @sync.latest_uptime(time))
 }
 
 pub type Verdict = ignored | same_boot | new_boot(previous: Boot?)

@@ -49,11 +49,11 @@ pub fn Recovery.expire(edit self, oldest: Uptime, uptime: Uptime) {
   }
 }
 
-// The car rebooted this long after its last boot, and its log is gone.
+// The car rebooted once its clock had reached `lasted`, and its log is gone.
 pub fn Recovery.start_over(edit self, lasted: Uptime) {
   for i, reading in @list {
     edit track = @tracks[i]
-    track = Track { lost: track.lost + track.gaps.missing(taken_before(reading, lasted)) }
+    track = Track { lost: track.lost + track.gaps.missing(lasted / reading.fresh_ms + 1) }
   }
 
   @in_flight = Deque()

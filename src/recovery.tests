@@ -40,6 +40,7 @@ test "what the car's log drops, or a reboot wipes, turns from missing to lost" {
   expect recovery.tally(0, 11_000) == Tally { gaps: 3, missing: 8, lost: 0 }
   recovery.expire(4000, 11_000)
   expect recovery.tally(0, 11_000) == Tally { gaps: 2, missing: 5, lost: 3 }
-  recovery.start_over(12_000)
-  expect recovery.tally(0, 0) == Tally { gaps: 0, missing: 0, lost: 10 }
+  (lasted, lost) = each((11_999, 10), (12_000, 11))
+  recovery.start_over(lasted)
+  expect recovery.tally(0, 0) == Tally { gaps: 0, missing: 0, lost }
 }

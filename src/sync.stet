@@ -23,6 +23,11 @@ pub spec fn Sync.allows(self, uptime: Int, time: MonotonicTime) -> Bool {
   }
 }
 
+// A clock that keeps time, and was at 0 at `start`, could have shown `uptime` by now.
+pub spec fn could_have_started(start: MonotonicTime, uptime: Int, now: MonotonicTime) -> Bool {
+  any shown_at: MonotonicTime { shown_at <= now and keeps_time(uptime, shown_at - start) }
+}
+
 // The earliest time at which the car's clock can have shown this uptime.
 pub fn Sync.earliest(self, uptime: Uptime) -> MonotonicTime {
   claim every time: MonotonicTime {
@@ -36,6 +41,33 @@ pub fn Sync.earliest(self, uptime: Uptime) -> MonotonicTime {
 
   since = uptime - @uptime
   @asked_at + (1ms * since - drift_per_ms * since.abs() - rounding)
+}
+
+// The most that the car's clock can have shown by this time.
+pub fn Sync.latest_uptime(self, time: MonotonicTime) -> Uptime {
+  claim every uptime: Uptime {
+    every shown_at: MonotonicTime {
+      if shown_at <= time and @allows(uptime, shown_at) { uptime <= result }
+    }
+  }
+
+  since = (time - @asked_at + rounding) / (1ms - drift_per_ms)
+  (@uptime + since).clamp(@uptime, wire.max_uptime)
+}
+
+// The latest that the car can have booted, if its clock has shown this uptime by now.
+pub fn latest_start(uptime: Uptime, now: MonotonicTime) -> MonotonicTime {
+  claim every start: MonotonicTime {
+    if could_have_started(start, uptime, now) { start <= result }
+  }
+
+  now - ((1ms - drift_per_ms) * uptime - rounding)
+}
+
+test "a boot's length and its start are as late as drift can make them" {
+  now = Clock.monotonic()
+  expect Sync { asked_at: now, uptime: 5000 }.latest_uptime(now + 999s) == 1_005_002
+  expect latest_start(1_000_000, now) == now - 999s + 2ms
 }
 
 test "the further a sample is from the answer, the more its time is in doubt" {

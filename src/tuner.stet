@@ -7,6 +7,7 @@ import ./meter { Measurement, Meter }
 import ./plan { Plan }
 import ./readings { Readings }
 import ./recovery { Past, Recovery, Tally }
+import ./sync
 import ./wire { Frame, Request, Sample, SampleId, Source, Uptime }
 
 pub const request_interval = 1s
@@ -144,7 +145,8 @@ pub fn Tuner.hear(edit self, datagram: [u8], now: MonotonicTime) -> List<Record>
       @reconnect(:connected, now)
     }
     :new_boot(some(previous)) => {
-      @recovery.start_over(previous.uptime_at(boot.began))
+      // The last boot is taken to have lasted as long as it could have, so that no loss is hidden.
+      @recovery.start_over(previous.uptime_at(sync.latest_start(frame.uptime, now)))
       @reconnect(:rebooted, now)
     }
   }

@@ -194,6 +194,51 @@ test "a link with nothing to spare fetches no history" {
   expect chase.records.all(record => record.source is :live) and chase.total().missing > 1000
 }
 
+// Counts the samples that one boot took before this uptime, and that the tuner never passed on.
+fn Chase.unrecorded(self, boot: u32, reading: Size, uptime: Duration) -> Int {
+  period = 1ms * @tuner.list[reading].fresh_ms
+  recorded = @records.count(record => {
+    id = record.sample.id
+    record.boot == boot and id.reading == reading and period * id.number < uptime
+  })
+
+  max(uptime, 0s).round_up(period) / period - recorded
+}
+
+test "every sample of every reading is recorded, missing or lost, and lost only if it's gone" {
+  log_length = each(0s, 10s, 1h)
+  var chase = Chase.new("3000:10s,300:10s,0:15s,3000:99s", noise: 10, log_length: log_length)
+  for second in 5..=50 {
+    chase.run_to(1s * second)
+    boot = chase.tuner.link.boot else panic("the car has been heard")
+
+    // The last second's samples may be on their way. Out of contact, the car's clock is a guess.
+    is_up = chase.tuner.link.state is :up
+    least = (if is_up { 1ms * boot.uptime } else { chase.elapsed }) - 1s
+    most = if is_up { least } else { least + 25ms }
+    for i in 0..chase.tuner.list.size {
+      Tally { missing, lost, .. } = chase.tuner.tally(i, chase.now())
+      expect chase.unrecorded(boot.id, i, least)
+        <= missing + lost
+        <= chase.unrecorded(boot.id, i, most)
+      expect lost <= chase.unrecorded(boot.id, i, chase.elapsed - log_length)
+    }
+  }
+}
+
+test "a request that's slow to reach a rebooted car hides nothing that the reboot wiped" {
+  var chase = Chase.new("3000:20s,0:10s,reboot,3000:99s")
+  chase.run_to(21s)
+  (first_boot, slow) = (chase.drive.car.boot, chase.tuner.next_request(chase.now()))
+  while chase.elapsed < 31s { chase.listen() }
+  expect chase.drive.hear(slow.encode(), chase.drive_time())
+  chase.listen()
+  for i in 0..chase.tuner.list.size {
+    // The answer took a tick, so for all that the van knows, the reboot was that much later.
+    expect chase.tuner.tally(i, chase.now()).lost == chase.unrecorded(first_boot, i, 30.15s)
+  }
+}
+
 test "history that the car no longer has is counted as lost" {
   var chase = each(
     Chase.new("3000:20s,0:30s,reboot,3000:999s"),
@@ -269,6 +314,7 @@ test "the rules hold on a network that loses, repeats and reorders, through rebo
 
       for record in chase.tuner.hear(flight.datagram, now) {
         expect seen.add((record.boot, record.sample.id))
+        chase.records.push(record)
       }
 
       if chase.tuner.link.boot is some(boot) { boot_ids[boot.order] = boot.id }
@@ -284,4 +330,15 @@ test "the rules hold on a network that loses, repeats and reorders, through rebo
   }
 
   expect newest[0] > 34s
+
+  // All that's unrecorded from one boot's start to the next one's is shown as lost.
+  for i in 0..list.size {
+    var wiped = 0
+    for order in 1..boot_ids.size {
+      (boot, next) = (boot_ids[order], boot_ids[order + 1])
+      wiped += chase.unrecorded(boot, i, boot_times[next] - boot_times[boot])
+    }
+
+    expect chase.tuner.tally(i, chase.now()).lost >= wiped
+  }
 }
