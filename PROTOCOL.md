@@ -20,7 +20,8 @@ A request goes out every second. It says everything, so none has to be repeated 
 | wanted | the rest | Samples to send from the log, in place of any that were wanted before |
 
 A wanted sample is `reading` × 2³² + `number`, written as its zigzag-coded difference from the one
-before, or from 0.
+before, or from 0. The car sends them in order. While one is waiting, it saves up the `history`
+allowance for it, from one request to the next.
 
 The car answers each request with a status. It obeys it too, unless the list isn't its own, or it
 has already obeyed a later request of that run. After 10 seconds with no request to obey, it sends

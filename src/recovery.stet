@@ -93,7 +93,10 @@ fn Recovery.most_wanted(self, uptime: Uptime, allowance: BytesPerSecond) -> List
 // last may not fit in that second, but it's the allowance that sets the car's pace.
 pub fn Recovery.choose(edit self, uptime: Uptime, allowance: BytesPerSecond) -> List<SampleId> {
   wanted = @most_wanted(uptime, allowance)
-  @in_flight.push_back(Set.of(wanted))
+
+  // The car only saves up for a sample that's larger than the allowance while it's still wanted, so
+  // the next request has to name that one again.
+  @in_flight.push_back(Set.of(wanted.filter(id => @list[id.reading].size() <= allowance)))
   if @in_flight.size > requests_in_flight { _ = @in_flight.pop_front() }
   wanted
 }

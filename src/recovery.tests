@@ -21,9 +21,16 @@ test "a request fills the allowance, and a sample that doesn't come is asked for
   var recovery = Recovery.new(list)
   expect recovery.ask(4000, 0) == ""
   expect recovery.ask(4000, 20) == "volts2 volts1"
-  expect recovery.ask(4000, 1) == "volts0"
+  expect recovery.ask(4000, 10) == "volts0"
   expect recovery.ask(4000, 10) == "speed2"
   expect recovery.ask(4000, 10) == "volts2"
+}
+
+test "a sample that's larger than the allowance is asked for in every request until it comes" {
+  var recovery = Recovery.new(list)
+  for allowance in [1, 9, 9] { expect recovery.ask(4000, allowance) == "volts2" }
+  expect recovery.receive(SampleId { reading: 2, number: 2 })
+  expect recovery.ask(4000, 1) == "volts1"
 }
 
 test "a request stays small, however much is missing" {

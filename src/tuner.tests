@@ -28,8 +28,9 @@ fn Chase.new(
   log_length: Duration = 1h,
   seed: u64 = 1,
   drift: Drift = 0,
+  list: Readings = demo_list(),
 ) -> Chase {
-  (list, start) = (demo_list(), Clock.monotonic())
+  start = Clock.monotonic()
   conditions = Conditions { route: Route.read(route) else panic("a bad route"), noise, log_length }
   Chase { tuner: Tuner.new(list, 1, start), drive: Drive.new(list, conditions, seed), start, drift }
 }
@@ -182,6 +183,14 @@ test "what a fade and a dropout missed is fetched, once, and never shown in plac
   expect chase.watch_to(100s).1 < 1.5s
   expect chase.voltage_numbers()[..450] == List.filled_by(450, i => u32(i))
   expect chase.total().missing < 20 and chase.total().lost == 0
+}
+
+test "a sample that takes several seconds of the allowance is fetched too" {
+  cells = readings.Reading { name: "cells", bytes: 2, count: 100, fresh_ms: 10_000 }
+  var chase = Chase.new("3000:25s,0:10s,3000:999s", list: [cells])
+  chase.run_to(300s)
+  expect chase.total() == Tally { gaps: 0, missing: 0, lost: 0 }
+  expect chase.records.any(record => record.sample.id.number == 3 and record.source is :recovered)
 }
 
 test "a link with nothing to spare fetches no history" {
