@@ -35,6 +35,51 @@ pub type Link {
   pub readonly boot: Boot? = none,
   pub readonly heard_at: MonotonicTime,
   pub readonly answered_at: MonotonicTime,
+
+  // When each request left, by its ticket's number.
+  pub readonly asked: ProofOnly<List<MonotonicTime>> = proof_only([]),
+
+  // How many requests had left when the current boot was first heard.
+  pub readonly asked_before_boot: ProofOnly<Size> = proof_only(0),
+}
+  // The requests that are awaited are the latest ones, and left after the boot was first heard.
+  claim @asked_before_boot + @awaited.size <= @next_number == @asked.size
+  claim every i, each in @awaited {
+    each.number == @next_number - @awaited.size + i and @asked.get(each.number) == each.sent_at
+  }
+  claim @awaited.size <= max_awaited
+  claim every method { order_only_rises(old @boot, @boot) }
+
+// A boot keeps its order for as long as it's the current one, and any other gets the next.
+pub spec fn order_only_rises(before: Boot?, after: Boot?) -> Bool {
+  if before is some(was) {
+    after is some(now) and now.order == if now.id == was.id { was.order } else { was.order + 1 }
+  }
+}
+
+pub spec fn Link.awaits(self, ticket: Ticket) -> Bool {
+  ticket.run == @run and @next_number - @awaited.size <= ticket.number < @next_number
+}
+
+// The frame answers a request that's still awaited, and comes from a car with our list.
+pub spec fn Link.is_answer(self, frame: Frame) -> Bool {
+  frame.body is :status(status) and status.list_id == @list_id and @awaits(status.ticket)
+}
+
+// The frame is from the current boot, and its uptime isn't over a second ahead of our clock.
+pub spec fn Link.is_current(self, frame: Frame, now: MonotonicTime) -> Bool {
+  @state is not :wrong_list
+    and @boot is some(boot)
+    and boot.id == frame.boot
+    and now - Duration.from_ms(frame.uptime) >= boot.began - 1s
+}
+
+// The sync pairs the uptime in this answer with the time when its own request left.
+pub spec fn Link.is_sync_of(self, synced: Sync, frame: Frame) -> Bool {
+  frame.body is :status(status)
+    and status.ticket.run == @run
+    and synced.uptime == frame.uptime
+    and @asked.get(status.ticket.number) == synced.asked_at
 }
 
 // `run` has to be random, so that an answer to an earlier run of the tuner isn't taken for ours.
@@ -43,8 +88,12 @@ pub fn Link.new(run: u32, list_id: u32, now: MonotonicTime) -> Link {
 }
 
 pub fn Link.next_ticket(edit self, now: MonotonicTime) -> Ticket {
+  claim @awaits(result) and result.number == old @asked.size and @asked == old @asked + [now]
+  claim @awaited.size == min(old @awaited.size + 1, 60)
+
   number = @next_number
   @next_number += 1
+  @asked = proof_only(@asked + [now])
   @awaited.push_back(Awaited { number, sent_at: now })
   if @awaited.size > max_awaited { _ = @awaited.pop_front() }
   Ticket { run: @run, number }
@@ -59,6 +108,11 @@ pub fn Link.notice_silence(edit self, now: MonotonicTime) -> Bool {
 
 // Returns when the ticket was sent, unless it isn't ours or a later one has been answered.
 fn Link.redeem(edit self, ticket: Ticket) -> MonotonicTime? {
+  claim (result is not none) == (old self).awaits(ticket)
+  claim if result is some(sent_at) {
+    ticket.number >= @asked_before_boot and @asked.get(ticket.number) == sent_at
+  }
+
   if ticket.run != @run { return none }
   while @awaited.first() is some(first) and first.number <= ticket.number {
     _ = @awaited.pop_front()
@@ -84,6 +138,7 @@ fn Link.hear_answer(edit self, frame: Frame, status: Status, sent_at: MonotonicT
 
   // Answers to the other tickets may be from an earlier boot, and would look like another reboot.
   @awaited = Deque()
+  @asked_before_boot = proof_only(@next_number)
   order = (@boot?.order else 0) + 1
   next = Boot { id: frame.boot, order, began, uptime: frame.uptime, sync: synced }
   :new_boot(replace(edit @boot, next))
@@ -102,6 +157,48 @@ fn Link.hear_other(edit self, frame: Frame, now: MonotonicTime) -> Verdict {
 
 // Only the answer to a recent request can show a new boot, since any other frame may be a late one.
 pub fn Link.hear(edit self, frame: Frame, now: MonotonicTime) -> Verdict {
+  // A frame is only used as part of the boot that sent it.
+  claim match result {
+    :ignored => @boot == old @boot
+    :same_boot => @boot?.id == frame.boot and (old @boot)?.id == frame.boot
+    :new_boot(previous) =>
+      @boot?.id == frame.boot and previous == old @boot and previous?.id != frame.boot
+  }
+
+  // An earlier boot is never taken for a later one: the new one has answered a request that left
+  // after the one before it was first heard.
+  claim if result is :new_boot(_) {
+    (old self).is_answer(frame)
+      and frame.body is :status(status)
+      and status.ticket.number >= old @asked_before_boot
+      and @asked_before_boot == @asked.size
+  } else {
+    @asked_before_boot == old @asked_before_boot
+  }
+
+  // An answer restores contact, whatever came before, and so do samples from the current boot.
+  claim if (old self).is_answer(frame) { result is not :ignored }
+  claim if frame.body is :samples(_, _) {
+    (result is not :ignored) == (old self).is_current(frame, now)
+  }
+
+  claim if result is not :ignored {
+    @state is :up and @heard_at == now and @boot is some(boot) and boot.uptime >= frame.uptime
+  }
+
+  // A request is awaited until it or a later one is answered, or a new boot is heard.
+  claim every ticket: Ticket {
+    if (old self).awaits(ticket) and not @awaits(ticket) {
+      result is :new_boot(_)
+        or (frame.body is :status(status) and status.ticket.number >= ticket.number)
+    }
+  }
+
+  // A boot's clock is only ever set by an answer from that boot.
+  claim if result is not :ignored and @boot is some(boot) {
+    @is_sync_of(boot.sync, frame) or (result is :same_boot and boot.sync == (old @boot)?.sync)
+  }
+
   verdict = if frame.body is :status(status) and @redeem(status.ticket) is some(sent_at) {
     @answered_at = now
     @hear_answer(frame, status, sent_at)

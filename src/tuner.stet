@@ -41,6 +41,7 @@ pub type Tuner {
   claim plan.puts_safety_first(@list, @plan)
   claim plan.puts_history_last(@list, @plan)
   claim every method { board.never_goes_back(old @board, @board) }
+  claim every method { link.order_only_rises(old @link.boot, @link.boot) }
 
 pub fn Tuner.new(list: Readings, run: u32, now: MonotonicTime, take past: Past? = none) -> Tuner {
   first_budget = Budget.new(plan.budget_for(list, plan.min_rates(list)))
