@@ -29,6 +29,9 @@ pub fn Board.new(readings: Size) -> Board {
 pub fn Board.offer(edit self, reading: Size, take value: Value) {
   require reading < @values.size
   claim @values[reading] is some(shown) and not is_newer(old value, shown)
+  claim every i, shown in @values {
+    shown == (old @values)[i] or (i == reading and shown == old value)
+  }
 
   if @values[reading] is some(shown) and (shown.boot, shown.number) >= (value.boot, value.number) {
     return

@@ -1,11 +1,13 @@
 // All that the van knows and decides. It uses no ports: it's given the time and what was heard, and
 // returns what to send.
+part tuner_rules
+
 import ./board { Board, Value }
 import ./budget { Budget }
 import ./link { Boot, Link }
 import ./meter { Measurement, Meter }
 import ./plan { Plan }
-import ./readings { Readings }
+import ./readings { Reading, Readings }
 import ./recovery { Past, Recovery, Tally }
 import ./sync
 import ./wire { Frame, Request, Sample, SampleId, Source, Uptime }
@@ -40,6 +42,12 @@ pub type Tuner {
   claim plan.is_within(@list, @plan, @budget.current)
   claim plan.puts_safety_first(@list, @plan)
   claim plan.puts_history_last(@list, @plan)
+  claim @board.values.size == @list.size
+  claim every shown in @board.values {
+    if shown is some(value) { @link.boot is some(boot) and value.boot <= boot.order }
+  }
+  claim every method { @list == old @list }
+  claim every method except [hear, accept] { @board == old @board }
   claim every method { board.never_goes_back(old @board, @board) }
   claim every method { link.order_only_rises(old @link.boot, @link.boot) }
 
@@ -73,6 +81,7 @@ fn Tuner.forget_measurements(edit self) { (@meter, @measured) = (Meter.new(), no
 // so the first one that a rebooted car hears restores its rates.
 pub fn Tuner.next_request(edit self, now: MonotonicTime) -> Request {
   claim result.plan == @plan
+  claim @link.awaits(result.ticket) and @link.asked.get(result.ticket.number) == now
 
   if @link.notice_silence(now) {
     @note(:dropped_out, now)
@@ -108,6 +117,13 @@ fn Tuner.measure(edit self, frame: Frame, now: MonotonicTime) {
 }
 
 fn Tuner.accept(edit self, boot: Boot, source: Source, samples: [Sample]) -> List<Record> {
+  proved require @link.boot == boot
+  claim every sample in samples { is_up_to(@board, boot, sample.id) }
+  claim every i, shown in @board.values {
+    shown == (old @board).values[i]
+      or (shown is some(value) and is_one_of(value, @list, i, boot, samples))
+  }
+
   var records = List<Record>()
   for sample in samples {
     SampleId { reading, number } = sample.id
@@ -134,6 +150,12 @@ fn Tuner.accept(edit self, boot: Boot, source: Source, samples: [Sample]) -> Lis
 
 // Takes in a datagram from the radio, and returns the samples in it that are new.
 pub fn Tuner.hear(edit self, datagram: [u8], now: MonotonicTime) -> List<Record> {
+  spec heard = wire.decode_frame(datagram, old @list)
+  claim if heard is none { identical(self, old self) and result.is_empty() }
+  claim if heard is some(frame) { shows_only_what_came(old self, self, frame) }
+  claim if heard is some(frame) { shows_the_newest(old self, self, frame, now) }
+  claim if heard is some(frame) { reconnects(old self, self, frame, now) }
+
   frame = wire.decode_frame(datagram, @list) else return []
   was_up = @link.state is :up
   verdict = @link.hear(frame, now)
