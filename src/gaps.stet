@@ -1,6 +1,6 @@
 // The samples of one reading that the van hasn't got, by their numbers.
 
-const number_limit = 1 << 32
+pub const number_limit = 1 << 32
 
 pub type Number = Int where 0 <= it <= number_limit
 
@@ -10,12 +10,26 @@ pub data Span { from: Number, to: Number } where from < to
 // The last span takes in the samples that the car hasn't taken yet, so a question about what's
 // missing says how many it has `taken`.
 pub type Gaps { pub readonly spans: List<Span> }
-  claim every i in 0..@spans.size {
-    every j in i + 1..@spans.size { @spans[i].to <= @spans[j].from }
-  }
+  claim are_apart(@spans)
 
-pub spec fn Gaps.lacks(self, number: Int) -> Bool {
-  any i in 0..@spans.size { @spans[i].from <= number < @spans[i].to }
+spec fn are_apart(spans: [Span]) -> Bool {
+  every i in 0..spans.size {
+    every j in i + 1..spans.size { spans[i].to < spans[j].from }
+  }
+}
+
+spec fn covers(spans: [Span], number: Int) -> Bool {
+  any i in 0..spans.size { spans[i].from <= number < spans[i].to }
+}
+
+pub spec fn Gaps.lacks(self, number: Int) -> Bool { covers(@spans, number) }
+
+pub spec fn Gaps.lacked_before(self, taken: Int) -> Int {
+  range_list(0, taken).count(number => @lacks(number))
+}
+
+pub spec fn Gaps.runs_before(self, taken: Int) -> Int {
+  range_list(0, taken).count(number => @lacks(number) and not @lacks(number - 1))
 }
 
 pub fn Gaps.new() -> Gaps {
@@ -53,11 +67,21 @@ pub fn Gaps.fill(edit self, number: u32) -> Bool {
 
 // Counts the samples that are missing, of the first `taken`.
 pub fn Gaps.missing(self, taken: Number) -> Int {
+  claim result == @lacked_before(taken) by { sizes_add_up(@spans, taken) }
+
   @spans.sum(span => max(0, min(span.to, taken) - span.from))
+}
+
+// Counts the unbroken runs of missing samples, in the first `taken`.
+pub fn Gaps.runs(self, taken: Number) -> Size {
+  claim result == @runs_before(taken) by { starts_add_up(@spans, taken) }
+
+  @spans.count(span => span.from < taken)
 }
 
 // Stops waiting for the samples before `oldest`, and returns how many of them were missing.
 pub fn Gaps.give_up_before(edit self, oldest: Number) -> Int {
+  claim result == (old self).lacked_before(oldest)
   claim every number: Int {
     @lacks(number) == ((old self).lacks(number) and number >= oldest)
   }
@@ -70,4 +94,38 @@ pub fn Gaps.give_up_before(edit self, oldest: Number) -> Int {
   }
 
   given_up
+}
+
+// Taking one more sample adds to just the span that it's in.
+proof fn one_more_sample(spans: [Span], number: Int) {
+  require are_apart(spans)
+  claim spans.sum(span => max(0, min(span.to, number + 1) - span.from))
+    == spans.sum(span => max(0, min(span.to, number) - span.from)) + Int(covers(spans, number))
+  claim spans.count(span => span.from < number + 1)
+    == spans.count(span => span.from < number)
+      + Int(covers(spans, number) and not covers(spans, number - 1))
+
+  if spans.size > 0 { one_more_sample(spans[..spans.size - 1], number) }
+}
+
+proof fn sizes_add_up(spans: [Span], taken: Int) {
+  require are_apart(spans), taken >= 0
+  claim spans.sum(span => max(0, min(span.to, taken) - span.from))
+    == range_list(0, taken).count(number => covers(spans, number))
+
+  if taken > 0 {
+    sizes_add_up(spans, taken - 1)
+    one_more_sample(spans, taken - 1)
+  }
+}
+
+proof fn starts_add_up(spans: [Span], taken: Int) {
+  require are_apart(spans), taken >= 0
+  claim spans.count(span => span.from < taken)
+    == range_list(0, taken).count(number => covers(spans, number) and not covers(spans, number - 1))
+
+  if taken > 0 {
+    starts_add_up(spans, taken - 1)
+    one_more_sample(spans, taken - 1)
+  }
 }

@@ -62,11 +62,7 @@ pub fn Recovery.start_over(edit self, lasted: Uptime) {
 pub fn Recovery.tally(self, reading: Size, uptime: Uptime) -> Tally {
   track = @tracks[reading]
   taken = taken_before(@list[reading], settled(uptime))
-  Tally {
-    gaps: track.gaps.spans.count(span => span.from < taken),
-    missing: track.gaps.missing(taken),
-    lost: track.lost,
-  }
+  Tally { gaps: track.gaps.runs(taken), missing: track.gaps.missing(taken), lost: track.lost }
 }
 
 // Safety readings come first, then the more important ones, and within each the newest samples.
