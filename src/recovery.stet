@@ -1,7 +1,8 @@
 // Keeps account of the car's history, and chooses which missed samples to ask for.
-import ./gaps { Gaps, Number }
+import ./gaps { Gaps, Number, number_limit }
 import ./plan { BytesPerSecond }
 import ./readings { Reading, Readings }
+import ./track { Fate, Track }
 import ./wire { SampleId, Uptime }
 
 // A sample that's newer than this may still be on its way.
@@ -18,51 +19,90 @@ pub data Tally { gaps: Size, missing: Int, lost: Int }
 // What an earlier run of the tuner still lacked from one boot of the car, for each reading.
 pub data Past { boot: u32, gaps: List<Gaps> }
 
-type Track { gaps: Gaps = Gaps.new(), lost: Int = 0 }
-
-pub type Recovery { list: Readings, tracks: List<Track>, in_flight: Deque<Set<SampleId>> = Deque() }
+pub type Recovery {
+  pub readonly list: Readings,
+  pub readonly tracks: List<Track>,
+  in_flight: Deque<Set<SampleId>> = Deque(),
+}
+  claim @tracks.size == @list.size
 
 pub fn Recovery.new(list: Readings) -> Recovery {
-  Recovery { list, tracks: List.filled(list.size, Track {}) }
+  Recovery { list, tracks: List.filled(list.size, Track.new(Gaps.new(), 0)) }
 }
 
 pub fn Recovery.resume(edit self, past: Past) {
   require past.gaps.size == @tracks.size
 
-  @tracks = past.gaps.map(lacked => Track { gaps: lacked })
+  @tracks = past.gaps.map(lacked => Track.new(lacked, 0))
 }
 
-fn taken_before(reading: Reading, uptime: Uptime) -> Number { uptime.ceil_div(reading.fresh_ms) }
+fn taken_before(reading: Reading, uptime: Uptime) -> Number {
+  claim every number in 0..number_limit {
+    (number < result) == (number * reading.fresh_ms < uptime)
+  }
+
+  uptime.ceil_div(reading.fresh_ms)
+}
 
 fn settled(uptime: Uptime) -> Uptime { max(0, uptime - settling_ms) }
 
-// Returns true if the sample hadn't arrived before.
-pub fn Recovery.receive(edit self, id: SampleId) -> Bool {
-  @tracks[id.reading].gaps.fill(id.number)
-}
+// Returns true if the sample was missing.
+pub fn Recovery.receive(edit self, id: SampleId) -> Bool { @tracks[id.reading].receive(id.number) }
 
 // The car's log now only goes back to `oldest`.
 pub fn Recovery.expire(edit self, oldest: Uptime, uptime: Uptime) {
+  claim every i, each in @tracks {
+    has_expired((old @tracks)[i], each, @list[i], min(oldest, uptime - 1000))
+  }
+
   for i, reading in @list {
-    edit track = @tracks[i]
-    track.lost += track.gaps.give_up_before(taken_before(reading, min(oldest, settled(uptime))))
+    @tracks[i].give_up_before(taken_before(reading, min(oldest, settled(uptime))))
+  }
+}
+
+// Just the samples that were missing from before this uptime are now lost.
+spec fn has_expired(before: Track, after: Track, reading: Reading, uptime: Int) -> Bool {
+  after.lost_earlier == before.lost_earlier and every number in 0..number_limit {
+    was = before.fate(number)
+    after.fate(number)
+      == if was is :missing and number * reading.fresh_ms < uptime { Fate.lost } else { was }
   }
 }
 
 // The car rebooted once its clock had reached `lasted`, and its log is gone.
 pub fn Recovery.start_over(edit self, lasted: Uptime) {
+  claim every i, each in @tracks {
+    each.is_blank() and each.lost_earlier == lost_by_reboot((old @tracks)[i], @list[i], lasted)
+  }
+
   for i, reading in @list {
-    edit track = @tracks[i]
-    track = Track { lost: track.lost + track.gaps.missing(lasted / reading.fresh_ms + 1) }
+    edit each = @tracks[i]
+    each = Track.new(Gaps.new(), each.lost + each.missing(lasted / reading.fresh_ms + 1))
   }
 
   @in_flight = Deque()
 }
 
+// All that was lost already, and all that the boot took and that's still missing.
+pub spec fn lost_by_reboot(account: Track, reading: Reading, lasted: Int) -> Int {
+  account.lost + account.count(:missing, lasted / reading.fresh_ms + 1)
+}
+
+// The counts are exact, but for the last second's samples, which may be on their way.
+pub spec fn Tally.is_true_of(self, account: Track, reading: Reading, uptime: Int) -> Bool {
+  due = max(0, uptime - 1000).ceil_div(reading.fresh_ms)
+  @gaps == account.gaps.runs_before(due)
+    and @missing == account.count(:missing, due)
+    and @lost == account.lost_earlier + account.count(:lost, number_limit)
+}
+
 pub fn Recovery.tally(self, reading: Size, uptime: Uptime) -> Tally {
-  track = @tracks[reading]
+  require reading < @list.size
+  claim result.is_true_of(@tracks[reading], @list[reading], uptime)
+
+  account = @tracks[reading]
   taken = taken_before(@list[reading], settled(uptime))
-  Tally { gaps: track.gaps.runs(taken), missing: track.gaps.missing(taken), lost: track.lost }
+  Tally { gaps: account.gaps.runs(taken), missing: account.missing(taken), lost: account.lost }
 }
 
 // Safety readings come first, then the more important ones, and within each the newest samples.
