@@ -19,6 +19,8 @@ pub data Boot { id: u32, order: Size, began: MonotonicTime, uptime: Uptime, sync
 
 // The most that the car's clock could say at that time, if the boot lasted until then.
 pub fn Boot.uptime_at(self, time: MonotonicTime) -> Uptime {
+  claim result >= @uptime and result >= @sync.latest_uptime(time)
+
   max(@uptime, @sync.latest_uptime(time))
 }
 

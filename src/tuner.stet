@@ -4,12 +4,14 @@ part tuner_rules
 
 import ./board { Board, Value }
 import ./budget { Budget }
+import ./gaps { number_limit }
 import ./link { Boot, Link }
 import ./meter { Measurement, Meter }
 import ./plan { Plan }
 import ./readings { Reading, Readings }
 import ./recovery { Past, Recovery, Tally }
 import ./sync
+import ./track { Fate }
 import ./wire { Frame, Request, Sample, SampleId, Source, Uptime }
 
 pub const request_interval = 1s
@@ -42,12 +44,22 @@ pub type Tuner {
   claim plan.is_within(@list, @plan, @budget.current)
   claim plan.puts_safety_first(@list, @plan)
   claim plan.puts_history_last(@list, @plan)
-  claim @board.values.size == @list.size
+  claim @board.values.size == @list.size and @recovery.list == @list
+  claim if @link.boot is none {
+    every account in @recovery.tracks { account.is_blank() and account.lost_earlier == 0 }
+  } else {
+    @past is none
+  }
   claim every shown in @board.values {
     if shown is some(value) { @link.boot is some(boot) and value.boot <= boot.order }
   }
   claim every method { @list == old @list }
-  claim every method except [hear, accept] { @board == old @board }
+  claim every method except [hear, make_contact, accept] {
+    @board == old @board
+      and identical(@recovery.tracks, old @recovery.tracks)
+      and @link.boot == old @link.boot
+      and @past == old @past
+  }
   claim every method { board.never_goes_back(old @board, @board) }
   claim every method { link.order_only_rises(old @link.boot, @link.boot) }
 
@@ -104,6 +116,40 @@ fn Tuner.reconnect(edit self, change: Change, now: MonotonicTime) {
   @change_budget((edit it) => it.reconnect(change is :rebooted))
 }
 
+// Returns the boot that sent the frame, or none if the frame is to be ignored.
+fn Tuner.make_contact(edit self, frame: Frame, now: MonotonicTime) -> Boot? {
+  claim @board == old @board and reconnects(old self, self, frame, now)
+  claim keeps_losses(old self, self, frame, now)
+  claim if result is some(boot) {
+    @link.boot == boot and boot.id == frame.boot and every i, account in @recovery.tracks {
+      every number in 0..number_limit {
+        account.fate(number) == (old self).fate(boot.id, i, number)
+      }
+    }
+  } else {
+    not is_trusted(old @link, frame, now)
+      and @link.boot == old @link.boot
+      and identical(@recovery.tracks, old @recovery.tracks)
+  }
+
+  was_up = @link.state is :up
+  match @link.hear(frame, now) {
+    :ignored => return none
+    :same_boot => if not was_up { @reconnect(:reconnected, now) }
+    :new_boot(none) => {
+      if @past.take() is some(past) and past.boot == frame.boot { @recovery.resume(past) }
+      @reconnect(:connected, now)
+    }
+    :new_boot(some(previous)) => {
+      // The last boot is taken to have lasted as long as it could have, so that no loss is hidden.
+      @recovery.start_over(previous.uptime_at(sync.latest_start(frame.uptime, now)))
+      @reconnect(:rebooted, now)
+    }
+  }
+
+  @link.boot
+}
+
 fn Tuner.measure(edit self, frame: Frame, now: MonotonicTime) {
   bytes = match frame.body {
     :status(_) => 0
@@ -124,8 +170,17 @@ fn Tuner.accept(edit self, boot: Boot, source: Source, samples: [Sample]) -> Lis
       or (shown is some(value) and is_one_of(value, @list, i, boot, samples))
   }
 
+  claim every sample in samples {
+    @fate(boot.id, sample.id.reading, sample.id.number) is not :missing
+  }
+
+  claim every record in result { record.boot == boot.id and samples.has(record.sample) }
+  claim are_news(old self, self, result) and changes_only(old self, self, result)
+
   var records = List<Record>()
   for sample in samples {
+    invariant are_news(old self, self, records) and changes_only(old self, self, records)
+
     SampleId { reading, number } = sample.id
     uptime = Uptime(Int(number) * @list[reading].fresh_ms)
     taken_at = boot.began + Duration.from_ms(uptime)
@@ -155,25 +210,13 @@ pub fn Tuner.hear(edit self, datagram: [u8], now: MonotonicTime) -> List<Record>
   claim if heard is some(frame) { shows_only_what_came(old self, self, frame) }
   claim if heard is some(frame) { shows_the_newest(old self, self, frame, now) }
   claim if heard is some(frame) { reconnects(old self, self, frame, now) }
+  claim if heard is some(frame) { hides_no_gap(old self, self, frame, result) }
+  claim if heard is some(frame) { records_only_news(old self, self, frame, result) }
+  claim if heard is some(frame) { closes_gaps(old self, self, frame, now) }
+  claim if heard is some(frame) { keeps_losses(old self, self, frame, now) }
 
   frame = wire.decode_frame(datagram, @list) else return []
-  was_up = @link.state is :up
-  verdict = @link.hear(frame, now)
-  boot = @link.boot else return []
-  match verdict {
-    :ignored => return []
-    :same_boot => if not was_up { @reconnect(:reconnected, now) }
-    :new_boot(none) => {
-      if @past.take() is some(past) and past.boot == boot.id { @recovery.resume(past) }
-      @reconnect(:connected, now)
-    }
-    :new_boot(some(previous)) => {
-      // The last boot is taken to have lasted as long as it could have, so that no loss is hidden.
-      @recovery.start_over(previous.uptime_at(sync.latest_start(frame.uptime, now)))
-      @reconnect(:rebooted, now)
-    }
-  }
-
+  boot = @make_contact(frame, now) else return []
   @measure(frame, now)
   match frame.body {
     :samples(source, samples) => @accept(boot, source, samples)
@@ -186,6 +229,12 @@ pub fn Tuner.hear(edit self, datagram: [u8], now: MonotonicTime) -> List<Record>
 
 // While the car is unheard it's taken to be still logging, so the gaps go on growing.
 pub fn Tuner.tally(self, reading: Size, now: MonotonicTime) -> Tally {
+  require reading < @list.size
+  claim if @link.boot is some(boot) {
+    reached = if @link.state is :up { boot.uptime } else { boot.uptime_at(now) }
+    result.is_true_of(@recovery.tracks[reading], @list[reading], reached)
+  }
+
   uptime: Uptime = match @link.boot {
     none => 0
     some(boot) => if @link.state is :up { boot.uptime } else { boot.uptime_at(now) }

@@ -57,10 +57,130 @@ pub spec fn shows_the_newest(
   }
 }
 
-// An answer restores contact after anything, and so do samples from the current boot.
+// The frame is an answer to a recent request, or has samples from the current boot.
+spec fn is_trusted(contact: Link, frame: Frame, now: MonotonicTime) -> Bool {
+  contact.is_answer(frame) or (contact.is_current(frame, now) and frame.body is :samples(_, _))
+}
+
+// Such a frame restores contact, whatever came before it.
 pub spec fn reconnects(before: Tuner, after: Tuner, frame: Frame, now: MonotonicTime) -> Bool {
-  if before.link.is_answer(frame)
-      or (before.link.is_current(frame, now) and frame.body is :samples(_, _)) {
+  if is_trusted(before.link, frame, now) {
     after.link.state is :up and after.link.boot?.id == frame.boot
+  }
+}
+
+// What the tuner knows of one sample. All of a boot that's new to it is missing, except what an
+// earlier run saved.
+pub spec fn Tuner.fate(self, boot: u32, reading: Int, number: Int) -> Fate {
+  if @link.boot?.id == boot and @recovery.tracks.get(reading) is some(account) {
+    return account.fate(number)
+  }
+
+  is_saved = @past is some(past)
+    and past.boot == boot
+    and past.gaps.get(reading) is some(saved)
+    and not saved.lacks(number)
+  if is_saved { :received } else { :missing }
+}
+
+pub spec fn has_record(records: [Record], reading: Int, number: Int) -> Bool {
+  any record in records {
+    record.sample.id.reading == reading and record.sample.id.number == number
+  }
+}
+
+// The frame says that this boot's log no longer reaches back to that uptime.
+pub spec fn says_is_gone(frame: Frame, boot: u32, uptime: Int) -> Bool {
+  frame.boot == boot and frame.body is :status(status) and uptime < status.oldest
+}
+
+// A sample only stops being missing if it's passed on in a record, or the car says that it's gone.
+pub spec fn hides_no_gap(before: Tuner, after: Tuner, frame: Frame, records: [Record]) -> Bool {
+  if after.link.boot is some(boot) {
+    every i, reading in after.list {
+      every number in 0..number_limit {
+        was = before.fate(boot.id, i, number)
+        fate = after.fate(boot.id, i, number)
+        fate == was
+          or (was is :missing
+            and if fate is :received {
+              has_record(records, i, number)
+            } else {
+              says_is_gone(frame, boot.id, number * reading.fresh_ms)
+            })
+      }
+    }
+  }
+}
+
+// Each of these samples was missing and is now received, and none is there twice.
+spec fn are_news(before: Tuner, after: Tuner, records: [Record]) -> Bool {
+  every j, record in records {
+    id = record.sample.id
+    before.fate(record.boot, id.reading, id.number) is :missing
+      and after.fate(record.boot, id.reading, id.number) is :received
+      and every i in 0..j { records[i].sample.id != id }
+  }
+}
+
+// Every other sample's fate is as it was, and so are the losses.
+spec fn changes_only(before: Tuner, after: Tuner, records: [Record]) -> Bool {
+  every i, account in after.recovery.tracks {
+    before.recovery.tracks.get(i) is some(was)
+      and account.lost_earlier == was.lost_earlier
+      and every number in 0..number_limit {
+        account.fate(number) == was.fate(number) or has_record(records, i, number)
+      }
+  }
+}
+
+// Each record is one of the frame's samples, and is new.
+pub spec fn records_only_news(
+  before: Tuner,
+  after: Tuner,
+  frame: Frame,
+  records: [Record],
+) -> Bool {
+  are_news(before, after, records) and every record in records {
+    record.boot == frame.boot and frame.body is :samples(_, samples) and samples.has(record.sample)
+  }
+}
+
+// Nothing stays missing once it has come, or once an answer says that it's gone and it has had a
+// second to arrive.
+pub spec fn closes_gaps(before: Tuner, after: Tuner, frame: Frame, now: MonotonicTime) -> Bool {
+  match frame.body {
+    :samples(_, samples) => if before.link.is_current(frame, now) {
+      every sample in samples {
+        after.fate(frame.boot, sample.id.reading, sample.id.number) is not :missing
+      }
+    }
+    :status(status) => if before.link.is_answer(frame) {
+      every i, reading in after.list {
+        every number in 0..number_limit {
+          if number * reading.fresh_ms < min(status.oldest, frame.uptime - 1000) {
+            after.fate(frame.boot, i, number) is not :missing
+          }
+        }
+      }
+    }
+  }
+}
+
+// What earlier boots lost is never forgotten. A reboot adds all that's missing from the boot
+// before, for as long as that can have lasted.
+pub spec fn keeps_losses(before: Tuner, after: Tuner, frame: Frame, now: MonotonicTime) -> Bool {
+  every i, account in after.recovery.tracks {
+    was = before.recovery.tracks[i]
+    account.lost_earlier
+      == if before.link.boot is some(ended) and after.link.boot?.id != ended.id {
+        recovery.lost_by_reboot(
+          was,
+          before.list[i],
+          ended.uptime_at(sync.latest_start(frame.uptime, now)),
+        )
+      } else {
+        was.lost_earlier
+      }
   }
 }
