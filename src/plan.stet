@@ -25,7 +25,7 @@ pub spec fn air_cost(list: [Reading], rates: [Rate]) -> Int {
   range_list(0, list.size).sum(i => (rates.get(i) else 0) * air_size(list[i]))
 }
 
-spec fn air_size(reading: Reading) -> Int { 5 + reading.bytes * reading.count }
+pub spec fn air_size(reading: Reading) -> Int { 5 + reading.bytes * reading.count }
 
 pub spec fn is_within(list: [Reading], plan: Plan, budget: Int) -> Bool {
   plan.rates.size == list.size and air_cost(list, plan.rates) + plan.history * 1000 <= budget * 1000

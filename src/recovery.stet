@@ -1,4 +1,6 @@
 // Keeps account of the car's history, and chooses which missed samples to ask for.
+part recovery_rules
+
 import ./gaps { Gaps, Number, number_limit }
 import ./plan { BytesPerSecond }
 import ./readings { Reading, Readings }
@@ -24,7 +26,7 @@ pub type Recovery {
   pub readonly tracks: List<Track>,
   in_flight: Deque<Set<SampleId>> = Deque(),
 }
-  claim @tracks.size == @list.size
+  claim @tracks.size == @list.size and @in_flight.size <= requests_in_flight
 
 pub fn Recovery.new(list: Readings) -> Recovery {
   Recovery { list, tracks: List.filled(list.size, Track.new(Gaps.new(), 0)) }
@@ -60,15 +62,6 @@ pub fn Recovery.expire(edit self, oldest: Uptime, uptime: Uptime) {
   }
 }
 
-// Just the samples that were missing from before this uptime are now lost.
-spec fn has_expired(before: Track, after: Track, reading: Reading, uptime: Int) -> Bool {
-  after.lost_earlier == before.lost_earlier and every number in 0..number_limit {
-    was = before.fate(number)
-    after.fate(number)
-      == if was is :missing and number * reading.fresh_ms < uptime { Fate.lost } else { was }
-  }
-}
-
 // The car rebooted once its clock had reached `lasted`, and its log is gone.
 pub fn Recovery.start_over(edit self, lasted: Uptime) {
   claim every i, each in @tracks {
@@ -83,19 +76,6 @@ pub fn Recovery.start_over(edit self, lasted: Uptime) {
   @in_flight = Deque()
 }
 
-// All that was lost already, and all that the boot took and that's still missing.
-pub spec fn lost_by_reboot(account: Track, reading: Reading, lasted: Int) -> Int {
-  account.lost + account.count(:missing, lasted / reading.fresh_ms + 1)
-}
-
-// The counts are exact, but for the last second's samples, which may be on their way.
-pub spec fn Tally.is_true_of(self, account: Track, reading: Reading, uptime: Int) -> Bool {
-  due = max(0, uptime - 1000).ceil_div(reading.fresh_ms)
-  @gaps == account.gaps.runs_before(due)
-    and @missing == account.count(:missing, due)
-    and @lost == account.lost_earlier + account.count(:lost, number_limit)
-}
-
 pub fn Recovery.tally(self, reading: Size, uptime: Uptime) -> Tally {
   require reading < @list.size
   claim result.is_true_of(@tracks[reading], @list[reading], uptime)
@@ -105,21 +85,92 @@ pub fn Recovery.tally(self, reading: Size, uptime: Uptime) -> Tally {
   Tally { gaps: account.gaps.runs(taken), missing: account.missing(taken), lost: account.lost }
 }
 
-// Safety readings come first, then the more important ones, and within each the newest samples.
+// Returns up to `limit` of one reading's samples, newest first.
+fn Recovery.newest_needed(self, reading: u8, uptime: Uptime, limit: Size) -> List<SampleId> {
+  require reading < @list.size
+  claim result.size <= limit and is_in_order(@list, result)
+  claim every id in result { id.reading == reading and @is_needed(id, uptime) }
+  claim every other: SampleId {
+    if other.reading == reading and @is_needed(other, uptime) and not result.has(other) {
+      result.size == limit and every id in result { id.number > other.number }
+    }
+  }
+
+  taken = taken_before(@list[reading], settled(uptime))
+  spans = @tracks[reading].gaps.spans
+  var found = List<SampleId>()
+  for at, span in reverse spans {
+    invariant found.size <= limit
+    invariant @has_found(
+      found,
+      reading,
+      uptime,
+      if at < spans.size { spans[at].from } else { number_limit },
+    )
+
+    if span.from >= taken { continue }
+    for number in reverse span.from..min(span.to, taken) {
+      invariant found.size <= limit
+      invariant @has_found(found, reading, uptime, number)
+
+      if found.size == limit { return found }
+      id = SampleId { reading, number: u32(number) }
+      if not @in_flight.any(asked => asked.has(id)) { found.push(id) }
+    }
+  }
+
+  found
+}
+
+// Safety readings come first, and then the more important ones.
+fn by_urgency(list: Readings) -> List<u8> {
+  claim every reading: u8 { result.has(reading) == (reading < list.size) }
+  claim every j, reading in result {
+    reading < list.size and every i in 0..j {
+      result[i] != reading and rank(list, result[i]) >= rank(list, reading)
+    }
+  }
+
+  var order = List.filled_by(list.size, i => u8(i))
+  order.sort_by(i => (not list[i].is_safety(), -list[i].importance))
+  order
+}
+
 fn Recovery.most_wanted(self, uptime: Uptime, allowance: BytesPerSecond) -> List<SampleId> {
-  var order = List.filled_by(@list.size, i => i), wanted = List<SampleId>(), bytes = 0
-  order.sort_by(i => (not @list[i].is_safety(), -@list[i].importance))
-  for i in order {
-    taken = taken_before(@list[i], settled(uptime))
-    for span in reverse @tracks[i].gaps.spans {
-      for number in reverse span.from..min(span.to, taken) {
-        if bytes >= allowance or wanted.size == max_wanted { return wanted }
-        id = SampleId { reading: u8(i), number: u32(number) }
-        if @in_flight.any(asked => asked.has(id)) { continue }
-        wanted.push(id)
-        bytes += @list[i].size()
+  claim keeps_to(@list, result, allowance) and is_in_order(@list, result)
+  claim @is_best_choice(result, uptime, allowance)
+
+  order = by_urgency(@list)
+  var wanted = List<SampleId>(), bytes = 0
+  for at, reading in order {
+    invariant bytes == air_bytes(@list, wanted)
+    invariant keeps_to(@list, wanted, allowance)
+    invariant is_in_order(@list, wanted)
+    invariant every id in wanted { @is_needed(id, uptime) and order[..at].has(id.reading) }
+    invariant every other: SampleId {
+      if order[..at].has(other.reading) and @is_needed(other, uptime) and not wanted.has(other) {
+        (wanted.size == 1000 or bytes >= allowance)
+          and every id in wanted { not is_more_urgent(@list, other, id) }
       }
     }
+
+    prove every other: u8 {
+      if other < @list.size and not order[..at].has(other) {
+        rank(@list, other) <= rank(@list, reading)
+      }
+    } by {
+      prove order.has(other)
+    }
+
+    prove every id in wanted { rank(@list, id.reading) >= rank(@list, reading) }
+
+    if bytes >= allowance or wanted.size == max_wanted { break }
+    size = @list[reading].size()
+    room = min((allowance - bytes).ceil_div(size), max_wanted - wanted.size)
+    found = @newest_needed(reading, uptime, room)
+    prove air_bytes(@list, found) == found.size * size
+    bytes += found.size * size
+    wanted.append(found)
   }
 
   wanted
@@ -128,6 +179,21 @@ fn Recovery.most_wanted(self, uptime: Uptime, allowance: BytesPerSecond) -> List
 // Chooses the samples for one request, which are enough to fill a second at this allowance. The
 // last may not fit in that second, but it's the allowance that sets the car's pace.
 pub fn Recovery.choose(edit self, uptime: Uptime, allowance: BytesPerSecond) -> List<SampleId> {
+  claim keeps_to(@list, result, allowance) and is_in_order(@list, result)
+  claim (old self).is_best_choice(result, uptime, allowance)
+
+  // A sample is only taken to be on its way if this request or the last one wanted it, and had the
+  // allowance to send it.
+  claim every i, asked in @in_flight {
+    if i == @in_flight.size - 1 {
+      every id in asked {
+        result.has(id) and sample_bytes(@list, id.reading) <= allowance
+      }
+    } else {
+      (old @in_flight).last() is some(last) and identical(asked, last)
+    }
+  }
+
   wanted = @most_wanted(uptime, allowance)
 
   // The car only saves up for a sample that's larger than the allowance while it's still wanted, so

@@ -94,6 +94,13 @@ fn Tuner.forget_measurements(edit self) { (@meter, @measured) = (Meter.new(), no
 pub fn Tuner.next_request(edit self, now: MonotonicTime) -> Request {
   claim result.plan == @plan
   claim @link.awaits(result.ticket) and @link.asked.get(result.ticket.number) == now
+  claim recovery.keeps_to(@list, result.wanted, result.plan.history)
+  claim recovery.is_in_order(@list, result.wanted)
+  claim if @link.state is :up and @link.boot is some(boot) {
+    (old @recovery).is_best_choice(result.wanted, boot.uptime, result.plan.history)
+  } else {
+    result.wanted.is_empty()
+  }
 
   if @link.notice_silence(now) {
     @note(:dropped_out, now)
