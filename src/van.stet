@@ -51,7 +51,11 @@ fn Station.new(list: Readings, take past: Past?) -> Station {
   Station { tuner: Tuner.new(list, u32(Random.below(1 << 32)), clock.now(), past), clock }
 }
 
-fn Station.next_request(edit self) -> List<u8> { @tuner.next_request(@clock.now()).encode() }
+fn Station.next_request(edit self) -> List<u8> {
+  claim last Tuner.next_request returned request and result == request.encode()
+
+  @tuner.next_request(@clock.now()).encode()
+}
 
 fn Station.hear(edit self, datagram: [u8]) {
   (now, date) = (@clock.now(), Clock.now())
@@ -77,6 +81,13 @@ fn Station.screen(edit self) -> Text {
 
 // Returns once this socket has been tried for a while, and the car is silent.
 fn keep_asking(socket: net.Socket) {
+  // Nothing goes to the car but the request that the tuner has just made.
+  claim before Udp.write(_, datagram) {
+    last Van.next_request returned request and request == datagram
+  }
+
+  claim never uses Udp except [Udp.write]
+
   opened_at = Clock.monotonic()
   while Clock.monotonic() - opened_at < redial_after or Van.silence() < redial_after {
     // A request that can't be sent is like one that the radio lost, and the next says it all again.
@@ -144,6 +155,8 @@ fn keep_saving(edit saved: History) {
 
 // Runs until it's canceled, or the display can't be written.
 pub fn run(list: Readings, car: settings.Peer, edit saved: History) {
+  claim never uses Udp except [Udp.connect, Udp.receive, Udp.close, keep_asking]
+
   with Van = Station.new(list, saved.read_past(list)) {
     var display_failure: io.Error? = none
     _ = tasks.all(
