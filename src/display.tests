@@ -1,4 +1,4 @@
-import ./wire { Body, Frame, Sample, SampleId, Status }
+import ./wire { Body, Frame, Sample, SampleId, Status, Uptime }
 
 const list: Readings = [
   Reading { name: "cells", unit: "V", bytes: 1, count: 3, decimals: 1, fresh_ms: 2000 },
@@ -55,6 +55,79 @@ test duration_text {
   9.901s => "10s"
   119.1s => "2m"
   125m   => "2h05m"
+}
+
+// Reads "9.9s", "45s", "7m" or "2h05m" back, and returns it with the step between such texts.
+fn read_duration(text: Str) -> (Duration, Duration)? {
+  if text.strip_suffix("s") is some(seconds) {
+    step = if seconds.contains(".") { 100ms } else { 1s }
+    return (step * (try seconds.replace(".", "").to_int()), step)
+  }
+
+  (hours, minutes) = (try text.strip_suffix("m")).cut('h')
+  rest = minutes else return (1m * (try hours.to_int()), 1m)
+  (1h * (try hours.to_int()) + 1m * (try rest.to_int()), 1m)
+}
+
+test "a time on the screen is never less than the true one, or a whole step more" (tenths: u32) {
+  length = each(100ms * tenths, 10s, 2m, 2h) + each(-1us, 0s, 1us)
+  (shown, step) = read_duration(duration_text(length)) else panic("it isn't a time")
+  expect length <= shown < length + step
+}
+
+test "a value gets its mark a second after it passes its target" {
+  now = Clock.monotonic()
+  state = connected(now)
+
+  // The heat was taken half a second ago, which is its target, and drift may add 2.5 ms.
+  expect reading_row(state, 1, now + 997ms)[2] == "1.5s "
+  expect reading_row(state, 1, now + 998ms)[2] == "1.6s!"
+}
+
+data Sender { is_other_boot: Bool, uptime: Uptime, sent: Size }
+
+type Step =
+  | wait(ms: u32)
+  | ask
+  | answer(Sender, has_other_list: Bool, oldest: Uptime)
+  | heat(Sender, age_ms: u16, value: u8)
+
+fn Sender.frame(self, take body: Body) -> List<u8> {
+  Frame { boot: if @is_other_boot { 8 } else { 7 }, uptime: @uptime, sent: @sent, body }.encode()
+}
+
+fn Sender.heat(self, age_ms: u16, value: u8) -> List<u8> {
+  id = SampleId { reading: 1, number: u32(max(0, @uptime - age_ms) / 500) }
+  @frame(:samples(:live, [Sample { id, value: [value] }]))
+}
+
+// A panic in the tuner would end the program.
+test "whatever a faulty car says, the screen is drawn, and a reboot brings the readings back" (
+  steps: List<Step>,
+) {
+  var now = Clock.monotonic(), state = connected(now), ticket = state.next_request(now).ticket
+  for step in steps {
+    match step {
+      :wait(ms) => now += 1ms * ms
+      :ask => ticket = state.next_request(now).ticket
+      :answer(sender, has_other_list, oldest) => {
+        list_id = if has_other_list { 0 } else { wire.list_id(list) }
+        status = Status { ticket, list_id, oldest: min(oldest, sender.uptime) }
+        _ = state.hear(sender.frame(:status(status)), now)
+      }
+      :heat(sender, age_ms, value) => _ = state.hear(sender.heat(age_ms, value), now)
+    }
+
+    _ = live_screen(state, now)
+  }
+
+  status = Status { ticket: state.next_request(now).ticket, list_id: wire.list_id(list), oldest: 0 }
+  heat = Sample { id: SampleId { reading: 1, number: 0 }, value: [21] }
+  for body in [Body.status(status), Body.samples(:live, [heat])] {
+    _ = state.hear(Frame { boot: 9, uptime: 0, sent: 0, body }.encode(), now)
+  }
+
+  expect reading_row(state, 1, now)[1..3] == ["21 C", "0.1s "]
 }
 
 test "a small terminal keeps the top of the screen" {

@@ -150,6 +150,50 @@ test "time that the laptop spent asleep counts toward a value's age" {
   })
 }
 
+test "a date that's set back doesn't make a value look fresher" {
+  with_tool(() => {
+    car = start_car("1000:999s")
+    tuner = start_command(run_arguments)
+    wait(10.2s)
+    car.signal(:kill)
+    wait(1s)
+    move_clock(-10m)
+    wait(20s)
+    expect row(last_screen(tuner), "speed")[3] == "22s!"
+  })
+}
+
+test "a car with the wrong list is refused, and is found once it has the right one" {
+  with_tool(() => {
+    host("car").write_file("other.csv", list.replace("speed", "slope"))
+    wrong =
+      host("car").start_command("car --readings other.csv --listen 0.0.0.0:7411 --route 1000:99s")
+    tuner = start_command(run_arguments)
+    wait(5s)
+    expect last_screen(tuner).starts_with("WRONG LIST") and read_file("log/samples.csv") is none
+    wrong.signal(:kill)
+    wait(1s)
+    _ = start_car("1000:999s")
+    wait(15s)
+    expect is_fresh_and_complete(last_screen(tuner))
+  })
+}
+
+test "a radio that can't be reached is warned of, and is tried until it can" {
+  answer = each("denied", "too_many")
+  with_tool(() => {
+    _ = start_car("1000:999s")
+    faults = [1, 2, 3, 4].map(call => "error(Udp.connect, {call}, {answer})").join(", ")
+    simulate(replay: faults, () => {
+      tuner = start_command(run_arguments)
+      wait(3s)
+      expect last_screen(tuner).starts_with("WARNING: can't reach the radio")
+      wait(20s)
+      expect is_fresh_and_complete(last_screen(tuner))
+    })
+  })
+}
+
 test "a terminal is redrawn in place" {
   with_tool(() => {
     _ = start_car("1000:999s")

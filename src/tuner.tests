@@ -116,6 +116,7 @@ test "values age through a dropout, and come back after it" {
   var chase = Chase.new("3000:20s,0:30s,3000:99s")
   chase.run_to(49s)
   expect chase.tuner.link.state is :down and chase.age(0) >= 29s
+  expect chase.tuner.plan == Plan { rates: plan.min_rates(chase.tuner.list), history: 0 }
   chase.run_to(52s)
   expect chase.age(0) < 1s and chase.changes() == [:connected, :dropped_out, :reconnected]
 }

@@ -52,6 +52,14 @@ test "a frame that's cut short or has a flipped bit is ignored" {
   }
 }
 
+test "a frame of an unknown kind, with bytes left over or from past 400 days is ignored" {
+  status = unsealed(frame_of(:status(Status { ticket, list_id: 4, oldest: 6 })).encode())
+  var too_old: List<u8> = ['L', 0, 0, 0, 7]
+  for number in [max_uptime + 1, 0] { leb128.put(edit too_old, u64(number)) }
+  message = each(concat(["R", status[1..]]), concat([status, "x"]), too_old)
+  expect decode_frame(sealed(message), list) is none
+}
+
 test "a frame that can't be true is ignored" {
   body = each(
     Body.samples(:live, [volts(4)]),  // It's from the future.
