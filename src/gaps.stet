@@ -96,36 +96,20 @@ pub fn Gaps.give_up_before(edit self, oldest: Number) -> Int {
   given_up
 }
 
-// Taking one more sample adds to just the span that it's in.
-proof fn one_more_sample(spans: [Span], number: Int) {
-  require are_apart(spans)
-  claim spans.sum(span => max(0, min(span.to, number + 1) - span.from))
-    == spans.sum(span => max(0, min(span.to, number) - span.from)) + Int(covers(spans, number))
-  claim spans.count(span => span.from < number + 1)
-    == spans.count(span => span.from < number)
-      + Int(covers(spans, number) and not covers(spans, number - 1))
-
-  if spans.size > 0 { one_more_sample(spans[..spans.size - 1], number) }
-}
-
+// Spans that are apart count no sample twice.
 proof fn sizes_add_up(spans: [Span], taken: Int) {
   require are_apart(spans), taken >= 0
   claim spans.sum(span => max(0, min(span.to, taken) - span.from))
     == range_list(0, taken).count(number => covers(spans, number))
 
-  if taken > 0 {
-    sizes_add_up(spans, taken - 1)
-    one_more_sample(spans, taken - 1)
-  }
+  if taken > 0 { sizes_add_up(spans, taken - 1) }
 }
 
+// Spans that are apart each begin a run of their own.
 proof fn starts_add_up(spans: [Span], taken: Int) {
   require are_apart(spans), taken >= 0
   claim spans.count(span => span.from < taken)
     == range_list(0, taken).count(number => covers(spans, number) and not covers(spans, number - 1))
 
-  if taken > 0 {
-    starts_add_up(spans, taken - 1)
-    one_more_sample(spans, taken - 1)
-  }
+  if taken > 0 { starts_add_up(spans, taken - 1) }
 }

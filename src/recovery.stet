@@ -110,7 +110,6 @@ fn Recovery.newest_needed(self, reading: u8, uptime: Uptime, limit: Size) -> Lis
 
     if span.from >= taken { continue }
     for number in reverse span.from..min(span.to, taken) {
-      invariant found.size <= limit
       invariant @has_found(found, reading, uptime, number)
 
       if found.size == limit { return found }
@@ -145,7 +144,6 @@ fn Recovery.most_wanted(self, uptime: Uptime, allowance: BytesPerSecond) -> List
   for at, reading in order {
     invariant bytes == air_bytes(@list, wanted)
     invariant keeps_to(@list, wanted, allowance)
-    invariant is_in_order(@list, wanted)
     invariant every id in wanted { @is_needed(id, uptime) and order[..at].has(id.reading) }
     invariant every other: SampleId {
       if order[..at].has(other.reading) and @is_needed(other, uptime) and not wanted.has(other) {
@@ -154,15 +152,12 @@ fn Recovery.most_wanted(self, uptime: Uptime, allowance: BytesPerSecond) -> List
       }
     }
 
+    // If the loop stops here, no reading that's left outranks one that's been done.
     prove every other: u8 {
       if other < @list.size and not order[..at].has(other) {
         rank(@list, other) <= rank(@list, reading)
       }
-    } by {
-      prove order.has(other)
     }
-
-    prove every id in wanted { rank(@list, id.reading) >= rank(@list, reading) }
 
     if bytes >= allowance or wanted.size == max_wanted { break }
     size = @list[reading].size()

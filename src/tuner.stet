@@ -45,15 +45,18 @@ pub type Tuner {
   claim plan.puts_safety_first(@list, @plan)
   claim plan.puts_history_last(@list, @plan)
   claim @board.values.size == @list.size and @recovery.list == @list
+  // Until the car is heard, nothing is received or lost.
   claim if @link.boot is none {
     every account in @recovery.tracks { account.is_blank() and account.lost_earlier == 0 }
   } else {
     @past is none
   }
+  // No value that's shown can keep the current boot's samples off the display.
   claim every shown in @board.values {
     if shown is some(value) { @link.boot is some(boot) and value.boot <= boot.order }
   }
   claim every method { @list == old @list }
+  // Only hearing a frame changes the display, the accounts or the boot.
   claim every method except [hear, make_contact, accept] {
     @board == old @board
       and identical(@recovery.tracks, old @recovery.tracks)
