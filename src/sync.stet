@@ -28,16 +28,19 @@ pub spec fn could_have_started(start: MonotonicTime, uptime: Int, now: Monotonic
   any shown_at: MonotonicTime { shown_at <= now and keeps_time(uptime, shown_at - start) }
 }
 
+// Sums of times are clamped at the ends of our clock, which are thousands of years away.
+spec fn is_ordinary(time: MonotonicTime) -> Bool {
+  MonotonicTime.distant_past() + 10_000h < time < MonotonicTime.distant_future() - 10_000h
+}
+
 // The earliest time at which the car's clock can have shown this uptime.
 pub fn Sync.earliest(self, uptime: Uptime) -> MonotonicTime {
   claim every time: MonotonicTime {
     if @allows(uptime, time) { result <= time }
   }
 
-  // It's no earlier than it has to be, short of the ends of our own clock.
-  claim if MonotonicTime.distant_past() < result < MonotonicTime.distant_future() {
-    keeps_time(uptime - @uptime, result - @asked_at)
-  }
+  // It's no earlier than it has to be.
+  claim if is_ordinary(@asked_at) { keeps_time(uptime - @uptime, result - @asked_at) }
 
   since = uptime - @uptime
   @asked_at + (1ms * since - drift_per_ms * since.abs() - rounding)
@@ -51,6 +54,9 @@ pub fn Sync.latest_uptime(self, time: MonotonicTime) -> Uptime {
     }
   }
 
+  // It's no more than the fastest clock that's allowed would show.
+  claim result == @uptime or (result - @uptime) * 999 <= (time - @asked_at).micros() + 2000
+
   since = (time - @asked_at + rounding) / (1ms - drift_per_ms)
   (@uptime + since).clamp(@uptime, wire.max_uptime)
 }
@@ -60,6 +66,9 @@ pub fn latest_start(uptime: Uptime, now: MonotonicTime) -> MonotonicTime {
   claim every start: MonotonicTime {
     if could_have_started(start, uptime, now) { start <= result }
   }
+
+  // It's no later than it has to be.
+  claim if is_ordinary(now) { keeps_time(uptime, now - result) }
 
   now - ((1ms - drift_per_ms) * uptime - rounding)
 }
