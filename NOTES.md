@@ -36,10 +36,11 @@
 - Three seconds of silence is a dropout, during which only the safety minimums are asked for. The
   budget then resumes at half of what it was, or in full if the car rebooted.
 - History is fetched for safety readings first, then by importance, and newest first, at up to 1,000
-  samples a second.
+  samples a second. A sample that's larger than the allowance is asked for until it comes.
 - A recovered sample is shown if it's newer than the value on the display.
+- A sample that turns up after it was counted as lost stays lost, and isn't saved.
 - A value gets its `!` a second after it passes its target. Ages are rounded up, and count time that
-  the laptop was asleep.
+  the laptop was asleep, if that was over a second.
 - LOST counts the boots that this run of the tuner has seen. Each is taken to have lasted until the
   latest moment at which the next can have begun.
 - If the car's list of readings differs, the screen says so and none of its samples are used.

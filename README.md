@@ -49,19 +49,53 @@ between the reading's minimum and one sample per target. The crew can change `un
 and `safety_min_hz` in the van alone. The other columns have to match the car's.
 
 ## What's proved
+The proofs begin at a frame that has been decoded. They end at a request before it's encoded, the
+values and counts behind the screen, and the samples that are handed over to be saved.
+
+**Requests**
 - The rates and the history allowance in a request never add up to more than the budget of that
-  moment.
+  moment. The van sends nothing but the request that the tuner has just made.
 - If any safety reading is asked for at less than its minimum, then no other reading is asked for,
   no safety reading gets more than its minimum, and history gets nothing. The planner gives every
   minimum whenever the budget covers them, and every full rate whenever it covers those.
 - History gets an allowance only when every reading is at its full rate.
-- A value on the display is only ever replaced by one from a later boot, or by a later sample of the
-  same boot. Telling which boot is later is only tested.
-- In a reading's list of gaps, an arrival removes just that sample, and giving up removes just the
-  samples before the cutoff. Choosing the cutoff, and the counts on the screen, are only tested.
+- Each sample that a request wants is missing, and is named once. None is wanted without an
+  allowance, and all but the last fit in one second of it. The last may run over, and it's the car
+  that has to pace it.
+- Safety readings are wanted first, then the more important ones, and each reading's newest samples
+  first. While the link is up, a missing sample is left out only if the request is full, the sample
+  is from the car's last second, or one of the last two requests wanted it.
+
+**The display**
+- A value is only ever replaced by one from a later boot, or by a later sample of the same boot. A
+  boot counts as later only if it has answered a request that left after the one before was heard.
+- A value that's shown came from the car, with those bytes, for that reading and from that boot.
+- Each sample that's heard from the current boot is shown, unless a later one is. That leaves out a
+  car with the wrong list, and a frame whose uptime is over a second ahead of the van's clock.
+- The time that a value's age counts from is never later than when it was taken, as long as the
+  car's clock runs within 0.1% of the van's. That it isn't much earlier is only tested.
+
+**Gaps**
+- Each sample of the current boot is exactly one of received, missing and lost.
+- A sample counts as received only if it's been handed over to be saved, which happens once, or was
+  found in the history file for the same boot. A missing sample that's heard is handed over, with
+  the same two exceptions as for the display.
+- A sample is lost only if the car has said that its log no longer has it, or has rebooted. A reboot
+  adds all that was missing to LOST, for as long as the boot before can have lasted.
+- The counts behind GAPS, MISSING and LOST are exactly those of that account, up to a second before
+  the car's latest uptime. Out of contact, that's the most that its clock could have reached.
+
+**Reconnecting**
+- Whatever came before, an answer to the latest request from a car with the right list puts the link
+  up, on that car's boot. Every request has all the rates.
 
 ## What's only tested
 The rest: measuring the link and setting the budget, the proportions between rates, the bytes on the
-air, reconnecting, ages, which samples are fetched, the screen's text and the history file. The
-tests run the tuner against the simulated car through fades, noise, reordering, reboots, kills and
-failing disks, and over real sockets. It has never met a real car or radio.
+air, the car's pacing, noticing a dropout, sending a request every second and reopening the socket,
+counting the time that the laptop slept, the screen's text, and reading and writing the history file
+and the times in it. The tests run the tuner against the simulated car through fades, noise,
+reordering, drifting clocks, reboots, kills and failing disks, and over real sockets. It has never
+met a real car or radio.
+
+Some indexes and sums are checked at run time, and one that failed would end the program. That no
+frame can make one fail is only tested.
