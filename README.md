@@ -86,8 +86,9 @@ values and counts behind the screen, and the samples that are handed over to be 
   the car's latest uptime. Out of contact, that's the most that its clock could have reached.
 
 **Reconnecting**
-- Whatever came before, an answer to the latest request from a car with the right list puts the link
-  up, on that car's boot. Every request has all the rates.
+- Whatever came before, an awaited answer from a car with the right list puts the link up, on that
+  car's boot. Each request has all the rates, and its answer is awaited until it or a later one
+  comes, a new boot is heard, or 60 more requests have left.
 
 ## What's only tested
 The rest: measuring the link and setting the budget, the proportions between rates, the bytes on the
