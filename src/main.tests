@@ -274,6 +274,19 @@ test "a slow disk doesn't hold up the radio" {
   })
 }
 
+test "a disk that stops answering is warned of, and so are the rows that it never took" {
+  with_tool(() => {
+    _ = start_car("1000:999s")
+    tuner = start_command(run_arguments)
+    wait(5s)
+    set_disk_fault(:slow(1h))
+    wait(15s)
+    expect last_screen(tuner).starts_with("WARNING: can't save history")
+    tuner.signal(:int)
+    expect tuner.wait_for_exit(10s) == 1 and tuner.stderr().contains("some history wasn't saved")
+  })
+}
+
 test "two tuners can't share a history" {
   with_tool(() => {
     _ = start_command(run_arguments)
