@@ -1,7 +1,8 @@
 // These tests run the real main on simulated machines.
 import server/scenarios {
-  CommandResult, HostProcess, checkpoint, heal_network, host, move_clock, partition, read_file,
-  run_command, set_disk_fault, start_command, udp_connect_to, wait, write_bytes, write_file,
+  CommandResult, DiskFault, HostProcess, checkpoint, heal_network, host, move_clock, partition,
+  read_file, run_command, set_disk_fault, start_command, udp_connect_to, wait, write_bytes,
+  write_file,
 }
 import time
 import ./wire
@@ -284,6 +285,34 @@ test "a disk that stops answering is warned of, and so are the rows that it neve
     expect last_screen(tuner).starts_with("WARNING: can't save history")
     tuner.signal(:int)
     expect tuner.wait_for_exit(10s) == 1 and tuner.stderr().contains("some history wasn't saved")
+  })
+}
+
+// How long the car has been up, by the newest speed that's in the file.
+fn saved_until() -> Duration {
+  speeds = saved_rows().filter(cells => is_whole(cells) and cells[1] == "speed")
+  500ms * (speeds.filter_map(cells => cells[4].to_int()).max() else 0)
+}
+
+test "whatever the disk does, the history keeps up or the crew is told" {
+  fault: DiskFault = each(:full, :error, :stalled("log"), :slow(each(100ms, 2s, 4s, 8s, 1h)))
+  stop_at = each(17s, 19s, 25s)
+  with_tool(() => {
+    _ = start_car("1000:999s")
+    tuner = start_command(run_arguments)
+    wait(15s)
+    set_disk_fault(fault, checks_next_run: false)
+    wait(stop_at - 15s)
+    is_warned = last_screen(tuner).contains("can't save history")
+    tuner.signal(:term)
+    exit_code = tuner.wait_for_exit(15s)
+    set_disk_fault(:ok)
+    if saved_until() < stop_at - 7s { expect is_warned }
+    if exit_code == 1 {
+      expect tuner.stderr().contains("some history wasn't saved") and fault != :slow(100ms)
+    } else {
+      expect exit_code == 143 and saved_until() >= stop_at - 1s
+    }
   })
 }
 
