@@ -1,7 +1,7 @@
 // The history folder, whose samples.csv has a row for each sample, in the order that they arrived.
 import cores
+import error
 import io
-import tasks
 import time
 import ./gaps { Gaps }
 import ./readings { Readings }
@@ -11,6 +11,8 @@ import ./wire { Source }
 
 // A row ends with a word, so that one which a crash cut short can't pass for a whole one.
 const header = "time,reading,value,boot,number,source\n"
+
+pub const stall_message = "the disk isn't answering"
 
 // No cell needs quotes, since a reading's name is one word.
 pub fn row(list: Readings, record: Record, taken_at: Moment) -> Text {
@@ -59,9 +61,12 @@ pub fn History.read_past(self, list: Readings) -> Past? {
   past
 }
 
-// A slow disk mustn't hold up the radio, and a write that was abandoned might be done twice.
+// A slow disk mustn't hold up the radio. A write that's abandoned might be done twice if it were
+// tried again, so that only happens 5 s after the task is canceled, when later ones fail at once.
 fn on_disk<R: Owned>(work: concurrent fn() -> R fails io.Error) -> R {
-  tasks.uncanceled(forever, () => cores.without_blocking(work))
+  as_cleanup(() => cores.without_blocking(work)) catch cores.Interrupted(_) {
+    fail error.other(stall_message)
+  }
 }
 
 // Returns the file's size. A new file gets its header in a save of its own, since a power cut can

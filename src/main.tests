@@ -271,7 +271,9 @@ test "a slow disk doesn't hold up the radio" {
     wait(5s)
     set_disk_fault(:slow(20s))
     wait(15s)
-    expect is_fresh_and_complete(last_screen(tuner)) and tuner.stdout().count("Budget") >= 19
+    warning = "WARNING: can't save history: the disk isn't answering\n"
+    expect last_screen(tuner).strip_prefix(warning) is some(rest) and is_fresh_and_complete(rest)
+    expect tuner.stdout().count("Budget") >= 19
   })
 }
 
@@ -284,7 +286,8 @@ test "a disk that stops answering is warned of, and so are the rows that it neve
     wait(15s)
     expect last_screen(tuner).starts_with("WARNING: can't save history")
     tuner.signal(:int)
-    expect tuner.wait_for_exit(10s) == 1 and tuner.stderr().contains("some history wasn't saved")
+    expect tuner.wait_for_exit(10s) == 1
+    expect tuner.stderr().ends_with("tuner: some history wasn't saved: the disk isn't answering\n")
   })
 }
 

@@ -16,14 +16,17 @@ import ./wire
 // address.
 const redial_after = 10s
 
+// A save that takes longer than this is warned of, since a disk that has hung reports no error.
+const max_save_time = 3s
+
 shared port Van = Station {
   next_request,
   hear,
   silence,
   screen,
-  take_rows,
+  begin_save,
+  end_save,
   set_radio_problem,
-  set_disk_problem,
 }
 
 type Station {
@@ -32,6 +35,7 @@ type Station {
   new_rows: Text = "",
   radio_problem: Text? = none,
   disk_problem: Text? = none,
+  saving_since: MonotonicTime? = none,
 }
 
 // The monotonic clock stops while a laptop sleeps, which would make old values look fresh. So this
@@ -64,18 +68,29 @@ fn Station.hear(edit self, datagram: [u8]) {
   }
 }
 
-fn Station.take_rows(edit self) -> Text { replace(edit @new_rows, "") }
+// Returns the rows to save.
+fn Station.begin_save(edit self) -> Text {
+  @saving_since = Clock.monotonic()
+  replace(edit @new_rows, "")
+}
+
+fn Station.end_save(edit self, take problem: Text?) {
+  (@saving_since, @disk_problem) = (none, problem)
+}
 
 fn Station.silence(edit self) -> Duration { @clock.now() - @tuner.link.heard_at }
 
 fn Station.set_radio_problem(edit self, take problem: Text?) { @radio_problem = problem }
 
-fn Station.set_disk_problem(edit self, take problem: Text?) { @disk_problem = problem }
-
 fn Station.screen(edit self) -> Text {
   var warnings = ""
   if @radio_problem is some(problem) { warnings += "WARNING: can't reach the radio: {problem}\n" }
-  if @disk_problem is some(problem) { warnings += "WARNING: can't save history: {problem}\n" }
+  if @saving_since is some(start) and Clock.monotonic() - start > max_save_time {
+    warnings += "WARNING: can't save history: {history.stall_message}\n"
+  } else if @disk_problem is some(problem) {
+    warnings += "WARNING: can't save history: {problem}\n"
+  }
+
   warnings + display.live_screen(@tuner, @clock.now())
 }
 
@@ -141,16 +156,19 @@ fn keep_showing() {
   }
 }
 
-// A disk that fails doesn't stop the display, which the crew needs more.
+// A disk that fails doesn't stop the display, which the crew needs more. Once this is canceled it
+// saves the last rows, and fails if it can't.
 fn keep_saving(edit saved: History) {
   while tasks.sleep(1s) is :woke {
-    saved.add(Van.take_rows()) catch e {
-      Van.set_disk_problem("{e}")
+    saved.add(Van.begin_save()) catch e {
+      Van.end_save("{e}")
       continue
     }
 
-    Van.set_disk_problem(none)
+    Van.end_save(none)
   }
+
+  saved.add(Van.begin_save())
 }
 
 // Runs until it's canceled, or the display can't be written.
@@ -158,16 +176,19 @@ pub fn run(list: Readings, car: settings.Peer, edit saved: History) {
   claim never uses Udp except [Udp.connect, Udp.receive, Udp.close, keep_asking]
 
   with Van = Station.new(list, saved.read_past(list)) {
-    var display_failure: io.Error? = none
+    // Unsaved history is what's reported, even if the display failed first.
+    var disk_failure: error.Error? = none, display_failure: io.Error? = none
     _ = tasks.all(
-      () => keep_saving(edit saved),
+      () => keep_saving(edit saved) catch e {
+        disk_failure = error.other("some history wasn't saved: {e}")
+      },
       () => keep_showing(),
       () => keep_connected(car),
     ) catch e {
       display_failure = e
     }
 
-    saved.add(Van.take_rows()) catch e { fail error.other("some history wasn't saved: {e}") }
+    if disk_failure is some(e) { fail e }
     if display_failure is some(e) { fail e }
   }
 }
