@@ -146,6 +146,25 @@ test "a car whose clock drifts doesn't make values look fresher, even if it stop
   expect chase.age(0) < 1.5s
 }
 
+// Each sample goes to the history with the time when it was truly taken, to within a tick.
+fn Chase.check_record_times(self) {
+  for record in @records {
+    id = record.sample.id
+    truly_taken = @van_time(1ms * id.number * @tuner.list[id.reading].fresh_ms)
+    expect (record.taken_at - truly_taken).abs() <= car.tick
+  }
+}
+
+test "a request that's slow to reach the car doesn't change the times in the history" {
+  var chase = Chase.new("3000:99s")
+  chase.run_to(20s)
+  slow = chase.tuner.next_request(chase.now())
+  while chase.elapsed < 28s { chase.listen() }
+  expect chase.drive.hear(slow.encode(), chase.drive_time())
+  while chase.elapsed < 30s { chase.listen() }
+  chase.check_record_times()
+}
+
 test "a rebooted car gets its rates back" {
   var chase = Chase.new(each("3000:20s,reboot,3000:99s", "3000:15s,0:5s,reboot,3000:99s"))
   chase.run_to(14s)
