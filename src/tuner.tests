@@ -297,6 +297,44 @@ fn Mischief.arrivals(edit self, now: Duration) -> List<Flight> {
   arrived
 }
 
+test "after one prompt answer, the history's times are right however late the rest come" (
+  seed: u64,
+  drift: Drift,
+) {
+  var chase = Chase.new("3000:15s,300:10s,0:5s,3000:99s", seed: seed, drift: drift)
+  var network = Mischief { rng: random.new(seed) }
+  chase.run_to(1s)
+  while chase.elapsed < 50s {
+    (elapsed, now) = (chase.elapsed, chase.now())
+    if elapsed.ms() % request_interval.ms() == 0 {
+      network.send(chase.tuner.next_request(now).encode(), true, elapsed)
+    }
+
+    for datagram in chase.drive.advance(chase.drive_time()) {
+      network.send(datagram, false, elapsed)
+    }
+
+    for flight in network.arrivals(elapsed) {
+      if flight.to_car {
+        _ = chase.drive.hear(flight.datagram, chase.drive_time())
+      } else {
+        chase.records.append(chase.tuner.hear(flight.datagram, now))
+      }
+    }
+
+    chase.elapsed += car.tick
+  }
+
+  expect chase.records.size > 50
+  chase.check_record_times()
+}
+
+test "the history's times follow a clock that drifts for longer than one answer could cover" {
+  var chase = Chase.new("3000:999s", drift: each(-1000, 1000))
+  chase.run_to(300s)
+  chase.check_record_times()
+}
+
 // This works from the bytes on the air, and in floats, to share nothing with the planner.
 fn check_request(datagram: [u8], list: Readings, budget: Int) {
   request = wire.decode_request(datagram) else panic("the tuner's requests are valid")
