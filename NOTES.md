@@ -45,7 +45,8 @@
   latest moment at which the next can have begun.
 - If the car's list of readings differs, the screen says so and none of its samples are used.
 - samples.csv is in order of arrival, and is written every second. Its times are UTC, by the van's
-  clock. A row that a crash damaged stays there, and its sample is fetched again.
+  clock, and are early by as long as the quickest request has taken to reach the car. A row that a
+  crash damaged stays there, and its sample is fetched again.
 - If the disk fails, or a save takes over 3 seconds, the screen warns, and rows wait in memory. If
   some are still unsaved 5 seconds after it's told to stop, the tuner exits with 1.
 - If the output isn't a terminal, a new screen is printed every second.

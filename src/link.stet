@@ -14,7 +14,8 @@ const max_drift = 1s
 pub type State = searching | up | down | wrong_list
 
 // `id` is the car's own name for a boot, and `order` counts the boots that we've seen. `began` is
-// by our clock, and takes the car's to run at the same speed. `sync` is from the latest answer.
+// a best guess by our clock, and takes the car's to run at the same speed. `sync` is from the
+// latest answer.
 pub data Boot { id: u32, order: Size, began: MonotonicTime, uptime: Uptime, sync: Sync }
 
 // The most that the car's clock could say at that time, if the boot lasted until then.
@@ -124,17 +125,26 @@ fn Link.redeem(edit self, ticket: Ticket) -> MonotonicTime? {
   none
 }
 
-fn Link.hear_answer(edit self, frame: Frame, status: Status, sent_at: MonotonicTime) -> Verdict {
+fn Link.hear_answer(
+  edit self,
+  frame: Frame,
+  status: Status,
+  sent_at: MonotonicTime,
+  now: MonotonicTime,
+) -> Verdict {
   if status.list_id != @list_id {
     @state = :wrong_list
     return :ignored
   }
 
-  // The car read its clock after the request left, so it can't have booted earlier than this.
-  began = sent_at - Duration.from_ms(frame.uptime)
+  // The car read its clock after the request left, and before now.
+  uptime = Duration.from_ms(frame.uptime)
+  (earliest_start, latest_start) = (sent_at - uptime, now - uptime)
   synced = Sync { asked_at: sent_at, uptime: frame.uptime }
   if edit @boot is some(boot) and boot.id == frame.boot {
-    (boot.began, boot.uptime, boot.sync) = (began, max(boot.uptime, frame.uptime), synced)
+    // The guess only moves as far as this shows it to be wrong, so a slow trip doesn't spoil it.
+    boot.began = max(earliest_start, min(boot.began, latest_start))
+    (boot.uptime, boot.sync) = (max(boot.uptime, frame.uptime), synced)
     return :same_boot
   }
 
@@ -142,7 +152,7 @@ fn Link.hear_answer(edit self, frame: Frame, status: Status, sent_at: MonotonicT
   @awaited = Deque()
   @asked_before_boot = proof_only(@next_number)
   order = (@boot?.order else 0) + 1
-  next = Boot { id: frame.boot, order, began, uptime: frame.uptime, sync: synced }
+  next = Boot { id: frame.boot, order, began: earliest_start, uptime: frame.uptime, sync: synced }
   :new_boot(replace(edit @boot, next))
 }
 
@@ -203,7 +213,7 @@ pub fn Link.hear(edit self, frame: Frame, now: MonotonicTime) -> Verdict {
 
   verdict = if frame.body is :status(status) and @redeem(status.ticket) is some(sent_at) {
     @answered_at = now
-    @hear_answer(frame, status, sent_at)
+    @hear_answer(frame, status, sent_at, now)
   } else {
     @hear_other(frame, now)
   }
