@@ -130,6 +130,19 @@ test "whatever a faulty car says, the screen is drawn, and a reboot brings the r
   expect reading_row(state, 1, now)[1..3] == ["21 C", "0.1s "]
 }
 
+// The lines that a terminal of this width shows, if it's tall enough.
+fn drawn_lines(screen: Str, columns: Int) -> List<Text> {
+  drawn = for_terminal(screen, columns, 1000).trim_prefix("\u{1b}[H").trim_suffix("\u{1b}[J")
+  drawn.lines().map(line => copy line.trim_suffix("\u{1b}[K"))
+}
+
+test "a narrow terminal doesn't show an age of 31s! as 3" {
+  now = Clock.monotonic()
+  screen = live_screen(connected(now), now + 30s)
+  expect screen.contains("* heat     -2 C        31s!")
+  expect drawn_lines(screen, 25).has("* heat     -2 C >")
+}
+
 test "a small terminal keeps the top of the screen" {
   expect for_terminal("one\ntwo\nthree\nfour\n", 3, 4)
     == "\u{1b}[Hon\u{1b}[K\ntw\u{1b}[K\n(2 more lines)\u{1b}[K\n\u{1b}[J"
