@@ -143,6 +143,24 @@ test "a narrow terminal doesn't show an age of 31s! as 3" {
   expect drawn_lines(screen, 25).has("* heat     -2 C >")
 }
 
+test "at any width, a line is whole if it fits, and otherwise ends after a whole word with a mark" {
+  now = Clock.monotonic()
+  screen = live_screen(connected(now), now + 30s).replace(" C ", each(" C ", " °C ", " 摄氏 "))
+  for columns in 2..100 {
+    drawn = drawn_lines(screen, columns)
+    for i, line in screen.lines() {
+      expect unicode.display_width(drawn[i]) < columns
+      if unicode.display_width(line) < columns {
+        expect drawn[i] == line
+      } else {
+        expect drawn[i].strip_suffix(">") is some(kept)
+          and line.starts_with(kept)
+          and (kept.is_empty() or kept.ends_with(" "))
+      }
+    }
+  }
+}
+
 test "a small terminal keeps the top of the screen" {
   expect for_terminal("one\ntwo\nthree\nfour\n", 3, 4)
     == "\u{1b}[Hon\u{1b}[K\ntw\u{1b}[K\n(2 more lines)\u{1b}[K\n\u{1b}[J"
