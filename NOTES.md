@@ -49,5 +49,6 @@
   crash damaged stays there, and its sample is fetched again.
 - If the disk fails, or a save takes over 3 seconds, the screen warns, and rows wait in memory. If
   some are still unsaved 5 seconds after it's told to stop, the tuner exits with 1.
+- A line that's too wide for the terminal is cut after a whole word, and ends with `>`.
 - If the output isn't a terminal, a new screen is printed every second.
 - A bad option, a bad list or a history folder that another tuner is using exits with 2.

@@ -133,14 +133,21 @@ pub fn live_screen(state: Tuner, now: MonotonicTime) -> Text {
   screen
 }
 
+// A line that's too long ends after a whole word, since part of a number reads as another number.
+fn fit_line(line: Str, width: Int) -> Text {
+  if unicode.display_width(line) <= width { return line }
+  start = unicode.truncate(line, width - 1, "")
+  if start.cut_last(' ') is (words, some(_)) { "{words} >" } else { ">" }
+}
+
 // Draws over the last screen. What doesn't fit is left out, or the safety readings would scroll off
 // the top.
 pub fn for_terminal(screen: Str, columns: Int, height: Int) -> Text {
   lines = screen.lines()
-  room = max(height - 1, 1)
+  (width, room) = (max(columns - 1, 1), max(height - 1, 1))
   shown = if lines.size <= room { lines.size } else { room - 1 }
   var out = "\u{1b}[H"
-  for line in lines[..shown] { out += "{line.first_bytes(max(columns - 1, 0))}\u{1b}[K\n" }
+  for line in lines[..shown] { out += "{fit_line(line, width)}\u{1b}[K\n" }
   if shown < lines.size { out += "({lines.size - shown} more lines)\u{1b}[K\n" }
   "{out}\u{1b}[J"
 }

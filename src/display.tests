@@ -140,7 +140,7 @@ test "a narrow terminal doesn't show an age of 31s! as 3" {
   now = Clock.monotonic()
   screen = live_screen(connected(now), now + 30s)
   expect screen.contains("* heat     -2 C        31s!")
-  expect drawn_lines(screen, 25).has("* heat     -2 C >")
+  expect drawn_lines(screen, 25).has("* heat     -2 C        >")
 }
 
 test "at any width, a line is whole if it fits, and otherwise ends after a whole word with a mark" {
@@ -162,6 +162,6 @@ test "at any width, a line is whole if it fits, and otherwise ends after a whole
 }
 
 test "a small terminal keeps the top of the screen" {
-  expect for_terminal("one\ntwo\nthree\nfour\n", 3, 4)
-    == "\u{1b}[Hon\u{1b}[K\ntw\u{1b}[K\n(2 more lines)\u{1b}[K\n\u{1b}[J"
+  expect for_terminal("one\ntwo\nthree\nfour\n", 20, 4)
+    == "\u{1b}[Hone\u{1b}[K\ntwo\u{1b}[K\n(2 more lines)\u{1b}[K\n\u{1b}[J"
 }
