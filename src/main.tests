@@ -164,6 +164,17 @@ test "a date that's set back doesn't make a value look fresher" {
   })
 }
 
+test "a date that's set forward by two seconds doesn't slow the readings" {
+  with_tool(() => {
+    _ = start_car("1000:999s")
+    tuner = start_command(run_arguments)
+    wait(30s)
+    move_clock(2s)
+    wait(20s)
+    expect is_fresh_and_complete(last_screen(tuner))
+  })
+}
+
 test "a car with the wrong list is refused, and is found once it has the right one" {
   with_tool(() => {
     host("car").write_file("other.csv", list.replace("speed", "slope"))
