@@ -175,6 +175,23 @@ test "a date that's set forward by two seconds doesn't slow the readings" {
   })
 }
 
+test "however the date moves, a clear link shows no queue, and its readings stay fresh" {
+  jump = each(-24h, -2s, 900ms, 1.1s, 5s, 1m, 24h)
+  jump_at = each(30s, 30.45s, 30.95s)
+  with_tool(() => {
+    _ = start_car("1000:999s")
+    tuner = start_command(run_arguments)
+    wait(jump_at)
+    move_clock(jump)
+    wait(5s)
+    for _ in 0..8 {
+      screen = last_screen(tuner)
+      expect screen.contains(" 0 ms queued") and is_fresh_and_complete(screen)
+      wait(5s)
+    }
+  })
+}
+
 test "a car with the wrong list is refused, and is found once it has the right one" {
   with_tool(() => {
     host("car").write_file("other.csv", list.replace("speed", "slope"))
