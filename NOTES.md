@@ -40,7 +40,7 @@
 - A recovered sample is shown if it's newer than the value on the display.
 - A sample that turns up after it was counted as lost stays lost, and isn't saved.
 - A value gets its `!` a second after it passes its target. Ages are rounded up, and count time that
-  the laptop was asleep, if that was over a second.
+  the laptop was asleep, if that was over a second. Setting its date forward counts as sleep.
 - LOST counts the boots that this run of the tuner has seen. Each is taken to have lasted until the
   latest moment at which the next can have begun.
 - If the car's list of readings differs, the screen says so and none of its samples are used.

@@ -90,7 +90,7 @@ fn Tuner.change_budget(edit self, change: fn(edit Budget)) {
   @plan = plan.choose(@list, @budget.current)
 }
 
-fn Tuner.forget_measurements(edit self) { (@meter, @measured) = (Meter.new(), none) }
+pub fn Tuner.forget_measurements(edit self) { (@meter, @measured) = (Meter.new(), none) }
 
 // Returns what to send to the car, once every `request_interval`. Each request has the whole plan,
 // so the first one that a rebooted car hears restores its rates.

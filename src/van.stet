@@ -55,14 +55,23 @@ fn Station.new(list: Readings, take past: Past?) -> Station {
   Station { tuner: Tuner.new(list, u32(Random.below(1 << 32)), clock.now(), past), clock }
 }
 
+// A jump may be just the date being corrected, after which every frame would seem to have waited
+// that long in a queue. So the link is measured afresh.
+fn Station.now(edit self) -> MonotonicTime {
+  slept = @clock.slept
+  now = @clock.now()
+  if @clock.slept > slept { @tuner.forget_measurements() }
+  now
+}
+
 fn Station.next_request(edit self) -> List<u8> {
   claim last Tuner.next_request returned request and result == request.encode()
 
-  @tuner.next_request(@clock.now()).encode()
+  @tuner.next_request(@now()).encode()
 }
 
 fn Station.hear(edit self, datagram: [u8]) {
-  (now, date) = (@clock.now(), Clock.now())
+  (now, date) = (@now(), Clock.now())
   for record in @tuner.hear(datagram, now) {
     @new_rows += history.row(@tuner.list, record, date - (now - record.taken_at))
   }
@@ -78,7 +87,7 @@ fn Station.end_save(edit self, take problem: Text?) {
   (@saving_since, @disk_problem) = (none, problem)
 }
 
-fn Station.silence(edit self) -> Duration { @clock.now() - @tuner.link.heard_at }
+fn Station.silence(edit self) -> Duration { @now() - @tuner.link.heard_at }
 
 fn Station.set_radio_problem(edit self, take problem: Text?) { @radio_problem = problem }
 
@@ -91,7 +100,8 @@ fn Station.screen(edit self) -> Text {
     warnings += "WARNING: can't save history: {problem}\n"
   }
 
-  warnings + display.live_screen(@tuner, @clock.now())
+  now = @now()
+  warnings + display.live_screen(@tuner, now)
 }
 
 // Returns once this socket has been tried for a while, and the car is silent.
