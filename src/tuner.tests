@@ -106,6 +106,17 @@ test "safety readings stay fresh on a link that can carry little else" {
   expect chase.watch_to(200s).1 < 3s
 }
 
+// The car takes a sample of each at the same moment, once a second.
+fn alike_readings(size: Int, count: readings.Count, min_rate: readings.Rate = 0) -> Readings {
+  List.filled_by(size, i => Reading { name: "r{i}", bytes: 2, count, fresh_ms: 1000, min_rate })
+}
+
+test "the last of many readings gets through a radio that can't hold them all at once" {
+  var chase = Chase.new("1500:999s", list: alike_readings(200, 1))
+  chase.run_to(120s)
+  expect chase.age(199) < 20s
+}
+
 test "random loss doesn't make the budget collapse" {
   var chase = Chase.new("3000:999s", noise: 10)
   chase.run_to(20s)
