@@ -117,6 +117,19 @@ test "the last of many readings gets through a radio that can't hold them all at
   expect chase.age(199) < 20s
 }
 
+test "readings that are alike get like shares of the link, wherever they are in the list" {
+  (size, count) = each((8, 100), (40, 20), (256, 1))
+  list = alike_readings(size, count, min_rate: each(0, 1000))
+  var chase = Chase.new(each("1500:999s", "3000:999s"), list: list)
+  chase.run_to(200s)
+  var arrived = List.filled(size, 0)
+  for record in chase.records {
+    if record.source is :live { arrived[record.sample.id.reading] += 1 }
+  }
+
+  expect arrived.all(samples => 2 * samples * size > arrived.sum())
+}
+
 test "random loss doesn't make the budget collapse" {
   var chase = Chase.new("3000:999s", noise: 10)
   chase.run_to(20s)
