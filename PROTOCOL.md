@@ -42,3 +42,6 @@ which its log reaches back to.
 
 The other two go on with samples. Each is its reading (u8), its number (u32) and its value. Those
 are the bytes that the budget and `sent` count.
+
+Many samples fall due at once, and a full radio drops what comes last. So the car sends the safety
+readings first, and otherwise varies the order, or the same readings would be dropped every time.

@@ -1,5 +1,6 @@
 // The car's end of the protocol, with made-up values. It stands in for a real car's firmware.
 import math { tau }
+import random
 import ./plan { Plan }
 import ./readings { Rate, Reading, Readings }
 import ./wire { Frame, Request, Sample, SampleId, Source, Status, Ticket, Uptime }
@@ -21,6 +22,7 @@ pub type Car {
   log_ms: Size,
   pub readonly plan: Plan,
   channels: List<Channel>,
+  rng: random.Rng,
   obeyed: Ticket? = none,
   obeyed_at: Uptime = 0,
   wanted: Deque<SampleId> = Deque(),
@@ -37,6 +39,7 @@ pub fn Car.new(list: Readings, boot: u32, log_length: Duration) -> Car {
     log_ms: log_length.ms(),
     plan: Plan { rates: List.filled(list.size, Rate(0)), history: 0 },
     channels: List.filled(list.size, Channel {}),
+    rng: random.new(boot),
   }
 }
 
@@ -109,8 +112,10 @@ fn Car.take_live_samples(edit self, uptime: Uptime) -> List<Sample> {
     }
   }
 
-  // A full radio drops what comes last.
-  samples.sort_by(sample => not @list[sample.id.reading].is_safety())
+  // A full radio drops what comes last, which mustn't be a safety reading, or always the same one.
+  var places = List.filled_by(@list.size, i => i)
+  @rng.shuffle(edit places)
+  samples.sort_by(sample => (not @list[sample.id.reading].is_safety(), places[sample.id.reading]))
   samples
 }
 
