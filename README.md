@@ -56,7 +56,7 @@ values and counts behind the screen, and the samples that are handed over to be 
 - The rates and the history allowance in a request never add up to more than the budget of that
   moment. The van sends nothing but the request that the tuner has just made.
 - If any safety reading is asked for at less than its minimum, then no other reading is asked for,
-  no safety reading gets more than its minimum, and history gets nothing. The planner gives every
+  no safety reading gets more than its minimum, and history gets nothing. A request has every
   minimum whenever the budget covers them, and every full rate whenever it covers those.
 - History gets an allowance only when every reading is at its full rate.
 - Each sample that a request wants is missing, and is named once. None is wanted without an

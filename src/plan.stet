@@ -43,6 +43,17 @@ pub spec fn puts_history_last(list: [Reading], plan: Plan) -> Bool {
       or every i in 0..list.size { plan.rates[i] * list[i].fresh_ms >= 1_000_000 })
 }
 
+// A plan that asked for nothing would meet those rules, so this says what has to be asked for.
+pub spec fn asks_for_enough(list: Readings, plan: Plan, budget: Int) -> Bool {
+  plan.rates.size == list.size
+    and (if air_cost(list, min_rates(list)) <= budget * 1000 {
+      every i in 0..list.size { plan.rates[i] >= list[i].min_rate }
+    })
+    and if air_cost(list, full_rates(list)) <= budget * 1000 {
+      plan.rates == full_rates(list) and not is_within(list, plan, budget - 1)
+    }
+}
+
 pub fn cost(list: Readings, rates: [Rate]) -> Int {
   require rates.size == list.size
   claim result == air_cost(list, rates) and result >= 0
@@ -113,15 +124,7 @@ pub fn choose(list: Readings, budget: BytesPerSecond) -> Plan {
   claim is_within(list, result, budget)
   claim puts_safety_first(list, result)
   claim puts_history_last(list, result)
-
-  // A planner that asked for nothing would meet those, so these say what has to be asked for.
-  claim if air_cost(list, min_rates(list)) <= budget * 1000 {
-    every i in 0..list.size { result.rates[i] >= list[i].min_rate }
-  }
-
-  claim if air_cost(list, full_rates(list)) <= budget * 1000 {
-    result.rates == full_rates(list) and not is_within(list, result, budget - 1)
-  }
+  claim asks_for_enough(list, result, budget)
 
   limit = budget * 1000
   (least, most) = (min_rates(list), full_rates(list))

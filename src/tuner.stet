@@ -44,6 +44,7 @@ pub type Tuner {
   claim plan.is_within(@list, @plan, @budget.current)
   claim plan.puts_safety_first(@list, @plan)
   claim plan.puts_history_last(@list, @plan)
+  claim plan.asks_for_enough(@list, @plan, @budget.current)
   claim @board.values.size == @list.size and @recovery.list == @list
   // Until the car is heard, nothing is received or lost.
   claim if @link.boot is none {
