@@ -13,6 +13,20 @@
   So samples that a lowered rate skipped are gaps too, as are those from before the tuner started.
 - **How good is the car's clock?** It's taken to run within 0.1% of the van's, as a crystal easily
   does. Ages allow for that much drift, and a worse clock can make a value look a little fresher.
+- **Should a restarted tuner show the gaps of earlier boots?** It doesn't, though rule 5 suggests
+  it. If the car reboots while the tuner is stopped, what was missing shows as neither MISSING nor
+  LOST. Counting it from samples.csv would also count every earlier day's gaps.
+- **Should a sample that turns up after it was counted as lost be saved?** It isn't, and stays lost.
+  That takes a radio that reorders frames, at the end of the car's log or across a reboot.
+- **Should the car know the van's safety minimums?** It goes by its own list when it chooses what
+  to send first, and when it stops hearing the van. So a reading that's made a safety one in the van
+  alone stops 10 seconds after the last request. Sending them would lengthen every request.
+- **Should the car spread its samples out?** It sends all that are due at once. With 200 readings a
+  second, that overflows a small radio's queue, and some values get a minute or two old on a narrow
+  link. Pacing them would cure that, and delay each by up to its target.
+- **Can the car pick a new random number at each boot?** PROTOCOL.md needs it to. If it repeats one,
+  the screen says LINK UP with no gaps, but the values only age and nothing is saved, until its
+  uptime passes the last boot's.
 
 ## What must always hold
 1. The tuner never asks for more bytes per second than the current budget, history included.
@@ -38,7 +52,6 @@
 - History is fetched for safety readings first, then by importance, and newest first, at up to 1,000
   samples a second. A sample that's larger than the allowance is asked for until it comes.
 - A recovered sample is shown if it's newer than the value on the display.
-- A sample that turns up after it was counted as lost stays lost, and isn't saved.
 - A value gets its `!` a second after it passes its target. Ages are rounded up, and count time that
   the laptop was asleep, if that was over a second. Setting its date forward counts as sleep.
 - LOST counts the boots that this run of the tuner has seen. Each is taken to have lasted until the
@@ -47,6 +60,8 @@
 - samples.csv is in order of arrival, and is written every second. Its times are UTC, by the van's
   clock, and are early by as long as the quickest request has taken to reach the car. A row that a
   crash damaged stays there, and its sample is fetched again.
+- A history folder is for one car. A restart only carries on from the last boot in samples.csv, so
+  going to another car or the simulator and back saves the first car's samples twice.
 - If the disk fails, or a save takes over 3 seconds, the screen warns, and rows wait in memory. If
   some are still unsaved 5 seconds after it's told to stop, the tuner exits with 1.
 - A line that's too wide for the terminal is cut after a whole word, and ends with `>`.

@@ -95,8 +95,8 @@ The rest: measuring the link and setting the budget, the proportions between rat
 air, the car's pacing, noticing a dropout, sending a request every second and reopening the socket,
 counting the time that the laptop slept, the screen's text, and reading and writing the history file
 and the times in it. The tests run the tuner against the simulated car through fades, noise,
-reordering, drifting clocks, reboots, kills and failing disks, and over real sockets. It has never
-met a real car or radio.
+reordering, drifting clocks, reboots, kills, changes of the date and disks that fail or hang, and over
+real sockets. It has never met a real car or radio.
 
 Some indexes and sums are checked at run time, and one that failed would end the program. That no
 frame can make one fail is only tested.
