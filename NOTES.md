@@ -1,29 +1,9 @@
 # Notes
 
 ## Open questions
-- **What does the real car speak?** SPEC.md names no radio or protocol. The tuner uses its own,
-  in PROTOCOL.md, and comes with a simulated car that speaks it. It has no authentication, so anyone
-  who can send on the link can pose as either end.
-- **What if the budget can't cover the battery safety minimums?** Two rules then disagree. The
-  budget wins, because asking for more only queues stale values in the radio. Safety readings share
-  all of it, in proportion to their minimums. Nothing else is asked for, and the screen warns.
-- **Does the car's log survive a reboot?** It's taken not to, like the rates. What hadn't been
-  fetched by then is shown as lost, along with the time that the car was off.
-- **What counts as history?** One sample of each reading per freshness target, from the car's boot.
-  So samples that a lowered rate skipped are gaps too, as are those from before the tuner started.
-- **How good is the car's clock?** It's taken to run within 0.1% of the van's, as a crystal easily
-  does. Ages allow for that much drift, and a worse clock can make a value look a little fresher.
 - **Should a restarted tuner show the gaps of earlier boots?** It doesn't, though rule 5 suggests
   it. If the car reboots while the tuner is stopped, what was missing shows as neither MISSING nor
   LOST. Counting it from samples.csv would also count every earlier day's gaps.
-- **Should a sample that turns up after it was counted as lost be saved?** It isn't, and stays lost.
-  That takes a radio that reorders frames, at the end of the car's log or across a reboot.
-- **Should the car know the van's safety minimums?** It goes by its own list when it chooses what
-  to send first, and when it stops hearing the van. So a reading that's made a safety one in the van
-  alone stops 10 seconds after the last request. Sending them would lengthen every request.
-- **Should the car spread its samples out?** It sends all that are due at once. With 200 readings a
-  second, that overflows a small radio's queue, and some values get a minute or two old on a narrow
-  link. Pacing them would cure that, and delay each by up to its target.
 - **Can the car pick a new random number at each boot?** PROTOCOL.md needs it to. If it repeats one,
   the screen says LINK UP with no gaps, but the values only age and nothing is saved, until its
   uptime passes the last boot's.
@@ -39,6 +19,21 @@
 7. After a dropout or a reboot, the readings come back without anyone touching the tuner.
 
 ## Other rules
+- The tuner speaks its own protocol, in PROTOCOL.md, and so does the simulated car. It has no
+  authentication, so anyone who can send on the link can pose as either end.
+- If the budget can't cover the battery safety minimums, the budget wins. Safety readings share all
+  of it, in proportion to their minimums. Nothing else is asked for, and the screen warns.
+- History is one sample of each reading per freshness target, from the car's boot. So samples that a
+  lowered rate skipped are gaps too, as are those from before the tuner started.
+- The car's log doesn't survive a reboot. What hadn't been fetched by then is shown as lost, along
+  with the time that the car was off.
+- A sample that turns up after it was counted as lost isn't saved, and stays lost.
+- The car's clock is taken to run within 0.1% of the van's. Ages allow for that much drift, and a
+  worse clock can make a value look a little fresher.
+- The car sends all the samples that are due at once. With 200 readings a second, that overflows a
+  small radio's queue, and some values get a minute or two old on a narrow link.
+- The car goes by its own safety minimums when it chooses what to send first, and when it stops
+  hearing the van.
 - The budget counts samples' bytes from the car, with their labels. The frames' own fields and the
   van's requests are outside it, and just lower what's measured. On a link of under about 100 B/s
   they leave too little to keep the safety readings fresh.
@@ -51,9 +46,10 @@
   budget then resumes at half of what it was, or in full if the car rebooted.
 - History is fetched for safety readings first, then by importance, and newest first, at up to 1,000
   samples a second. A sample that's larger than the allowance is asked for until it comes.
+- The last sample that a request wants may overrun that second's allowance.
 - A recovered sample is shown if it's newer than the value on the display.
 - A value gets its `!` a second after it passes its target. Ages are rounded up, and count time that
-  the laptop was asleep, if that was over a second. Setting its date forward counts as sleep.
+  the laptop was asleep, unless that was a second or less. Setting its date forward counts as sleep.
 - LOST counts the boots that this run of the tuner has seen. Each is taken to have lasted until the
   latest moment at which the next can have begun.
 - If the car's list of readings differs, the screen says so and none of its samples are used.

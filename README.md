@@ -46,7 +46,9 @@ It's a CSV file of up to 256 readings, like demo/readings.csv, and needs all of 
 
 When not everything fits, each rate is in proportion to √(importance ÷ (size × target)), and stays
 between the reading's minimum and one sample per target. The crew can change `unit`, `importance`
-and `safety_min_hz` in the van alone. The other columns have to match the car's.
+and `safety_min_hz` in the van alone. The other columns have to match the car's. The car still goes
+by its own `safety_min_hz`, though. So a reading that's made a safety one in the van alone isn't sent
+first, and stops 10 seconds after the last request that the car heard.
 
 ## What's proved
 The proofs begin at a frame that has been decoded. They end at a request before it's encoded, the
