@@ -136,6 +136,13 @@ test "random loss doesn't make the budget collapse" {
   expect chase.watch_to(120s).0 > 476
 }
 
+test "a wide link that loses a third of its packets at random still gets the full rates" {
+  var chase = Chase.new("3000:200s", noise: each(30, 40))
+  chase.run_to(120s)
+  expect chase.tuner.plan.rates == plan.full_rates(chase.tuner.list)
+  expect chase.records.size > 5000
+}
+
 test "values age through a dropout, and come back after it" {
   var chase = Chase.new("3000:20s,0:30s,3000:99s")
   chase.run_to(49s)
