@@ -13,6 +13,22 @@ fn demo_list() -> Readings {
 // How many microseconds too long each of the car's seconds is. PROTOCOL.md sets the limits.
 type Drift = Int where -1000 <= it <= 1000
 
+// A radio with no queue. It drops what it has no room for, and then `noise` percent of the rest.
+type Bottleneck { capacity: Int, noise: Int, rng: random.Rng, room: Int = 255 }
+
+// Returns those of one tick's datagrams that get through.
+fn Bottleneck.pass(edit self, take datagrams: List<List<u8>>) -> List<List<u8>> {
+  @room = min(@room + @capacity / 10, max(@capacity / 10, 255))
+  var passed = List<List<u8>>()
+  for datagram in take datagrams {
+    if datagram.size > @room { continue }
+    @room -= datagram.size
+    if @rng.below(100) >= @noise { passed.push(datagram) }
+  }
+
+  passed
+}
+
 type Chase {
   tuner: Tuner,
   drive: Drive,
@@ -20,6 +36,7 @@ type Chase {
   drift: Drift,
   elapsed: Duration = 0s,
   records: List<Record> = [],
+  bottleneck: Bottleneck? = none,
 }
 
 fn Chase.new(
@@ -46,7 +63,9 @@ fn Chase.van_time(self, drive_time: Duration) -> MonotonicTime {
 
 fn Chase.listen(edit self) {
   @elapsed += car.tick
-  for datagram in @drive.advance(@drive_time()) { @records.append(@tuner.hear(datagram, @now())) }
+  var datagrams = @drive.advance(@drive_time())
+  if edit @bottleneck is some(radio) { datagrams = radio.pass(datagrams) }
+  for datagram in datagrams { @records.append(@tuner.hear(datagram, @now())) }
 }
 
 fn Chase.step(edit self) {
@@ -141,6 +160,93 @@ test "a wide link that loses a third of its packets at random still gets the ful
   chase.run_to(120s)
   expect chase.tuner.plan.rates == plan.full_rates(chase.tuner.list)
   expect chase.records.size > 5000
+}
+
+fn Chase.has_full_rates(self) -> Bool { @drive.car.plan.rates == plan.full_rates(@tuner.list) }
+
+// The car gets to its full rates within a minute, and keeps them for nine tenths of the next two.
+// Noise takes thousands of samples in that time, so most have to be fetched for so few to be
+// missing.
+fn Chase.expect_full_service(edit self) {
+  start = @elapsed
+  while not @has_full_rates() and @elapsed < start + 60s { @step() }
+  expect @has_full_rates()
+  @run_to(start + 60s)
+  var steps_kept = 0
+  for _ in 0..1200 {
+    @step()
+    if @has_full_rates() { steps_kept += 1 }
+  }
+
+  expect steps_kept >= 1080 and @total().missing < 500
+}
+
+test "a wide link gives full rates and fetches gaps, at any steady noise up to 40%" {
+  noise = each(0, 10, 20, 25, 30, 35, 40)
+  var chase = Chase.new("3000:999s", noise: noise, seed: u64(each(0..8)))
+  chase.expect_full_service()
+}
+
+test "a wide link does that too if the noise begins later" {
+  var chase = Chase.new("3000:999s")
+  chase.run_to(60s)
+  rng = random.new(u64(each(0..4)))
+  chase.bottleneck = Bottleneck { capacity: 3000, noise: each(20, 30, 40), rng }
+  chase.run_to(70s)
+  chase.expect_full_service()
+}
+
+test "an overfull link cuts the budget, with or without a queue, and with or without noise" {
+  (capacity, has_queue) = (each(200, 450), each(true, false))
+  (noise_before, noise) = each((0, 0), (20, 20), (40, 40), (0, 40), (40, 0))
+  seed = u64(each(0..2))
+  var chase = Chase.new("3000:60s,{if has_queue { capacity } else { 3000 }}:999s", seed: seed)
+  chase.bottleneck = Bottleneck { capacity: 3000, noise: noise_before, rng: random.new(seed) }
+  chase.run_to(60s)
+  if edit chase.bottleneck is some(radio) {
+    (radio.capacity, radio.noise) = (if has_queue { 3000 } else { capacity }, noise)
+  }
+
+  chase.run_to(90s)
+  expect chase.watch_to(210s).0 < capacity
+}
+
+// The mean age of the safety readings over three minutes, in several drives.
+fn mean_safety_age(route: Str, noise: drive.Percent, bottleneck: Int?) -> Duration {
+  var total = 0s, count = 0
+  for seed in 0..12 {
+    var chase = Chase.new(route, noise: noise, seed: u64(seed))
+    if bottleneck is some(capacity) {
+      chase.bottleneck = Bottleneck { capacity: capacity + 3 * seed, noise: 0, rng: random.new(0) }
+    }
+
+    chase.run_to(10s)
+    while chase.elapsed < 190s {
+      chase.step()
+      for reading in 0..4 { (total, count) = (total + chase.age(reading), count + 1) }
+    }
+  }
+
+  total / count
+}
+
+test "putting up with noise doesn't make the safety readings older on a narrow or fading link" {
+  // Each has the age that it gives if all loss of over 35% is taken for overflow.
+  (route, noise, bottleneck, cautious_age): (Str, drive.Percent, Int?, Duration) = each(
+    ("120:999s", 0, none, 1171ms),
+    ("120:999s", 20, none, 1406ms),
+    ("200:999s", 40, none, 1843ms),
+    ("400:999s", 0, none, 426ms),
+    ("400:999s", 30, none, 1192ms),
+    ("3000:20s,120:999s", 0, none, 2113ms),
+    ("3000:30s,300:30s", 0, none, 714ms),
+    ("3000:30s,300:30s", 30, none, 1129ms),
+    ("3000:999s", 0, 200, 484ms),
+    ("3000:999s", 0, 400, 373ms),
+    ("3000:999s", 30, 200, 1224ms),
+  )
+
+  expect mean_safety_age(route, noise, bottleneck) <= cautious_age * 11 / 10
 }
 
 test "values age through a dropout, and come back after it" {
