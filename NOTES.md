@@ -1,6 +1,11 @@
 # Notes
 
 ## Open questions
+- **Is it all right that a noisy link now has to be probed?** To use a wide one, the tuner has to
+  try more on a narrow one too. With no noise, the battery readings are as fresh as ever. With noise
+  they're fresher on most narrow links, but up to a third older on average in two cases: a sharp
+  fade that finds the car at its full rates, which costs what it does with no noise, and a narrow
+  radio that has no queue.
 - **Should a restarted tuner show the gaps of earlier boots?** It doesn't, though rule 5 suggests
   it. If the car reboots while the tuner is stopped, what was missing shows as neither MISSING nor
   LOST. Counting it from samples.csv would also count every earlier day's gaps.
@@ -40,7 +45,11 @@
 - The budget starts at the cost of the safety minimums, and is never below 8 B/s. It's an estimate,
   which overshoots the link for a few seconds whenever it probes for more.
 - A queue of over 200 ms cuts the budget. So does lasting loss of over 35% with no queue, but never
-  below the safety minimums. Lighter loss with no queue is taken for noise.
+  below the safety minimums. On a link with 15% to 40% of noise, that limit is the noise plus 30%,
+  and a cut that cures the loss is held for 20 seconds. Noise is loss at a rate that the link has
+  been seen to carry.
+- With steady noise of up to 40% on a wide link, the readings reach their full rates within a minute
+  and keep them nine tenths of the time. At 40%, about one simulated drive in 200 falls short.
 - A new budget reaches the car with the next request, within a second.
 - Three seconds of silence is a dropout, during which only the safety minimums are asked for. The
   budget then resumes at half of what it was, or in full if the car rebooted.

@@ -1,10 +1,12 @@
-fn budget_at(current: BytesPerSecond) -> Budget { Budget { current, safety: 50, growth: 0 } }
+fn budget_at(current: BytesPerSecond) -> Budget {
+  Budget { current, safety: 50, growth: 0, noise: Noise.new(0) }
+}
 
 // Returns the budget after each measurement, for live readings that use 100 B/s.
 fn Budget.follow(edit self, measurements: [(Size, Percent, Duration)]) -> List<Int> {
   var seen = List<Int>()
   for (through, loss, delay) in measurements {
-    @adjust(Measurement { through, loss, delay }, 100)
+    @adjust(Measurement { offered: through * 100 / (100 - loss), through, loss, delay }, 100)
     seen.push(@current)
   }
 
@@ -48,6 +50,19 @@ test "a long queue that's slow to drain cuts the budget further, as far as the s
 test "a moment of loss holds the budget, and lasting loss cuts the budget to what got through" {
   var budget = budget_at(1000)
   expect budget.follow([(300, 70, 0s), (300, 70, 0s), (300, 70, 0s)]) == [1000, 1000, 300]
+}
+
+test "loss that a cut doesn't cure is noise, and the budget climbs again" {
+  var budget = budget_at(1000)
+  expect budget.follow(List.filled(10, (600, 40, 0s))).last() == 600
+  expect budget.follow(List.filled(10, (360, 40, 0s)))[9] > 600
+}
+
+test "on a noisy link, a cut that cures most of the loss is held for a while" {
+  var budget = Budget { ..budget_at(1000), noise: Noise.new(20) }
+  expect budget.follow(List.filled(5, (250, 75, 0s))).last() == 250
+  expect budget.follow(List.filled(19, (200, 20, 0s))).all(current => current == 250)
+  expect budget.follow([(200, 20, 0s)])[0] > 250
 }
 
 test "noise never takes the safety minimums away, but a queue can" {

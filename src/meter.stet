@@ -10,6 +10,7 @@ const baseline_windows = 30
 pub type Percent = Int where 0 <= it <= 100
 
 pub data Measurement {
+  offered: Size,    // the bytes of samples that the car sent per second
   through: Size,    // the bytes of samples that arrived per second
   loss: Percent,    // the part of what the car sent that didn't arrive
   delay: Duration,  // how long even the quickest frame waited in a queue
@@ -63,6 +64,7 @@ pub fn Meter.note(
   offered = sent - sent_before
   arrived = min(received + bytes, offered)  // Duplicates could make it more.
   Measurement {
+    offered: Size(i128(offered) * 1000 / elapsed.ms()),
     through: arrived * 1000 / elapsed.ms(),
     loss: if offered == 0 { 0 } else { (offered - arrived) * 100 / offered },
     delay: @close_window(),
