@@ -74,9 +74,9 @@ test "the simulated car answers a request over UDP" {
   })
 }
 
-fn start_car(route: Str) -> HostProcess {
-  host("car").write_file("readings.csv", list)
-  host("car").start_command("car --readings readings.csv --listen 0.0.0.0:7411 --route {route}")
+fn start_car(route: Str, name: Str = "car") -> HostProcess {
+  host(name).write_file("readings.csv", list)
+  host(name).start_command("car --readings readings.csv --listen 0.0.0.0:7411 --route {route}")
 }
 
 const run_arguments = "run --readings readings.csv --car car:7411 --history log"
@@ -386,6 +386,26 @@ test "a history from an earlier boot hides nothing of this one" {
     _ = start_command(run_arguments)
     wait(15s)
     expect saved_rows().count(cells => cells[1] == "speed" and cells[4] == "3") == 2
+  })
+}
+
+// Runs a tuner against the car on this host, and returns its last screen.
+fn follow(name: Str, length: Duration) -> Text {
+  tuner = start_command("run --readings readings.csv --car {name}:7411 --history log")
+  wait(length)
+  tuner.signal(:term)
+  expect tuner.wait_for_exit(2s) == 143
+  last_screen(tuner)
+}
+
+test "going to another car and back saves nothing twice, and fetches what was missed" {
+  with_tool(() => {
+    _ = start_car("1000:999s")
+    _ = follow("car", 25s)
+    _ = start_car("1000:999s", "other")
+    _ = follow("other", 10s)
+    expect is_fresh_and_complete(follow("car", 35s))
+    expect_whole_history(68)
   })
 }
 
