@@ -409,6 +409,35 @@ test "going to another car and back saves nothing twice, and fetches what was mi
   })
 }
 
+type CarName = car | other
+type Pause = Int where 0 <= it <= 20
+
+// After a pause, in which the car may reboot, a new tuner follows it for a while.
+data Visit { name: CarName, pause: Pause, reboots: Bool }
+
+type Visits = List<Visit> where it.size <= 5
+
+// Returns the last screen, from a visit to the first car that's long enough to fetch everything.
+fn make_visits(visits: [Visit]) -> Text {
+  var cars = CarName.all.map(name => start_car("1000:999s", name.name))
+  _ = follow("car", 6s)
+  for Visit { name, pause, reboots } in visits {
+    if reboots { cars[Int(name)].signal(:kill) }
+    wait(1s + 1s * pause)
+    if reboots { cars[Int(name)] = start_car("1000:999s", name.name) }
+    _ = follow(name.name, 6s)
+  }
+
+  follow("car", 30s)
+}
+
+test "no sample is saved twice, whichever boots the tuner's runs meet" (visits: Visits) {
+  with_tool(() => {
+    expect is_fresh_and_complete(make_visits(visits))
+    expect_whole_history(28)
+  })
+}
+
 test "whatever fails, a later run completes the history" {
   with_tool(() => {
     car = start_car("1000:999s")

@@ -218,6 +218,7 @@ fn Tuner.accept(edit self, boot: Boot, source: Source, samples: [Sample]) -> Lis
 pub fn Tuner.hear(edit self, datagram: [u8], now: MonotonicTime) -> List<Record> {
   spec heard = wire.decode_frame(datagram, old @list)
   claim if heard is none { identical(self, old self) and result.is_empty() }
+  claim forgets_nothing(old self, self)
   claim if heard is some(frame) { shows_only_what_came(old self, self, frame) }
   claim if heard is some(frame) { shows_the_newest(old self, self, frame, now) }
   claim if heard is some(frame) { reconnects(old self, self, frame, now) }

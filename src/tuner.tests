@@ -416,6 +416,29 @@ test "history that the car no longer has is counted as lost" {
   expect 599 <= chase.voltage_numbers().size + tally.lost <= 602
 }
 
+test "a tuner that keeps running passes on no sample twice, as two cars take turns" {
+  var chase = Chase.new("3000:10s,0:5s,3000:999s"), other = Chase.new("3000:999s", seed: 2).drive
+  for end in [1s * each(8, 14, 25), 30s, 40s, 45s] {
+    while chase.elapsed < end {
+      chase.step()
+      _ = other.advance(chase.drive_time())
+    }
+
+    swap(edit chase.drive, edit other)
+  }
+
+  chase.run_to(100s)
+  ids = chase.records.map(record => (record.boot, record.sample.id))
+  expect Set.of(ids).size == ids.size
+  expect chase.total().missing == 0
+
+  // All that's lost is what the other car never sent, up to when it was last heard.
+  for i in 0..chase.tuner.list.size {
+    expect chase.unrecorded(chase.drive.car.boot, i, 99s) == 0
+    expect chase.tuner.tally(i, chase.now()).lost == chase.unrecorded(other.car.boot, i, 45.05s)
+  }
+}
+
 data Flight { arrives: Duration, to_car: Bool, datagram: List<u8> }
 
 // A network that loses, repeats and reorders datagrams, and holds some of them for many seconds.

@@ -83,6 +83,17 @@ pub spec fn Tuner.fate(self, boot: u32, reading: Int, number: Int) -> Fate {
   if is_saved { :received } else { :missing }
 }
 
+// A sample that has been received stays so, whichever boot it's from and whichever comes next.
+pub spec fn forgets_nothing(before: Tuner, after: Tuner) -> Bool {
+  every boot: u32 {
+    every i in 0..before.list.size {
+      every number in 0..number_limit {
+        if before.fate(boot, i, number) is :received { after.fate(boot, i, number) is :received }
+      }
+    }
+  }
+}
+
 pub spec fn has_record(records: [Record], reading: Int, number: Int) -> Bool {
   any record in records {
     record.sample.id.reading == reading and record.sample.id.number == number
