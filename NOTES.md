@@ -22,6 +22,7 @@
    supply it.
 6. A value never looks fresher than it is.
 7. After a dropout or a reboot, the readings come back without anyone touching the tuner.
+8. No sample is saved twice.
 
 ## Other rules
 - The tuner speaks its own protocol, in PROTOCOL.md, and so does the simulated car. It has no
@@ -65,8 +66,8 @@
 - samples.csv is in order of arrival, and is written every second. Its times are UTC, by the van's
   clock, and are early by as long as the quickest request has taken to reach the car. A row that a
   crash damaged stays there, and its sample is fetched again.
-- A history folder is for one car. A restart only carries on from the last boot in samples.csv, so
-  going to another car or the simulator and back saves the first car's samples twice.
+- A boot that's heard again carries on from what was saved of it, whichever boots came between. Its
+  holes go back from LOST to MISSING, while the car still has them.
 - If the disk fails, or a save takes over 3 seconds, the screen warns, and rows wait in memory. If
   some are still unsaved 5 seconds after it's told to stop, the tuner exits with 1.
 - A line that's too wide for the terminal is cut after a whole word, and ends with `>`.

@@ -3,9 +3,8 @@ import cores
 import error
 import io
 import time
-import ./gaps { Gaps }
+import ./boots { Account, Past }
 import ./readings { Readings }
-import ./recovery { Past }
 import ./tuner { Record }
 import ./wire { Source }
 
@@ -42,20 +41,19 @@ pub fn History.open(folder: Path) -> History {
   History { file: "{folder}/samples.csv", lock }
 }
 
-// Finds what earlier runs saved from the last boot that they saw, so that it isn't fetched again.
+// Finds what earlier runs saved from each boot, so that it isn't fetched again.
 // A row that a crash damaged is passed over, which leaves its sample to be fetched.
-pub fn History.read_past(self, list: Readings) -> Past? {
-  input = io.reader(@file) catch io.Error { reason: :missing, .. } { return none }
-  var positions = Map<Text, Size>(), past: Past? = none
+pub fn History.read_past(self, list: Readings) -> Past {
+  input = io.reader(@file) catch io.Error { reason: :missing, .. } { return Past {} }
+  var positions = Map<Text, Size>(), past = Past {}
   for i, reading in list { positions[reading.name] = i }
   input.each_line(line => {
     saved = read_row(line) else return
     position = positions.get(saved.name) else return
-    if past?.boot != saved.boot {
-      past = Past { boot: saved.boot, gaps: List.filled(list.size, Gaps.new()) }
-    }
-
-    if edit past is some(it) { _ = it.gaps[position].fill(saved.number) }
+    edit account = past.accounts.get_or_insert_by(saved.boot, () => Account.new(list))
+    _ = account.tracks[position].receive(saved.number)
+    account.reached = max(account.reached, Int(saved.number) * list[position].fresh_ms)
+    past.last = saved.boot
   })
 
   past

@@ -1,7 +1,7 @@
-// Keeps account of the car's history, and chooses which missed samples to ask for.
+// Keeps account of the current boot's history, and chooses which missed samples to ask for.
 part recovery_rules
 
-import ./gaps { Gaps, Number, number_limit }
+import ./gaps { Number, number_limit }
 import ./plan { BytesPerSecond }
 import ./readings { Reading, Readings }
 import ./track { Fate, Track }
@@ -18,9 +18,6 @@ const max_wanted = 1000
 
 pub data Tally { gaps: Size, missing: Int, lost: Int }
 
-// What an earlier run of the tuner still lacked from one boot of the car, for each reading.
-pub data Past { boot: u32, gaps: List<Gaps> }
-
 pub type Recovery {
   pub readonly list: Readings,
   pub readonly tracks: List<Track>,
@@ -28,14 +25,11 @@ pub type Recovery {
 }
   claim @tracks.size == @list.size and @in_flight.size <= requests_in_flight
 
-pub fn Recovery.new(list: Readings) -> Recovery {
-  Recovery { list, tracks: List.filled(list.size, Track.new(Gaps.new(), 0)) }
-}
+// It carries on from these tracks, which are one boot's.
+pub fn Recovery.new(list: Readings, take tracks: List<Track>) -> Recovery {
+  require tracks.size == list.size
 
-pub fn Recovery.resume(edit self, past: Past) {
-  require past.gaps.size == @tracks.size
-
-  @tracks = past.gaps.map(lacked => Track.new(lacked, 0))
+  Recovery { list, tracks }
 }
 
 fn taken_before(reading: Reading, uptime: Uptime) -> Number {
@@ -62,27 +56,17 @@ pub fn Recovery.expire(edit self, oldest: Uptime, uptime: Uptime) {
   }
 }
 
-// The car rebooted once its clock had reached `lasted`, and its log is gone.
-pub fn Recovery.start_over(edit self, lasted: Uptime) {
-  claim every i, each in @tracks {
-    each.is_blank() and each.lost_earlier == lost_by_reboot((old @tracks)[i], @list[i], lasted)
-  }
-
-  for i, reading in @list {
-    edit each = @tracks[i]
-    each = Track.new(Gaps.new(), each.lost + each.missing(lasted / reading.fresh_ms + 1))
-  }
-
-  @in_flight = Deque()
-}
-
-pub fn Recovery.tally(self, reading: Size, uptime: Uptime) -> Tally {
+pub fn Recovery.tally(self, reading: Size, uptime: Uptime, lost_earlier: Int = 0) -> Tally {
   require reading < @list.size
-  claim result.is_true_of(@tracks[reading], @list[reading], uptime)
+  claim result.is_true_of(@tracks[reading], @list[reading], uptime, lost_earlier)
 
   account = @tracks[reading]
   taken = taken_before(@list[reading], settled(uptime))
-  Tally { gaps: account.gaps.runs(taken), missing: account.missing(taken), lost: account.lost }
+  Tally {
+    gaps: account.gaps.runs(taken),
+    missing: account.missing(taken),
+    lost: lost_earlier + account.lost,
+  }
 }
 
 // Returns up to `limit` of one reading's samples, newest first.

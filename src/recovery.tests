@@ -1,3 +1,5 @@
+import ./boots { Account, Boots, Past }
+
 // A sample of each costs 10 bytes, and is taken every second.
 const trip = Reading { name: "trip", bytes: 1, count: 5, fresh_ms: 1000 }
 
@@ -12,13 +14,13 @@ fn Recovery.ask(edit self, uptime: Uptime, allowance: BytesPerSecond) -> Text {
 }
 
 test "safety readings are fetched first, then by importance, and newest first" {
-  var recovery = Recovery.new(list)
+  var recovery = Recovery.new(list, Account.new(list).tracks)
   expect recovery.receive(SampleId { reading: 2, number: 1 })
   expect recovery.ask(4000, 999) == "volts2 volts0 speed2 speed1 speed0 trip2 trip1 trip0"
 }
 
 test "a request fills the allowance, and a sample that doesn't come is asked for again" {
-  var recovery = Recovery.new(list)
+  var recovery = Recovery.new(list, Account.new(list).tracks)
   expect recovery.ask(4000, 0) == ""
   expect recovery.ask(4000, 20) == "volts2 volts1"
   expect recovery.ask(4000, 10) == "volts0"
@@ -27,19 +29,19 @@ test "a request fills the allowance, and a sample that doesn't come is asked for
 }
 
 test "a sample that's larger than the allowance is asked for in every request until it comes" {
-  var recovery = Recovery.new(list)
+  var recovery = Recovery.new(list, Account.new(list).tracks)
   for allowance in [1, 9, 9] { expect recovery.ask(4000, allowance) == "volts2" }
   expect recovery.receive(SampleId { reading: 2, number: 2 })
   expect recovery.ask(4000, 1) == "volts1"
 }
 
 test "a request stays small, however much is missing" {
-  var recovery = Recovery.new(list)
+  var recovery = Recovery.new(list, Account.new(list).tracks)
   expect recovery.choose(wire.max_uptime, plan.max_budget).size == max_wanted
 }
 
 test "what the car's log drops, or a reboot wipes, turns from missing to lost" {
-  var recovery = Recovery.new(list)
+  var recovery = Recovery.new(list, Account.new(list).tracks)
   for number in [1, 6] {
     _ = recovery.receive(SampleId { reading: 0, number: u32(number) })
   }
@@ -48,6 +50,9 @@ test "what the car's log drops, or a reboot wipes, turns from missing to lost" {
   recovery.expire(4000, 11_000)
   expect recovery.tally(0, 11_000) == Tally { gaps: 2, missing: 5, lost: 3 }
   (lasted, lost) = each((11_999, 10), (12_000, 11))
-  recovery.start_over(lasted)
-  expect recovery.tally(0, 0) == Tally { gaps: 0, missing: 0, lost }
+  var known =
+    Boots.new(list, Past { accounts: Map.of_pairs([(u32(7), Account.new(list))]), last: 7 })
+  known.switch(recovery.tracks, lasted, 8)
+  recovery = Recovery.new(list, known.current_tracks())
+  expect recovery.tally(0, 0, known.lost[0]) == Tally { gaps: 0, missing: 0, lost }
 }

@@ -3,24 +3,25 @@ part of recovery
 
 // Just the samples that were missing from before this uptime are now lost.
 spec fn has_expired(before: Track, after: Track, reading: Reading, uptime: Int) -> Bool {
-  after.lost_earlier == before.lost_earlier and every number in 0..number_limit {
+  every number in 0..number_limit {
     was = before.fate(number)
     after.fate(number)
       == if was is :missing and number * reading.fresh_ms < uptime { Fate.lost } else { was }
   }
 }
 
-// All that was lost already, and all that the boot took and that's still missing.
-pub spec fn lost_by_reboot(account: Track, reading: Reading, lasted: Int) -> Int {
-  account.lost + account.count(:missing, lasted / reading.fresh_ms + 1)
-}
-
 // The counts are exact, but for the last second's samples, which may be on their way.
-pub spec fn Tally.is_true_of(self, account: Track, reading: Reading, uptime: Int) -> Bool {
+pub spec fn Tally.is_true_of(
+  self,
+  account: Track,
+  reading: Reading,
+  uptime: Int,
+  lost_earlier: Int,
+) -> Bool {
   due = max(0, uptime - 1000).ceil_div(reading.fresh_ms)
   @gaps == account.gaps.runs_before(due)
     and @missing == account.count(:missing, due)
-    and @lost == account.lost_earlier + account.count(:lost, number_limit)
+    and @lost == lost_earlier + account.count(:lost, number_limit)
 }
 
 // The sample is missing, and has had a second to arrive.

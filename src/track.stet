@@ -1,4 +1,4 @@
-// The account of one reading's samples, in which each is received, missing or lost.
+// The account of one reading's samples from one boot, in which each is received, missing or lost.
 import ./gaps { Gaps, Number, number_limit }
 
 pub type Fate = received | missing | lost
@@ -7,20 +7,18 @@ pub type Track {
   pub readonly gaps: Gaps,
   pub readonly lost: Int,
 
-  // What has happened in this boot, and how many samples were lost in earlier ones.
-  lacked_at_start: ProofOnly<Gaps>,
+  // What has happened in this boot.
   arrived: ProofOnly<List<Int>> = proof_only([]),
   cutoff: ProofOnly<Number> = proof_only(0),
-  pub readonly lost_earlier: ProofOnly<Int>,
 }
   claim every number in 0..number_limit { @gaps.lacks(number) == (@fate(number) is :missing) }
-  claim @lost == @lost_earlier + @count(:lost, number_limit)
+  claim @lost == @count(:lost, number_limit)
 
 // This goes by what has happened, and not by the gaps or the count that it's a check on.
 pub spec fn Track.fate(self, number: Int) -> Fate { @fate_by(@cutoff, number) }
 
 spec fn Track.fate_by(self, cutoff: Int, number: Int) -> Fate {
-  if @arrived.has(number) or not @lacked_at_start.lacks(number) { return :received }
+  if @arrived.has(number) { return :received }
   if number < cutoff { :lost } else { :missing }
 }
 
@@ -29,27 +27,15 @@ pub spec fn Track.count(self, fate: Fate, taken: Int) -> Int {
   range_list(0, taken).count(number => @fate(number) == fate)
 }
 
-pub spec fn Track.is_blank(self) -> Bool {
-  every number in 0..number_limit { @fate(number) is :missing }
-}
+pub fn Track.new() -> Track {
+  claim every number in 0..number_limit { result.fate(number) is :missing }
 
-pub fn Track.new(lacked: Gaps, lost_earlier: Int) -> Track {
-  claim result.lost_earlier == lost_earlier
-  claim every number in 0..number_limit {
-    result.fate(number) == if lacked.lacks(number) { Fate.missing } else { Fate.received }
-  }
-
-  Track {
-    gaps: lacked,
-    lost: lost_earlier,
-    lacked_at_start: proof_only(lacked),
-    lost_earlier: proof_only(lost_earlier),
-  }
+  Track { gaps: Gaps.new(), lost: 0 }
 }
 
 // Returns true if the sample was missing.
 pub fn Track.receive(edit self, number: u32) -> Bool {
-  claim result == ((old self).fate(number) is :missing) and @lost_earlier == old @lost_earlier
+  claim result == ((old self).fate(number) is :missing)
   claim every other in 0..number_limit {
     @fate(other) == if result and other == number { Fate.received } else { (old self).fate(other) }
   }
@@ -60,7 +46,6 @@ pub fn Track.receive(edit self, number: u32) -> Bool {
 }
 
 pub fn Track.give_up_before(edit self, oldest: Number) {
-  claim @lost_earlier == old @lost_earlier
   claim every number in 0..number_limit {
     was = (old self).fate(number)
     @fate(number) == if was is :missing and number < oldest { Fate.lost } else { was }
@@ -75,6 +60,23 @@ pub fn Track.missing(self, taken: Number) -> Int {
   claim result == @count(:missing, taken)
 
   @gaps.missing(taken)
+}
+
+// All that's lost, and all of the first `taken` samples that never came, even those that are too
+// late to have a number.
+pub spec fn Track.unreceived(self, taken: Int) -> Int {
+  @count(:lost, number_limit)
+    + @count(:missing, min(taken, number_limit))
+    + max(0, taken - number_limit)
+}
+
+// Counts what's lost if the car's log is gone, after it had taken this many samples.
+pub fn Track.lost_if_over(self, taken: Int) -> Int {
+  require taken >= 0
+  claim result == @unreceived(taken)
+
+  numbered = min(taken, number_limit)
+  @lost + @missing(numbered) + (taken - numbered)
 }
 
 // Moving the cutoff up to `oldest` loses as many samples as the gaps have before it.

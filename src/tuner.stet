@@ -3,13 +3,14 @@
 part tuner_rules
 
 import ./board { Board, Value }
+import ./boots { Boots, Past }
 import ./budget { Budget }
 import ./gaps { number_limit }
 import ./link { Boot, Link }
 import ./meter { Measurement, Meter }
 import ./plan { Plan }
 import ./readings { Reading, Readings }
-import ./recovery { Past, Recovery, Tally }
+import ./recovery { Recovery, Tally }
 import ./sync
 import ./track { Fate }
 import ./wire { Frame, Request, Sample, SampleId, Source, Uptime }
@@ -38,20 +39,15 @@ pub type Tuner {
   pub readonly plan: Plan,
   pub readonly board: Board,
   recovery: Recovery,
-  past: Past?,  // This waits here until the car says which boot it's on.
+  boots: Boots,
   pub readonly events: Deque<Event> = Deque(),
 }
   claim plan.is_within(@list, @plan, @budget.current)
   claim plan.puts_safety_first(@list, @plan)
   claim plan.puts_history_last(@list, @plan)
   claim plan.asks_for_enough(@list, @plan, @budget.current)
-  claim @board.values.size == @list.size and @recovery.list == @list
-  // Until the car is heard, nothing is received or lost.
-  claim if @link.boot is none {
-    every account in @recovery.tracks { account.is_blank() and account.lost_earlier == 0 }
-  } else {
-    @past is none
-  }
+  claim @board.values.size == @list.size and @recovery.list == @list and @boots.list == @list
+  claim if @link.boot is some(boot) { @boots.current == boot.id }
   // No value that's shown can keep the current boot's samples off the display.
   claim every shown in @board.values {
     if shown is some(value) { @link.boot is some(boot) and value.boot <= boot.order }
@@ -62,12 +58,21 @@ pub type Tuner {
     @board == old @board
       and identical(@recovery.tracks, old @recovery.tracks)
       and @link.boot == old @link.boot
-      and @past == old @past
+      and identical(@boots, old @boots)
   }
   claim every method { board.never_goes_back(old @board, @board) }
   claim every method { link.order_only_rises(old @link.boot, @link.boot) }
 
-pub fn Tuner.new(list: Readings, run: u32, now: MonotonicTime, take past: Past? = none) -> Tuner {
+pub fn Tuner.new(list: Readings, run: u32, now: MonotonicTime, take past: Past = Past {}) -> Tuner {
+  claim every boot: u32 {
+    every i in 0..list.size {
+      every number in 0..number_limit {
+        result.fate(boot, i, number) == boots.fate_in((old past).accounts, boot, i, number)
+      }
+    }
+  }
+
+  known = Boots.new(list, past)
   first_budget = Budget.new(plan.budget_for(list, plan.min_rates(list)))
   Tuner {
     list,
@@ -75,8 +80,8 @@ pub fn Tuner.new(list: Readings, run: u32, now: MonotonicTime, take past: Past? 
     budget: first_budget,
     plan: plan.choose(list, first_budget.current),
     board: Board.new(list.size),
-    recovery: Recovery.new(list),
-    past,
+    recovery: Recovery.new(list, known.current_tracks()),
+    boots: known,
   }
 }
 
@@ -127,16 +132,19 @@ fn Tuner.reconnect(edit self, change: Change, now: MonotonicTime) {
   @change_budget((edit it) => it.reconnect(change is :rebooted))
 }
 
+// Leaves the current boot, which may have got to the uptime `reached`.
+fn switch_boots(edit known: Boots, edit current: Recovery, reached: Uptime, next: u32) {
+  known.switch(current.tracks, reached, next)
+  current = Recovery.new(known.list, known.current_tracks())
+}
+
 // Returns the boot that sent the frame, or none if the frame is to be ignored.
 fn Tuner.make_contact(edit self, frame: Frame, now: MonotonicTime) -> Boot? {
   claim @board == old @board and reconnects(old self, self, frame, now)
   claim keeps_losses(old self, self, frame, now)
+  claim keeps_fates(old self, self)
   claim if result is some(boot) {
-    @link.boot == boot and boot.id == frame.boot and every i, account in @recovery.tracks {
-      every number in 0..number_limit {
-        account.fate(number) == (old self).fate(boot.id, i, number)
-      }
-    }
+    @link.boot == boot and boot.id == frame.boot
   } else {
     not is_trusted(old @link, frame, now)
       and @link.boot == old @link.boot
@@ -148,12 +156,13 @@ fn Tuner.make_contact(edit self, frame: Frame, now: MonotonicTime) -> Boot? {
     :ignored => return none
     :same_boot => if not was_up { @reconnect(:reconnected, now) }
     :new_boot(none) => {
-      if @past.take() is some(past) and past.boot == frame.boot { @recovery.resume(past) }
+      switch_boots(edit @boots, edit @recovery, 0, frame.boot)
       @reconnect(:connected, now)
     }
     :new_boot(some(previous)) => {
       // The last boot is taken to have lasted as long as it could have, so that no loss is hidden.
-      @recovery.start_over(previous.uptime_at(sync.latest_start(frame.uptime, now)))
+      reached = previous.uptime_at(sync.latest_start(frame.uptime, now))
+      switch_boots(edit @boots, edit @recovery, reached, frame.boot)
       @reconnect(:rebooted, now)
     }
   }
@@ -244,7 +253,7 @@ pub fn Tuner.tally(self, reading: Size, now: MonotonicTime) -> Tally {
   require reading < @list.size
   claim if @link.boot is some(boot) {
     reached = if @link.state is :up { boot.uptime } else { boot.uptime_at(now) }
-    result.is_true_of(@recovery.tracks[reading], @list[reading], reached)
+    result.is_true_of(@recovery.tracks[reading], @list[reading], reached, @boots.lost[reading])
   }
 
   uptime: Uptime = match @link.boot {
@@ -252,5 +261,5 @@ pub fn Tuner.tally(self, reading: Size, now: MonotonicTime) -> Tally {
     some(boot) => if @link.state is :up { boot.uptime } else { boot.uptime_at(now) }
   }
 
-  @recovery.tally(reading, uptime)
+  @recovery.tally(reading, uptime, @boots.lost[reading])
 }

@@ -69,18 +69,23 @@ pub spec fn reconnects(before: Tuner, after: Tuner, frame: Frame, now: Monotonic
   }
 }
 
-// What the tuner knows of one sample. All of a boot that's new to it is missing, except what an
-// earlier run saved.
+// What the tuner knows of one sample, from any boot.
 pub spec fn Tuner.fate(self, boot: u32, reading: Int, number: Int) -> Fate {
-  if @link.boot?.id == boot and @recovery.tracks.get(reading) is some(account) {
+  if @boots.current == boot and @recovery.tracks.get(reading) is some(account) {
     return account.fate(number)
   }
 
-  is_saved = @past is some(past)
-    and past.boot == boot
-    and past.gaps.get(reading) is some(saved)
-    and not saved.lacks(number)
-  if is_saved { :received } else { :missing }
+  boots.fate_in(@boots.accounts, boot, reading, number)
+}
+
+spec fn keeps_fates(before: Tuner, after: Tuner) -> Bool {
+  every boot: u32 {
+    every i in 0..before.list.size {
+      every number in 0..number_limit {
+        after.fate(boot, i, number) == before.fate(boot, i, number)
+      }
+    }
+  }
 }
 
 // A sample that has been received stays so, whichever boot it's from and whichever comes next.
@@ -134,14 +139,12 @@ spec fn are_news(before: Tuner, after: Tuner, records: [Record]) -> Bool {
   }
 }
 
-// Every other sample's fate is as it was, and so are the losses.
+// Every other sample's fate is as it was.
 spec fn changes_only(before: Tuner, after: Tuner, records: [Record]) -> Bool {
   every i, account in after.recovery.tracks {
-    before.recovery.tracks.get(i) is some(was)
-      and account.lost_earlier == was.lost_earlier
-      and every number in 0..number_limit {
-        account.fate(number) == was.fate(number) or has_record(records, i, number)
-      }
+    before.recovery.tracks.get(i) is some(was) and every number in 0..number_limit {
+      account.fate(number) == was.fate(number) or has_record(records, i, number)
+    }
   }
 }
 
@@ -178,20 +181,17 @@ pub spec fn closes_gaps(before: Tuner, after: Tuner, frame: Frame, now: Monotoni
   }
 }
 
-// What earlier boots lost is never forgotten. A reboot adds all that's missing from the boot
-// before, for as long as that can have lasted.
+// Only a change of boot changes what the other boots have lost. The one that's left is taken to
+// have got as far as it can have, and each of the others as far as before.
 pub spec fn keeps_losses(before: Tuner, after: Tuner, frame: Frame, now: MonotonicTime) -> Bool {
-  every i, account in after.recovery.tracks {
-    was = before.recovery.tracks[i]
-    account.lost_earlier
-      == if before.link.boot is some(ended) and after.link.boot?.id != ended.id {
-        recovery.lost_by_reboot(
-          was,
-          before.list[i],
-          ended.uptime_at(sync.latest_start(frame.uptime, now)),
-        )
-      } else {
-        was.lost_earlier
-      }
-  }
+  (if after.link.boot?.id == before.link.boot?.id { identical(after.boots, before.boots) })
+    and every id, was in before.boots.accounts {
+      after.boots.accounts.get(id) is some(account)
+        and account.reached
+          == if before.link.boot is some(ended) and ended.id == id and after.link.boot?.id != id {
+            max(was.reached, ended.uptime_at(sync.latest_start(frame.uptime, now)))
+          } else {
+            was.reached
+          }
+    }
 }

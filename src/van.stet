@@ -5,10 +5,10 @@ import io
 import net
 import settings
 import tasks
+import ./boots { Past }
 import ./display
 import ./history { History }
 import ./readings { Readings }
-import ./recovery { Past }
 import ./tuner { Tuner }
 import ./wire
 
@@ -50,7 +50,7 @@ fn WakingClock.now(edit self) -> MonotonicTime {
   tick + @slept
 }
 
-fn Station.new(list: Readings, take past: Past?) -> Station {
+fn Station.new(list: Readings, take past: Past) -> Station {
   var clock = WakingClock { last_tick: Clock.monotonic(), last_date: Clock.now() }
   Station { tuner: Tuner.new(list, u32(Random.below(1 << 32)), clock.now(), past), clock }
 }
