@@ -409,6 +409,28 @@ test "going to another car and back saves nothing twice, and fetches what was mi
   })
 }
 
+// A time on the screen, which may have been rounded up to a minute.
+fn read_length(word: Str) -> Duration {
+  if word == "-" { return 0s }
+  if word.strip_suffix("m") is some(minutes) { return 1m * (minutes.to_int() else panic("{word}")) }
+  100ms * ((word.trim_suffix("s").to_float() else panic("{word}")) * 10.0).round()
+    .to_int_clamped(0, 1200)
+}
+
+fn voltage_lost(screen: Str) -> Duration {
+  read_length(row(screen, "pack_voltage").last() else panic("a row has words"))
+}
+
+test "what a reboot wiped is still shown as lost after the tuner is restarted" {
+  (stop_at, start_at) = each((40s, 48s), (60s, 60s))
+  with_tool(() => {
+    _ = start_car("3000:20s,0:25s,reboot,3000:60s")
+    _ = follow("car", stop_at)
+    wait(start_at - stop_at)
+    expect 24s <= voltage_lost(follow("car", 80s - start_at)) <= 28s
+  })
+}
+
 type CarName = car | other
 type Pause = Int where 0 <= it <= 20
 
