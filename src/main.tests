@@ -441,7 +441,11 @@ type Visits = List<Visit> where it.size <= 5
 
 // Returns the last screen, from a visit to the first car that's long enough to fetch everything.
 fn make_visits(visits: [Visit]) -> Text {
-  var cars = CarName.all.map(name => start_car("1000:999s", name.name))
+  var cars = CarName.all.map(name => {
+    wait(3s)
+    start_car("1000:999s", name.name)
+  })
+
   _ = follow("car", 6s)
   for Visit { name, pause, reboots } in visits {
     if reboots { cars[Int(name)].signal(:kill) }
@@ -453,10 +457,89 @@ fn make_visits(visits: [Visit]) -> Text {
   follow("car", 30s)
 }
 
-test "no sample is saved twice, whichever boots the tuner's runs meet" (visits: Visits) {
+// What the file lacks of the pack's voltage, from each boot but the one in its last row. A boot
+// lasts until the next began, and at least until its own last sample.
+fn voltage_lacking() -> Duration {
+  rows = saved_rows()
+  var starts = Map<Text, Moment>(), ends = Map<Text, Moment>()
+  for cells in rows {
+    taken_at = time.parse(cells[0]) else panic("a row has a time")
+    period = if cells[1] == "cell_voltages" { 1s } else { 500ms }
+    starts[cells[3]] = taken_at - period * (cells[4].to_int() else panic("a row has a number"))
+    ends[cells[3]] = max(ends.get(cells[3]) else taken_at, taken_at)
+  }
+
+  var lacking = 0s
+  for boot, start in starts {
+    if boot == rows[rows.size - 1][3] { continue }
+    next = starts.values().filter(other => other > start).min() else start
+    saved = rows.count(cells => cells[3] == boot and cells[1] == "pack_voltage")
+    lacking += 500ms * ((max(next, ends[boot]) - start) / 500ms + 1 - saved)
+  }
+
+  lacking
+}
+
+test "whichever boots the runs meet, nothing is saved twice, and what's lacking is lost" (
+  visits: Visits,
+) {
   with_tool(() => {
-    expect is_fresh_and_complete(make_visits(visits))
+    screen = make_visits(visits)
+    expect is_fresh_and_complete(screen)
     expect_whole_history(28)
+    (shown, lacking) = (voltage_lost(screen), voltage_lacking())
+    expect lacking - 2s <= shown <= (lacking + 2s).round_up(if shown < 2m { 1s } else { 1m })
+  })
+}
+
+fn voltage_saved() -> Duration {
+  500ms * saved_rows().count(cells => cells[1] == "pack_voltage")
+}
+
+test "whenever the tuner is restarted, in contact or not, all that isn't saved shows as a gap" {
+  (stop_at, pause) = (1s * each(5, 14, 24, 38), 1s * each(0, 12))
+  with_tool(() => {
+    _ = start_car("1000:10s,0:10s,reboot,1000:8s,0:6s,reboot,0:4s,1000:999s")
+    _ = follow("car", stop_at)
+    wait(pause)
+    tuner = start_command(run_arguments)
+    wait(100ms)
+    for seconds in 1..=15 by 2 {
+      wait(1s)
+      shown = row(last_screen(tuner), "pack_voltage").last_items(2).map(word => read_length(word))
+      (elapsed, saved_then) = (stop_at + pause + 1s * seconds, voltage_saved())
+
+      // What had come by then is in the file a second later. The screen doesn't count the last
+      // second, and takes three more to notice a dropout. It rounds both times up, and each of the
+      // three boots has a sample at 0 s.
+      wait(1s)
+      expect elapsed - voltage_saved() - 4s
+        <= shown[0] + shown[1]
+        <= elapsed + 1.5s - saved_then + 2s
+    }
+  })
+}
+
+// A row for this sample of the speed, in a boot that began this long before `now`.
+fn speed_row(now: Moment, boot: Int, age: Duration, number: Int) -> Text {
+  "{time.format(now - age + 500ms * number)},speed,1.0,{boot},{number},live\n"
+}
+
+test "a boot lasts through a night, or years, and at least until its own last sample" {
+  (rows, lost): (List<(Int, Duration, Int)>, Str) = each(
+    ([(1, 10h, 0)], "10h00m"),
+    ([(1, 30_000h, 0)], "30000h00m"),
+    ([(2, 30s, 0), (1, 50s, 0)], "50s"),
+    ([(1, -1h, 0), (1, -1h, 20)], "9.5s"),             // The date has been set back since.
+    ([(1, 90s, 0), (2, 70s, 0), (2, 30s, 2)], "49s"),  // It was set forward during the second boot.
+  )
+
+  with_tool(() => {
+    now = Moment.from_ms(checkpoint().at)
+    saved = rows.map(((boot, age, number)) => speed_row(now + 250ms, boot, age, number)).join("")
+    write_file("log/samples.csv", "time,reading,value,boot,number,source\n{saved}")
+    _ = start_car("1000:999s")
+    expect row(follow("car", 10s), "speed")[8] == lost
   })
 }
 
