@@ -6,9 +6,6 @@
   they're fresher on most narrow links, but up to a third older on average in two cases: a sharp
   fade that finds the car at its full rates, which costs what it does with no noise, and a narrow
   radio that has no queue.
-- **Should a restarted tuner show the gaps of earlier boots?** It doesn't, though rule 5 suggests
-  it. If the car reboots while the tuner is stopped, what was missing shows as neither MISSING nor
-  LOST. Counting it from samples.csv would also count every earlier day's gaps.
 - **Can the car pick a new random number at each boot?** PROTOCOL.md needs it to. If it repeats one,
   the screen says LINK UP with no gaps, but the values only age and nothing is saved, until its
   uptime passes the last boot's.
@@ -19,7 +16,7 @@
 3. Recovered history never replaces a newer value on the live display.
 4. History is fetched only with capacity that the live readings don't need.
 5. No gap is hidden. A sample that I haven't got shows as missing, or as lost once the car can't
-   supply it.
+   supply it. A restart of the tuner hides none either.
 6. A value never looks fresher than it is.
 7. After a dropout or a reboot, the readings come back without anyone touching the tuner.
 8. No sample is saved twice.
@@ -60,8 +57,11 @@
 - A recovered sample is shown if it's newer than the value on the display.
 - A value gets its `!` a second after it passes its target. Ages are rounded up, and count time that
   the laptop was asleep, unless that was a second or less. Setting its date forward counts as sleep.
-- LOST counts the boots that this run of the tuner has seen. Each is taken to have lasted until the
-  latest moment at which the next can have begun.
+- LOST counts every boot but the current one that's in samples.csv, or that this run has heard. Each
+  is taken to have lasted until the next began, by the file's times, and at least until its own last
+  saved sample. One that this run saw end lasts until the latest moment when the next can have begun.
+  A boot with no row for any reading in the list is unknown to a later run.
+- Until a restarted tuner hears the car, it takes the boot in the file's last row to be still going.
 - If the car's list of readings differs, the screen says so and none of its samples are used.
 - samples.csv is in order of arrival, and is written every second. Its times are UTC, by the van's
   clock, and are early by as long as the quickest request has taken to reach the car. A row that a

@@ -25,6 +25,9 @@ During the dropout, its screen begins like this:
 that can still be fetched, in GAPS pieces, and LOST is history that the car no longer has. Every
 sample goes to history/samples.csv, and a tuner that's restarted carries on from that file.
 
+LOST covers every boot in the file. It takes each to have lasted until the next began, so a night
+with the car off counts as lost. **Use a new history folder for each day.**
+
 To see the rates that a budget of 300 B/s would give:
 
     out/tuner plan 300 --readings demo/readings.csv

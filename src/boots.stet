@@ -2,12 +2,30 @@
 // heard again, if the crew goes to another car and back.
 import ./readings { Reading, Readings }
 import ./track { Fate, Track }
+import ./wire { Uptime }
 
-// `tracks` has one for each reading. `reached` is an uptime that the boot is taken to have got to.
-pub data Account { tracks: List<Track>, reached: Size = 0 }
+// When a boot began, by the first that's known of it and by the latest. Those differ if the car's
+// clock has drifted or the date has been set, so each serves for its own end of the boot.
+pub data Start { first: MonotonicTime, latest: MonotonicTime }
+
+// `tracks` has one for each reading. The boot got to the uptime `reached`, for all that's known of
+// it alone, and `lasted` takes it on to when the next one began.
+pub data Account { tracks: List<Track>, reached: Size = 0, lasted: Size = 0, start: Start? = none }
 
 pub fn Account.new(list: Readings) -> Account {
   Account { tracks: List.filled(list.size, Track.new()) }
+}
+
+pub fn Account.note_start(edit self, began: MonotonicTime) {
+  @start = Start { first: @start?.first else began, latest: began }
+}
+
+// How far the boot had got if it was still going at that time.
+fn Account.uptime_at(self, time: MonotonicTime) -> Size {
+  claim result >= @reached
+
+  start = @start else return @reached
+  max(@reached, (time - start.latest).ms())
 }
 
 // What earlier runs of the tuner saved, and the boot that they saved from last.
@@ -20,7 +38,9 @@ pub type Boots {
   pub readonly current: u32?,
   pub readonly lost: List<Int>,  // for each reading, in all the other boots
 }
-  claim every _, account in @accounts { account.tracks.size == @list.size }
+  claim every _, account in @accounts {
+    account.tracks.size == @list.size and account.lasted >= account.reached
+  }
   claim if @current is some(id) { @accounts.has(id) }
   claim @lost.size == @list.size
     and every i, reading in @list { @lost[i] == lost_besides(@accounts, @current, i, reading) }
@@ -37,11 +57,22 @@ pub spec fn fate_in(accounts: Map<u32, Account>, id: u32, reading: Int, number: 
 spec fn lost_besides(accounts: Map<u32, Account>, current: u32?, i: Int, reading: Reading) -> Int {
   accounts.entry_list().sum(entry => {
     if entry.key != current and entry.value.tracks.get(i) is some(found) {
-      found.unreceived(entry.value.reached / reading.fresh_ms + 1)
+      found.unreceived(entry.value.lasted / reading.fresh_ms + 1)
     } else {
       0
     }
   })
+}
+
+// Each boot is taken to have lasted until the next began.
+fn set_lengths(edit accounts: Map<u32, Account>) {
+  starts = accounts.filter_map((_, account) => account.start?.first).sorted()
+  for _, edit account in accounts {
+    account.lasted = account.reached
+    start = account.start else continue
+    next = starts.get(starts.partition_point(other => other <= start.first)) else continue
+    account.lasted = account.uptime_at(next)
+  }
 }
 
 fn count_lost(list: Readings, accounts: Map<u32, Account>, current: u32?) -> List<Int> {
@@ -53,7 +84,7 @@ fn count_lost(list: Readings, accounts: Map<u32, Account>, current: u32?) -> Lis
     var lost = 0
     for id, account in accounts {
       if id != current {
-        lost += account.tracks[i].lost_if_over(account.reached / list[i].fresh_ms + 1)
+        lost += account.tracks[i].lost_if_over(account.lasted / list[i].fresh_ms + 1)
       }
     }
 
@@ -66,17 +97,31 @@ pub fn Boots.new(list: Readings, take past: Past) -> Boots {
   require every _, account in past.accounts { account.tracks.size == list.size }
   require if past.last is some(id) { past.accounts.has(id) }
 
-  lost = count_lost(list, past.accounts, past.last)
-  Boots { list, accounts: past.accounts, current: past.last, lost }
+  var accounts = take past.accounts
+  set_lengths(edit accounts)
+  lost = count_lost(list, accounts, past.last)
+  Boots { list, accounts, current: past.last, lost }
 }
 
 pub fn Boots.current_tracks(self) -> List<Track> {
   if @current is some(id) { @accounts[id].tracks } else { Account.new(@list).tracks }
 }
 
+// The uptime that the current boot has got to, if it's still going.
+pub fn Boots.presumed_uptime(self, now: MonotonicTime) -> Uptime {
+  id = @current else return 0
+  min(@accounts[id].uptime_at(now), wire.max_uptime)
+}
+
 // Takes back the current boot's tracks, with the uptime that it may have got to, and goes on to
-// the boot `next`.
-pub fn Boots.switch(edit self, take tracks: List<Track>, reached: Size, next: u32) {
+// the boot `next`, which began at that time.
+pub fn Boots.switch(
+  edit self,
+  take tracks: List<Track>,
+  reached: Size,
+  next: u32,
+  began: MonotonicTime,
+) {
   require tracks.size == @list.size
 
   if @current is some(id) {
@@ -84,7 +129,8 @@ pub fn Boots.switch(edit self, take tracks: List<Track>, reached: Size, next: u3
     (account.tracks, account.reached) = (tracks, max(account.reached, reached))
   }
 
-  if not @accounts.has(next) { @accounts[next] = Account.new(@list) }
+  @accounts.get_or_insert(next, Account.new(@list)).note_start(began)
+  set_lengths(edit @accounts)
   @current = next
   @lost = count_lost(@list, @accounts, next)
 }

@@ -22,13 +22,18 @@ pub fn row(list: Readings, record: Record, taken_at: Moment) -> Text {
   "{date},{reading.name},{value},{record.boot},{id.number},{record.source.name}\n"
 }
 
-data SavedSample { name: Str, boot: u32, number: u32 }
+data SavedSample { taken_at: Moment?, name: Str, boot: u32, number: u32 }
 
 fn read_row(line: [u8]) -> SavedSample? {
   if line.has(0) { return none }  // A power cut can leave zeros in place of part of a row.
-  [_, name, _, boot, number, source] = (try line.utf8()).split(',').list()[..] else return none
+  [date, name, _, boot, number, source] = (try line.utf8()).split(',').list()[..] else return none
   _ = try Source.from_name(source)
-  SavedSample { name, boot: try u32.of(try boot.to_int()), number: try u32.of(try number.to_int()) }
+  SavedSample {
+    taken_at: time.parse(date),
+    name,
+    boot: try u32.of(try boot.to_int()),
+    number: try u32.of(try number.to_int()),
+  }
 }
 
 // `saved_size` is the file's size before the first try at writing the unsaved rows.
@@ -43,7 +48,8 @@ pub fn History.open(folder: Path) -> History {
 
 // Finds what earlier runs saved from each boot, so that it isn't fetched again.
 // A row that a crash damaged is passed over, which leaves its sample to be fetched.
-pub fn History.read_past(self, list: Readings) -> Past {
+// `now` and `date` are one moment by the two clocks.
+pub fn History.read_past(self, list: Readings, now: MonotonicTime, date: Moment) -> Past {
   input = io.reader(@file) catch io.Error { reason: :missing, .. } { return Past {} }
   var positions = Map<Text, Size>(), past = Past {}
   for i, reading in list { positions[reading.name] = i }
@@ -52,7 +58,12 @@ pub fn History.read_past(self, list: Readings) -> Past {
     position = positions.get(saved.name) else return
     edit account = past.accounts.get_or_insert_by(saved.boot, () => Account.new(list))
     _ = account.tracks[position].receive(saved.number)
-    account.reached = max(account.reached, Int(saved.number) * list[position].fresh_ms)
+    uptime = Int(saved.number) * list[position].fresh_ms
+    account.reached = max(account.reached, uptime)
+    if saved.taken_at is some(taken_at) {
+      account.note_start(now - (date - taken_at) - Duration.from_ms(uptime))
+    }
+
     past.last = saved.boot
   })
 

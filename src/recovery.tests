@@ -52,7 +52,7 @@ test "what the car's log drops, or a reboot wipes, turns from missing to lost" {
   (lasted, lost) = each((11_999, 10), (12_000, 11))
   var known =
     Boots.new(list, Past { accounts: Map.of_pairs([(u32(7), Account.new(list))]), last: 7 })
-  known.switch(recovery.tracks, lasted, 8)
+  known.switch(recovery.tracks, lasted, 8, Clock.monotonic())
   recovery = Recovery.new(list, known.current_tracks())
   expect recovery.tally(0, 0, known.lost[0]) == Tally { gaps: 0, missing: 0, lost }
 }

@@ -132,9 +132,15 @@ fn Tuner.reconnect(edit self, change: Change, now: MonotonicTime) {
   @change_budget((edit it) => it.reconnect(change is :rebooted))
 }
 
-// Leaves the current boot, which may have got to the uptime `reached`.
-fn switch_boots(edit known: Boots, edit current: Recovery, reached: Uptime, next: u32) {
-  known.switch(current.tracks, reached, next)
+// Leaves the current boot, which may have got to the uptime `reached`, for the one that sent this.
+fn switch_boots(
+  edit known: Boots,
+  edit current: Recovery,
+  reached: Uptime,
+  frame: Frame,
+  now: MonotonicTime,
+) {
+  known.switch(current.tracks, reached, frame.boot, now - Duration.from_ms(frame.uptime))
   current = Recovery.new(known.list, known.current_tracks())
 }
 
@@ -156,13 +162,13 @@ fn Tuner.make_contact(edit self, frame: Frame, now: MonotonicTime) -> Boot? {
     :ignored => return none
     :same_boot => if not was_up { @reconnect(:reconnected, now) }
     :new_boot(none) => {
-      switch_boots(edit @boots, edit @recovery, 0, frame.boot)
+      switch_boots(edit @boots, edit @recovery, 0, frame, now)
       @reconnect(:connected, now)
     }
     :new_boot(some(previous)) => {
       // The last boot is taken to have lasted as long as it could have, so that no loss is hidden.
       reached = previous.uptime_at(sync.latest_start(frame.uptime, now))
-      switch_boots(edit @boots, edit @recovery, reached, frame.boot)
+      switch_boots(edit @boots, edit @recovery, reached, frame, now)
       @reconnect(:rebooted, now)
     }
   }
@@ -254,10 +260,13 @@ pub fn Tuner.tally(self, reading: Size, now: MonotonicTime) -> Tally {
   claim if @link.boot is some(boot) {
     reached = if @link.state is :up { boot.uptime } else { boot.uptime_at(now) }
     result.is_true_of(@recovery.tracks[reading], @list[reading], reached, @boots.lost[reading])
+  } else {
+    reached = @boots.presumed_uptime(now)
+    result.is_true_of(@recovery.tracks[reading], @list[reading], reached, @boots.lost[reading])
   }
 
   uptime: Uptime = match @link.boot {
-    none => 0
+    none => @boots.presumed_uptime(now)
     some(boot) => if @link.state is :up { boot.uptime } else { boot.uptime_at(now) }
   }
 

@@ -5,7 +5,6 @@ import io
 import net
 import settings
 import tasks
-import ./boots { Past }
 import ./display
 import ./history { History }
 import ./readings { Readings }
@@ -50,8 +49,9 @@ fn WakingClock.now(edit self) -> MonotonicTime {
   tick + @slept
 }
 
-fn Station.new(list: Readings, take past: Past) -> Station {
+fn Station.new(list: Readings, saved: History) -> Station {
   var clock = WakingClock { last_tick: Clock.monotonic(), last_date: Clock.now() }
+  past = saved.read_past(list, clock.last_tick, clock.last_date)
   Station { tuner: Tuner.new(list, u32(Random.below(1 << 32)), clock.now(), past), clock }
 }
 
@@ -185,7 +185,7 @@ fn keep_saving(edit saved: History) {
 pub fn run(list: Readings, car: settings.Peer, edit saved: History) {
   claim never uses Udp except [Udp.connect, Udp.receive, Udp.close, keep_asking]
 
-  with Van = Station.new(list, saved.read_past(list)) {
+  with Van = Station.new(list, saved) {
     // Unsaved history is what's reported, even if the display failed first.
     var disk_failure: error.Error? = none, display_failure: io.Error? = none
     _ = tasks.all(
