@@ -1,6 +1,7 @@
 // These tests put a tuner and a simulated drive in a closed loop, with no sockets between them.
 import random
 import ./car
+import ./display
 import ./drive { Conditions, Drive, Route }
 
 const demo_text: Str = embed "../demo/readings.csv"
@@ -37,6 +38,7 @@ type Chase {
   elapsed: Duration = 0s,
   records: List<Record> = [],
   bottleneck: Bottleneck? = none,
+  fixed_boot: u32? = none,  // The car gives this number to every boot.
 }
 
 fn Chase.new(
@@ -61,9 +63,18 @@ fn Chase.van_time(self, drive_time: Duration) -> MonotonicTime {
   @start + drive_time * (1_000_000 + @drift) / 1_000_000
 }
 
+fn Chase.transmissions(edit self) -> List<List<u8>> {
+  datagrams = @drive.advance(@drive_time())
+  boot = @fixed_boot else return datagrams
+  datagrams.map(datagram => {
+    frame = wire.decode_frame(datagram, @tuner.list) else panic("the car's frames are valid")
+    Frame { ..frame, boot }.encode()
+  })
+}
+
 fn Chase.listen(edit self) {
   @elapsed += car.tick
-  var datagrams = @drive.advance(@drive_time())
+  var datagrams = @transmissions()
   if edit @bottleneck is some(radio) { datagrams = radio.pass(datagrams) }
   for datagram in datagrams { @records.append(@tuner.hear(datagram, @now())) }
 }
@@ -437,6 +448,17 @@ test "a tuner that keeps running passes on no sample twice, as two cars take tur
     expect chase.unrecorded(chase.drive.car.boot, i, 99s) == 0
     expect chase.tuner.tally(i, chase.now()).lost == chase.unrecorded(other.car.boot, i, 45.05s)
   }
+}
+
+const repeat_warning =
+  "WARNING: the car rebooted without a new boot number, so its samples aren't used\n"
+
+fn Chase.screen(self) -> Text { display.live_screen(@tuner, @now()) }
+
+test "a car that reboots and keeps its boot number is warned of" {
+  var chase = Chase { ..Chase.new("3000:40s,reboot,3000:999s"), fixed_boot: 7 }
+  chase.run_to(45s)
+  expect chase.screen().starts_with(repeat_warning) and not chase.screen().contains("LINK UP")
 }
 
 data Flight { arrives: Duration, to_car: Bool, datagram: List<u8> }
