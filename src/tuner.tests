@@ -461,6 +461,41 @@ test "a car that reboots and keeps its boot number is warned of" {
   expect chase.screen().starts_with(repeat_warning) and not chase.screen().contains("LINK UP")
 }
 
+test "a repeated number is warned of until a new one is heard, however long the car was unheard" {
+  (lasted, unheard) = (each(3, 40), each(0, 2, 60))
+  dropout = if unheard == 0 { "" } else { "0:{unheard}s," }
+  var chase = Chase.new("3000:{lasted}s,reboot,{dropout}3000:70s,reboot,3000:999s")
+  chase.fixed_boot = 7
+  chase.run_to(1s * lasted)
+  (saved, back_at) = (chase.records.size, 1s * (lasted + unheard))
+  for seconds in 5..70 {
+    chase.run_to(back_at + 1s * seconds)
+    expect chase.screen().starts_with(repeat_warning) and chase.records.size == saved
+    expect chase.age(0) >= chase.elapsed - 1s * lasted
+  }
+
+  // None of it can be fetched now, so it isn't MISSING.
+  voltage = chase.screen().lines().first_where(line => line.contains("pack_voltage"))
+  expect voltage?.words().list().last_items(3) is some(["-", "-", lost]) and lost != "-"
+
+  chase.run_to(back_at + 70s)
+  chase.fixed_boot = 8
+  chase.run_to(back_at + 75s)
+  expect chase.screen().starts_with("LINK UP") and chase.age(0) < 1.5s
+  expect chase.tuner.tally(0, chase.now()).lost >= (unheard + 70) * 5
+}
+
+test "so is the number of a boot before the last, if its uptime has gone back" {
+  var chase = Chase.new("3000:20s,reboot")
+  for (boot, end) in [(7, 19.9s), (8, 39.9s), (7, 45s)] {
+    expect not chase.screen().contains(repeat_warning)
+    chase.fixed_boot = u32(boot)
+    chase.run_to(end)
+  }
+
+  expect chase.screen().starts_with(repeat_warning)
+}
+
 data Flight { arrives: Duration, to_car: Bool, datagram: List<u8> }
 
 // A network that loses, repeats and reorders datagrams, and holds some of them for many seconds.
@@ -479,6 +514,50 @@ fn Mischief.arrivals(edit self, now: Duration) -> List<Flight> {
   arrived
 }
 
+fn Chase.step_through(edit self, edit network: Mischief) {
+  (elapsed, now) = (@elapsed, @now())
+  if elapsed.ms() % request_interval.ms() == 0 {
+    network.send(@tuner.next_request(now).encode(), true, elapsed)
+  }
+
+  for datagram in @transmissions() { network.send(datagram, false, elapsed) }
+  for flight in network.arrivals(elapsed) {
+    if flight.to_car {
+      _ = @drive.hear(flight.datagram, @drive_time())
+    } else {
+      @records.append(@tuner.hear(flight.datagram, now))
+    }
+  }
+
+  @elapsed += car.tick
+}
+
+test "late, repeated and reordered frames never look like a repeated boot number" (
+  seed: u64,
+  drift: Drift,
+) {
+  route = "3000:15s,150:15s,0:20s,3000:10s,reboot,3000:3s,reboot"
+  var chase = Chase.new(route, seed: seed, drift: drift)
+  var network = Mischief { rng: random.new(seed) }
+  while chase.elapsed < 80s {
+    chase.step_through(edit network)
+    expect not chase.screen().contains(repeat_warning)
+  }
+}
+
+test "nor do they end the warning of one" (seed: u64) {
+  var chase = Chase { ..Chase.new("3000:15s,reboot,3000:999s", seed: seed), fixed_boot: 7 }
+  var network = Mischief { rng: random.new(seed) }, saved: Size? = none
+  while chase.elapsed < 60s {
+    chase.step_through(edit network)
+    is_warned = chase.screen().starts_with(repeat_warning)
+    if is_warned and saved is none { saved = chase.records.size }
+    if saved is some(size) { expect is_warned and chase.records.size == size }
+  }
+
+  expect saved is not none
+}
+
 test "after one prompt answer, the history's times are right however late the rest come" (
   seed: u64,
   drift: Drift,
@@ -486,27 +565,7 @@ test "after one prompt answer, the history's times are right however late the re
   var chase = Chase.new("3000:15s,300:10s,0:5s,3000:99s", seed: seed, drift: drift)
   var network = Mischief { rng: random.new(seed) }
   chase.run_to(1s)
-  while chase.elapsed < 50s {
-    (elapsed, now) = (chase.elapsed, chase.now())
-    if elapsed.ms() % request_interval.ms() == 0 {
-      network.send(chase.tuner.next_request(now).encode(), true, elapsed)
-    }
-
-    for datagram in chase.drive.advance(chase.drive_time()) {
-      network.send(datagram, false, elapsed)
-    }
-
-    for flight in network.arrivals(elapsed) {
-      if flight.to_car {
-        _ = chase.drive.hear(flight.datagram, chase.drive_time())
-      } else {
-        chase.records.append(chase.tuner.hear(flight.datagram, now))
-      }
-    }
-
-    chase.elapsed += car.tick
-  }
-
+  while chase.elapsed < 50s { chase.step_through(edit network) }
   expect chase.records.size > 50
   chase.check_record_times()
 }
