@@ -6,9 +6,6 @@
   they're fresher on most narrow links, but up to a third older on average in two cases: a sharp
   fade that finds the car at its full rates, which costs what it does with no noise, and a narrow
   radio that has no queue.
-- **Can the car pick a new random number at each boot?** PROTOCOL.md needs it to. If it repeats one,
-  the screen says LINK UP with no gaps, but the values only age and nothing is saved, until its
-  uptime passes the last boot's.
 
 ## What must always hold
 1. The tuner never asks for more bytes per second than the current budget, history included.
@@ -18,7 +15,8 @@
 5. No gap is hidden. A sample that I haven't got shows as missing, or as lost once the car can't
    supply it. A restart of the tuner hides none either.
 6. A value never looks fresher than it is.
-7. After a dropout or a reboot, the readings come back without anyone touching the tuner.
+7. After a dropout or a reboot, the readings come back without anyone touching the tuner. After a
+   reboot that repeats a boot number, against the protocol, that waits for a new number.
 8. No sample is saved twice.
 
 ## Other rules
@@ -62,6 +60,12 @@
   saved sample. One that this run saw end lasts until the latest moment when the next can have begun.
   A boot with no row for any reading in the list is unknown to a later run.
 - Until a restarted tuner hears the car, it takes the boot in the file's last row to be still going.
+- An answer shows a repeated boot number if its uptime is less than one that this run had heard under
+  that number before the request left. After a dropout, it also does if its uptime is behind the time
+  that has passed by over half of the last one. Nothing with that number is used again in this run.
+  Samples that come before the first such answer can't be told from late ones, and are used.
+- From then until a new number is heard, the screen warns above all else, all gaps show as LOST, and
+  only the safety minimums are asked for.
 - If the car's list of readings differs, the screen says so and none of its samples are used.
 - samples.csv is in order of arrival, and is written every second. Its times are UTC, by the van's
   clock, and are early by as long as the quickest request has taken to reach the car. A row that a

@@ -28,6 +28,11 @@ sample goes to history/samples.csv, and a tuner that's restarted carries on from
 LOST covers every boot in the file. It takes each to have lasted until the next began, so a night
 with the car off counts as lost. **Use a new history folder for each day.**
 
+A car has to pick a new boot number each time that it boots. If it doesn't, the top line warns of
+that, and its samples aren't used until it does. Only a tuner that heard the earlier boot can tell.
+One that's restarted takes the two boots for one, with no warning, and saves no sample whose number
+the file already has.
+
 To see the rates that a budget of 300 B/s would give:
 
     out/tuner plan 300 --readings demo/readings.csv

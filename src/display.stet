@@ -3,6 +3,7 @@ import unicode
 import ./board { Value }
 import ./plan { BytesPerSecond }
 import ./readings { Rate, Reading, Readings }
+import ./recovery { Tally }
 import ./tuner { Tuner }
 
 type Thousandths = Decimal(3)
@@ -81,7 +82,12 @@ fn reading_row(state: Tuner, i: Size, now: MonotonicTime) -> List<Text> {
     ("-", "-!")
   }
 
-  tally = state.tally(i, now)
+  var tally = state.tally(i, now)
+  if state.link.state is :repeated_boot {
+    // The reboot wiped the log, and nothing is fetched from the new one.
+    tally = Tally { gaps: 0, missing: 0, lost: tally.lost + tally.missing }
+  }
+
   [
     name_text(reading),
     value,
@@ -99,6 +105,7 @@ fn link_line(state: Tuner, now: MonotonicTime) -> Text {
     :searching => "SEARCHING for the car for {silence}"
     :down => "NO CONTACT for {silence}, reconnecting"
     :wrong_list => "WRONG LIST: the car's readings aren't the ones in this file"
+    :repeated_boot => "NO SAMPLES for {silence}, waiting for a new boot number"
     :up => if state.measured is some(it) {
       "LINK UP: {it.through} B/s through, {it.loss}% lost, {it.delay.ms()} ms queued"
     } else {
@@ -109,10 +116,16 @@ fn link_line(state: Tuner, now: MonotonicTime) -> Text {
 
 const max_unanswered = 10s
 
-pub fn live_screen(state: Tuner, now: MonotonicTime) -> Text {
+const repeated_boot_warning =
+  "WARNING: the car rebooted without a new boot number, so its samples aren't used\n"
+
+// `warnings` has a line for each problem that the van has of its own.
+pub fn live_screen(state: Tuner, now: MonotonicTime, warnings: Str = "") -> Text {
   (list, budget) = (state.list, state.budget.current)
   live = plan.budget_for(list, state.plan.rates)
-  var screen = "{link_line(state, now)}\n"
+  var screen = ""
+  if state.link.state is :repeated_boot { screen += repeated_boot_warning }
+  screen += "{warnings}{link_line(state, now)}\n"
   screen += "Budget {budget} B/s: {live} for live values, {state.plan.history} for history\n"
   screen += shortfall_warning(list, budget)
   if state.link.state is :up and now - state.link.answered_at > max_unanswered {

@@ -49,6 +49,26 @@ test "a car that doesn't answer, or has other readings, is pointed out" {
   expect screen.starts_with("WRONG LIST") and not screen.contains("-2 C")
 }
 
+test "a repeated boot number is warned of above the rest, and its gaps are lost" {
+  now = Clock.monotonic()
+  var state = connected(now)
+  status = Status {
+    ticket: state.next_request(now + 1s).ticket,
+    list_id: wire.list_id(list),
+    oldest: 0,
+  }
+
+  _ = state.hear(Frame { boot: 7, uptime: 300, sent: 0, body: :status(status) }.encode(), now + 1s)
+  expect live_screen(state, now + 1s, "WARNING: can't save history\n").lines()[..6] == [
+    "WARNING: the car rebooted without a new boot number, so its samples aren't used",
+    "WARNING: can't save history",
+    "NO SAMPLES for 1.0s, waiting for a new boot number",
+    "Budget 12 B/s: 12 for live values, 0 for history",
+    "  READING  VALUE        AGE   RATE  GAPS  MISSING  LOST",
+    "* heat     -2 C        1.6s!  2 Hz     -        -   10s",
+  ]
+}
+
 test duration_text {
   0s     => "0.0s"
   9.9s   => "9.9s"

@@ -11,7 +11,7 @@ const max_awaited = 60
 // How far the car's clock may get ahead of ours between two statuses.
 const max_drift = 1s
 
-pub type State = searching | up | down | wrong_list
+pub type State = searching | up | down | wrong_list | repeated_boot
 
 // `id` is the car's own name for a boot, and `order` counts the boots that we've seen. `began` is
 // a best guess by our clock, and takes the car's to run at the same speed. `sync` is from the
@@ -27,7 +27,9 @@ pub fn Boot.uptime_at(self, time: MonotonicTime) -> Uptime {
 
 pub type Verdict = ignored | same_boot | new_boot(previous: Boot?)
 
-data Awaited { number: Size, sent_at: MonotonicTime }
+// The current boot can't answer the request with less than `least_uptime`. That's settled as the
+// request leaves, so it holds however late the answer is, and whatever overtakes it.
+data Awaited { number: Size, sent_at: MonotonicTime, least_uptime: Int }
 
 pub type Link {
   run: u32,
@@ -38,6 +40,13 @@ pub type Link {
   pub readonly boot: Boot? = none,
   pub readonly heard_at: MonotonicTime,
   pub readonly answered_at: MonotonicTime,
+  jumped_at: MonotonicTime = MonotonicTime.distant_past(),
+
+  // The last uptime that was heard from each earlier boot.
+  left_at: Map<u32, Uptime> = Map(),
+
+  // The numbers that the car has given to more than one boot.
+  pub readonly repeated: Set<u32> = Set(),
 
   // When each request left, by its ticket's number.
   pub readonly asked: ProofOnly<List<MonotonicTime>> = proof_only([]),
@@ -51,6 +60,10 @@ pub type Link {
     each.number == @next_number - @awaited.size + i and @asked.get(each.number) == each.sent_at
   }
   claim @awaited.size <= max_awaited
+  claim if @boot is some(boot) and @repeated.has(boot.id) { @state is :wrong_list | :repeated_boot }
+  claim every method {
+    every id in old @repeated { @repeated.has(id) }
+  }
   claim every method { order_only_rises(old @boot, @boot) }
 
 // A boot keeps its order for as long as it's the current one, and any other gets the next.
@@ -64,14 +77,28 @@ pub spec fn Link.awaits(self, ticket: Ticket) -> Bool {
   ticket.run == @run and @next_number - @awaited.size <= ticket.number < @next_number
 }
 
-// The frame answers a request that's still awaited, and comes from a car with our list.
+// The frame answers a request that's still awaited, and its boot's uptime has gone back, now or
+// before.
+pub spec fn Link.shows_repeat(self, frame: Frame) -> Bool {
+  frame.body is :status(status) and any request in @awaited {
+    status.ticket.run == @run
+      and status.ticket.number == request.number
+      and @is_repeat(frame, request)
+  }
+}
+
+// The frame answers a request that's still awaited, and comes from a car with our list, whose boot
+// has a number of its own.
 pub spec fn Link.is_answer(self, frame: Frame) -> Bool {
-  frame.body is :status(status) and status.list_id == @list_id and @awaits(status.ticket)
+  frame.body is :status(status)
+    and status.list_id == @list_id
+    and @awaits(status.ticket)
+    and not @shows_repeat(frame)
 }
 
 // The frame is from the current boot, and its uptime isn't over a second ahead of our clock.
 pub spec fn Link.is_current(self, frame: Frame, now: MonotonicTime) -> Bool {
-  @state is not :wrong_list
+  @state is not :wrong_list | :repeated_boot
     and @boot is some(boot)
     and boot.id == frame.boot
     and now - Duration.from_ms(frame.uptime) >= boot.began - 1s
@@ -90,14 +117,31 @@ pub fn Link.new(run: u32, list_id: u32, now: MonotonicTime) -> Link {
   Link { run, list_id, heard_at: now, answered_at: now }
 }
 
+// Our clock has jumped, by time that may not really have passed.
+pub fn Link.note_jump(edit self, now: MonotonicTime) { @jumped_at = now }
+
+// After a dropout, a rebooted car's uptime may have passed the last that was heard, and yet be far
+// behind the time that has gone by. A reboot takes off all of the old uptime, so half of that is
+// left as room for a clock that stalls or runs slow.
+fn Link.least_uptime(self, now: MonotonicTime) -> Int {
+  claim if @boot is some(boot) { result >= boot.uptime }
+
+  boot = @boot else return 0
+  passed = now - max(@answered_at, @jumped_at)
+  max(boot.uptime, boot.sync.uptime / 2 + (passed - passed / 1000 - max_drift).ms())
+}
+
 pub fn Link.next_ticket(edit self, now: MonotonicTime) -> Ticket {
   claim @awaits(result) and result.number == old @asked.size and @asked == old @asked + [now]
   claim @awaited.size == min(old @awaited.size + 1, 60)
+  claim if @boot is some(boot) {
+    @awaited.last() is some(it) and it.least_uptime >= boot.uptime
+  }
 
-  number = @next_number
+  (number, least_uptime) = (@next_number, @least_uptime(now))
   @next_number += 1
   @asked = proof_only(@asked + [now])
-  @awaited.push_back(Awaited { number, sent_at: now })
+  @awaited.push_back(Awaited { number, sent_at: now, least_uptime })
   if @awaited.size > max_awaited { _ = @awaited.pop_front() }
   Ticket { run: @run, number }
 }
@@ -109,29 +153,48 @@ pub fn Link.notice_silence(edit self, now: MonotonicTime) -> Bool {
   true
 }
 
-// Returns when the ticket was sent, unless it isn't ours or a later one has been answered.
-fn Link.redeem(edit self, ticket: Ticket) -> MonotonicTime? {
+// Returns the ticket's request, unless it isn't ours or a later one has been answered.
+fn Link.redeem(edit self, ticket: Ticket) -> Awaited? {
   claim (result is not none) == (old self).awaits(ticket)
-  claim if result is some(sent_at) {
-    ticket.number >= @asked_before_boot and @asked.get(ticket.number) == sent_at
+  claim if result is some(request) {
+    ticket.number >= @asked_before_boot
+      and @asked.get(ticket.number) == request.sent_at
+      and request == (old @awaited)[ticket.number - (@next_number - old @awaited.size)]
   }
 
   if ticket.run != @run { return none }
   while @awaited.first() is some(first) and first.number <= ticket.number {
     _ = @awaited.pop_front()
-    if first.number == ticket.number { return first.sent_at }
+    if first.number == ticket.number { return first }
   }
 
   none
+}
+
+// Every request that's awaited left after the earlier boots were last heard.
+fn Link.is_repeat(self, frame: Frame, request: Awaited) -> Bool {
+  least = if @boot?.id == frame.boot {
+    request.least_uptime
+  } else {
+    @left_at.get(frame.boot) else 0
+  }
+
+  frame.uptime < least or @repeated.has(frame.boot)
 }
 
 fn Link.hear_answer(
   edit self,
   frame: Frame,
   status: Status,
-  sent_at: MonotonicTime,
+  request: Awaited,
   now: MonotonicTime,
 ) -> Verdict {
+  if @is_repeat(frame, request) {
+    @repeated.add(frame.boot)
+    @state = :repeated_boot
+    return :ignored
+  }
+
   if status.list_id != @list_id {
     @state = :wrong_list
     return :ignored
@@ -139,8 +202,8 @@ fn Link.hear_answer(
 
   // The car read its clock after the request left, and before now.
   uptime = Duration.from_ms(frame.uptime)
-  (earliest_start, latest_start) = (sent_at - uptime, now - uptime)
-  synced = Sync { asked_at: sent_at, uptime: frame.uptime }
+  (earliest_start, latest_start) = (request.sent_at - uptime, now - uptime)
+  synced = Sync { asked_at: request.sent_at, uptime: frame.uptime }
   if edit @boot is some(boot) and boot.id == frame.boot {
     // The guess only moves as far as this shows it to be wrong, so a slow trip doesn't spoil it.
     boot.began = max(earliest_start, min(boot.began, latest_start))
@@ -151,6 +214,7 @@ fn Link.hear_answer(
   // Answers to the other tickets may be from an earlier boot, and would look like another reboot.
   @awaited = Deque()
   @asked_before_boot = proof_only(@next_number)
+  if @boot is some(boot) { @left_at[boot.id] = boot.uptime }
   order = (@boot?.order else 0) + 1
   next = Boot { id: frame.boot, order, began: earliest_start, uptime: frame.uptime, sync: synced }
   :new_boot(replace(edit @boot, next))
@@ -159,7 +223,9 @@ fn Link.hear_answer(
 fn Link.hear_other(edit self, frame: Frame, now: MonotonicTime) -> Verdict {
   edit boot = @boot else return :ignored
   latest_start = now - Duration.from_ms(frame.uptime)
-  if @state is :wrong_list or boot.id != frame.boot or latest_start < boot.began - max_drift {
+  if @state is :wrong_list | :repeated_boot
+      or boot.id != frame.boot
+      or latest_start < boot.began - max_drift {
     return :ignored
   }
 
@@ -188,7 +254,23 @@ pub fn Link.hear(edit self, frame: Frame, now: MonotonicTime) -> Verdict {
     @asked_before_boot == old @asked_before_boot
   }
 
-  // An answer restores contact, whatever came before, and so do samples from the current boot.
+  // A number is taken for a repeated one just when an answer shows it, and from then on nothing is
+  // used from it. Only an answer with another number ends that state.
+  claim every id: u32 {
+    @repeated.has(id)
+      == ((old @repeated).has(id) or (id == frame.boot and (old self).shows_repeat(frame)))
+  }
+
+  claim if @repeated.has(frame.boot) { result is :ignored }
+  claim (@state is :repeated_boot)
+    == if frame.body is :status(status) and (old self).awaits(status.ticket) {
+      @repeated.has(frame.boot)
+    } else {
+      old @state is :repeated_boot
+    }
+
+  // Any other answer restores contact, whatever came before, and so do samples from the current
+  // boot.
   claim if (old self).is_answer(frame) { result is not :ignored }
   claim if frame.body is :samples(_, _) {
     (result is not :ignored) == (old self).is_current(frame, now)
@@ -211,9 +293,9 @@ pub fn Link.hear(edit self, frame: Frame, now: MonotonicTime) -> Verdict {
     @is_sync_of(boot.sync, frame) or (result is :same_boot and boot.sync == (old @boot)?.sync)
   }
 
-  verdict = if frame.body is :status(status) and @redeem(status.ticket) is some(sent_at) {
+  verdict = if frame.body is :status(status) and @redeem(status.ticket) is some(request) {
     @answered_at = now
-    @hear_answer(frame, status, sent_at, now)
+    @hear_answer(frame, status, request, now)
   } else {
     @hear_other(frame, now)
   }

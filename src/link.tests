@@ -61,3 +61,12 @@ test "a car with another list of readings isn't connected to" {
   ticket = link.next_ticket(now)
   expect link.hear(answer(ticket, 7, 0, list_id: 6), now) is :ignored and link.state is :wrong_list
 }
+
+test "a clock that runs slow through a dropout, or a jump in ours, isn't taken for a reboot" {
+  now = Clock.monotonic()
+  var link = connected(now)
+  (has_jumped, uptime) = each((false, 105_000), (true, 10_000))
+  if has_jumped { link.note_jump(now + 100s) }
+  ticket = link.next_ticket(now + 100s)
+  expect link.hear(answer(ticket, 7, uptime), now + 100s) is :same_boot
+}

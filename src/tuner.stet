@@ -96,7 +96,14 @@ fn Tuner.change_budget(edit self, change: fn(edit Budget)) {
   @plan = plan.choose(@list, @budget.current)
 }
 
-pub fn Tuner.forget_measurements(edit self) { (@meter, @measured) = (Meter.new(), none) }
+fn Tuner.forget_measurements(edit self) { (@meter, @measured) = (Meter.new(), none) }
+
+// A jump in our clock may be just the date being corrected. Every frame would then seem to have
+// waited that long in a queue, and the car's uptime to have fallen behind.
+pub fn Tuner.note_jump(edit self, now: MonotonicTime) {
+  @forget_measurements()
+  @link.note_jump(now)
+}
 
 // Returns what to send to the car, once every `request_interval`. Each request has the whole plan,
 // so the first one that a rebooted car hears restores its rates.
@@ -116,6 +123,9 @@ pub fn Tuner.next_request(edit self, now: MonotonicTime) -> Request {
     @forget_measurements()
     @change_budget((edit it) => it.drop_out())
   }
+
+  // The link isn't being measured meanwhile, and mustn't be too full for a new boot to be heard.
+  if @link.state is :repeated_boot { @change_budget((edit it) => it.drop_out()) }
 
   wanted: List<SampleId> = if @link.state is :up and @link.boot is some(boot) {
     @recovery.choose(boot.uptime, @plan.history)
@@ -149,6 +159,7 @@ fn Tuner.make_contact(edit self, frame: Frame, now: MonotonicTime) -> Boot? {
   claim @board == old @board and reconnects(old self, self, frame, now)
   claim keeps_losses(old self, self, frame, now)
   claim keeps_fates(old self, self)
+  claim if @link.repeated.has(frame.boot) { result is none }
   claim if result is some(boot) {
     @link.boot == boot and boot.id == frame.boot
   } else {
@@ -234,6 +245,10 @@ pub fn Tuner.hear(edit self, datagram: [u8], now: MonotonicTime) -> List<Record>
   spec heard = wire.decode_frame(datagram, old @list)
   claim if heard is none { identical(self, old self) and result.is_empty() }
   claim forgets_nothing(old self, self)
+  claim if heard is some(frame) and @link.repeated.has(frame.boot) {
+    result.is_empty() and @board == old @board
+  }
+
   claim if heard is some(frame) { shows_only_what_came(old self, self, frame) }
   claim if heard is some(frame) { shows_the_newest(old self, self, frame, now) }
   claim if heard is some(frame) { reconnects(old self, self, frame, now) }

@@ -55,12 +55,10 @@ fn Station.new(list: Readings, saved: History) -> Station {
   Station { tuner: Tuner.new(list, u32(Random.below(1 << 32)), clock.now(), past), clock }
 }
 
-// A jump may be just the date being corrected, after which every frame would seem to have waited
-// that long in a queue. So the link is measured afresh.
 fn Station.now(edit self) -> MonotonicTime {
   slept = @clock.slept
   now = @clock.now()
-  if @clock.slept > slept { @tuner.forget_measurements() }
+  if @clock.slept > slept { @tuner.note_jump(now) }
   now
 }
 
@@ -101,7 +99,7 @@ fn Station.screen(edit self) -> Text {
   }
 
   now = @now()
-  warnings + display.live_screen(@tuner, now)
+  display.live_screen(@tuner, now, warnings)
 }
 
 // Returns once this socket has been tried for a while, and the car is silent.
