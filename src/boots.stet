@@ -1,5 +1,6 @@
 // Remembers every boot that's in the history file, or has been heard since. Any of them may be
 // heard again, if the crew goes to another car and back.
+import ./gaps { number_limit }
 import ./readings { Reading, Readings }
 import ./track { Fate, Track }
 import ./wire { Uptime }
@@ -13,6 +14,11 @@ pub data Start { first: MonotonicTime, latest: MonotonicTime }
 pub data Account { tracks: List<Track>, reached: Size = 0, lasted: Size = 0, start: Start? = none }
 
 pub fn Account.new(list: Readings) -> Account {
+  claim result.tracks.size == list.size and result.reached == 0
+  claim every blank in result.tracks {
+    every number in 0..number_limit { blank.fate(number) is :missing }
+  }
+
   Account { tracks: List.filled(list.size, Track.new()) }
 }
 
@@ -53,19 +59,29 @@ pub spec fn fate_in(accounts: Map<u32, Account>, id: u32, reading: Int, number: 
   :missing
 }
 
-// All that the other boots' logs had dropped, and all else that they took and that never came.
+// All that a boot's log had dropped, and all else that it took and that never came.
+spec fn lost_in(account: Account?, i: Int, reading: Reading) -> Int {
+  if account is some(it) and it.tracks.get(i) is some(found) {
+    return found.unreceived(it.lasted / reading.fresh_ms + 1)
+  }
+
+  0
+}
+
 spec fn lost_besides(accounts: Map<u32, Account>, current: u32?, i: Int, reading: Reading) -> Int {
-  accounts.entry_list().sum(entry => {
-    if entry.key != current and entry.value.tracks.get(i) is some(found) {
-      found.unreceived(entry.value.lasted / reading.fresh_ms + 1)
-    } else {
-      0
-    }
-  })
+  accounts.keys().sum(id => if id == current { 0 } else { lost_in(accounts.get(id), i, reading) })
 }
 
 // Each boot is taken to have lasted until the next began.
 fn set_lengths(edit accounts: Map<u32, Account>) {
+  claim every id: u32 {
+    accounts.has(id) == (old accounts).has(id)
+      and if accounts.get(id) is some(account) and (old accounts).get(id) is some(was) {
+        identical(account, Account { ..was, lasted: account.lasted })
+          and account.lasted >= was.reached
+      }
+  }
+
   starts = accounts.filter_map((_, account) => account.start?.first).sorted()
   for _, edit account in accounts {
     account.lasted = account.reached
@@ -80,22 +96,39 @@ fn count_lost(list: Readings, accounts: Map<u32, Account>, current: u32?) -> Lis
   claim result.size == list.size
     and every i, reading in list { result[i] == lost_besides(accounts, current, i, reading) }
 
-  List.filled_by(list.size, i => {
+  var totals = List<Int>()
+  ids = accounts.keys()
+  for i, reading in list {
+    invariant totals.size == i
+      and every j in 0..i { totals[j] == lost_besides(accounts, current, j, list[j]) }
+
     var lost = 0
-    for id, account in accounts {
-      if id != current {
-        lost += account.tracks[i].lost_if_over(account.lasted / list[i].fresh_ms + 1)
-      }
+    for at, id in ids {
+      invariant lost == ids[..at].sum(other => if other == current {
+        0
+      } else {
+        lost_in(accounts.get(other), i, reading)
+      })
+
+      if id == current { continue }
+      account = accounts[id]
+      lost += account.tracks[i].lost_if_over(account.lasted / reading.fresh_ms + 1)
     }
 
-    lost
-  })
+    totals.push(lost)
+  }
+
+  totals
 }
 
 // Until the car is heard, it's taken to be still on the boot that was saved from last.
 pub fn Boots.new(list: Readings, take past: Past) -> Boots {
   require every _, account in past.accounts { account.tracks.size == list.size }
   require if past.last is some(id) { past.accounts.has(id) }
+  claim result.list == list and result.current == old past.last
+  claim every id: u32 {
+    identical(result.accounts.get(id)?.tracks, (old past).accounts.get(id)?.tracks)
+  }
 
   var accounts = take past.accounts
   set_lengths(edit accounts)
@@ -123,6 +156,24 @@ pub fn Boots.switch(
   began: MonotonicTime,
 ) {
   require tracks.size == @list.size
+  claim every id, was in old @accounts {
+    @accounts.get(id) is some(account)
+      and account.reached
+        == if id == old @current { max(was.reached, reached) } else { was.reached }
+  }
+
+  claim every id: u32 {
+    every i in 0..@list.size {
+      every number in 0..number_limit {
+        fate_in(@accounts, id, i, number)
+          == if id == old @current {
+            (old tracks)[i].fate(number)
+          } else {
+            fate_in(old @accounts, id, i, number)
+          }
+      }
+    }
+  }
 
   if @current is some(id) {
     edit account = @accounts[id]

@@ -89,11 +89,13 @@ spec fn keeps_fates(before: Tuner, after: Tuner) -> Bool {
 }
 
 // A sample that has been received stays so, whichever boot it's from and whichever comes next.
+// Only the current boot's samples change at all.
 pub spec fn forgets_nothing(before: Tuner, after: Tuner) -> Bool {
   every boot: u32 {
     every i in 0..before.list.size {
       every number in 0..number_limit {
-        if before.fate(boot, i, number) is :received { after.fate(boot, i, number) is :received }
+        was = before.fate(boot, i, number)
+        if was is :received or after.link.boot?.id != boot { after.fate(boot, i, number) == was }
       }
     }
   }
