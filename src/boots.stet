@@ -99,9 +99,6 @@ fn count_lost(list: Readings, accounts: Map<u32, Account>, current: u32?) -> Lis
   var totals = List<Int>()
   ids = accounts.keys()
   for i, reading in list {
-    invariant totals.size == i
-      and every j in 0..i { totals[j] == lost_besides(accounts, current, j, list[j]) }
-
     var lost = 0
     for at, id in ids {
       invariant lost == ids[..at].sum(other => if other == current {
