@@ -46,6 +46,81 @@ test "plan warns when the safety minimums don't fit" {
   })
 }
 
+test "plan shares out each budget, from below the minimums to above the full rates" {
+  with_tool(() => {
+    write_file(
+      "three.csv",
+      """
+        name,unit,bytes,count,decimals,importance,fresh_ms,safety_min_hz
+        pack_voltage,V,3,1,2,1,500,1
+        cell_temp_max,C,3,1,1,1,1000,0.5
+        speed,km/h,3,1,1,100,100,
+        """,
+    )
+
+    expect run_command("plan 6 --readings three.csv") == CommandResult {
+      exit_code: 0,
+      stdout: """
+          READING           RATE  FULL RATE  B/s
+        * pack_voltage    0.5 Hz       2 Hz  4.0
+        * cell_temp_max  0.25 Hz       1 Hz  2.0
+          speed              off      10 Hz  0.0
+          (history)                          0.0
+        WARNING: the budget can't cover the battery safety minimums
+
+        """,
+    }
+
+    expect run_command("plan 12 --readings three.csv") == CommandResult {
+      exit_code: 0,
+      stdout: """
+          READING          RATE  FULL RATE  B/s
+        * pack_voltage     1 Hz       2 Hz  8.0
+        * cell_temp_max  0.5 Hz       1 Hz  4.0
+          speed             off      10 Hz  0.0
+          (history)                         0.0
+
+        """,
+    }
+
+    expect run_command("plan 32 --readings three.csv") == CommandResult {
+      exit_code: 0,
+      stdout: """
+          READING          RATE  FULL RATE   B/s
+        * pack_voltage     1 Hz       2 Hz   8.0
+        * cell_temp_max  0.5 Hz       1 Hz   4.0
+          speed          2.5 Hz      10 Hz  20.0
+          (history)                          0.0
+
+        """,
+    }
+
+    expect run_command("plan 104 --readings three.csv") == CommandResult {
+      exit_code: 0,
+      stdout: """
+          READING         RATE  FULL RATE   B/s
+        * pack_voltage    2 Hz       2 Hz  16.0
+        * cell_temp_max   1 Hz       1 Hz   8.0
+          speed          10 Hz      10 Hz  80.0
+          (history)                         0.0
+
+        """,
+    }
+
+    expect run_command("plan 3000 --readings three.csv") == CommandResult {
+      exit_code: 0,
+      stdout: """
+          READING         RATE  FULL RATE     B/s
+        * pack_voltage    2 Hz       2 Hz    16.0
+        * cell_temp_max   1 Hz       1 Hz     8.0
+          speed          10 Hz      10 Hz    80.0
+          (history)                        2896.0
+
+        """,
+    }
+  })
+}
+
 test "a list that can't be used is refused" {
   with_tool(() => {
     expect run_command("plan 1 --readings x")
