@@ -57,13 +57,14 @@
   the laptop was asleep, unless that was a second or less. Setting its date forward counts as sleep.
 - LOST counts every boot but the current one that's in samples.csv, or that this run has heard. Each
   is taken to have lasted until the next began, by the file's times, and at least until its own last
-  saved sample. One that this run saw end lasts until the latest moment when the next can have begun.
-  A boot with no row for any reading in the list is unknown to a later run.
+  saved sample. One that this run saw end lasts until the latest moment when the next can have
+  begun. A boot with no row for any reading in the list is unknown to a later run.
 - Until a restarted tuner hears the car, it takes the boot in the file's last row to be still going.
-- An answer shows a repeated boot number if its uptime is less than one that this run had heard under
-  that number before the request left. After a dropout, it also does if its uptime is behind the time
-  that has passed by over half of the last one. Nothing with that number is used again in this run.
-  Samples that come before the first such answer can't be told from late ones, and are used.
+- An answer shows a repeated boot number if its uptime is less than one that this run had heard
+  under that number before the request left. After a dropout, it also does if its uptime is behind
+  the time that has passed by over half of the last one. Nothing with that number is used again in
+  this run. Samples that come before the first such answer can't be told from late ones, and are
+  used.
 - From then until a new number is heard, the screen warns above all else, all gaps show as LOST, and
   only the safety minimums are asked for.
 - If the car's list of readings differs, the screen says so and none of its samples are used.

@@ -37,7 +37,8 @@ Every frame is at most 255 bytes, and begins with these fields.
 | uptime | var | Milliseconds since the boot, up to 400 days |
 | sent | var | The bytes of all the samples sent since the boot, with this frame's |
 
-If an answer's uptime has gone back under the same `boot`, the van uses nothing more from that number.
+If an answer's uptime has gone back under the same `boot`, the van uses nothing more from that
+number.
 
 A status goes on with the request's ticket, the car's own `list`, and a `var` that's the uptime
 which its log reaches back to.

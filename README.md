@@ -55,8 +55,8 @@ It's a CSV file of up to 256 readings, like demo/readings.csv, and needs all of 
 When not everything fits, each rate is in proportion to √(importance ÷ (size × target)), and stays
 between the reading's minimum and one sample per target. The crew can change `unit`, `importance`
 and `safety_min_hz` in the van alone. The other columns have to match the car's. The car still goes
-by its own `safety_min_hz`, though. So a reading that's made a safety one in the van alone isn't sent
-first, and stops 10 seconds after the last request that the car heard.
+by its own `safety_min_hz`, though. So a reading that's made a safety one in the van alone isn't
+sent first, and stops 10 seconds after the last request that the car heard.
 
 ## What's proved
 The proofs begin at a frame that has been decoded. They end at a request before it's encoded, the
@@ -81,32 +81,42 @@ values and counts behind the screen, and the samples that are handed over to be 
   boot counts as later only if it has answered a request that left after the one before was heard.
 - A value that's shown came from the car, with those bytes, for that reading and from that boot.
 - Each sample that's heard from the current boot is shown, unless a later one is. That leaves out a
-  car with the wrong list, and a frame whose uptime is over a second ahead of the van's clock.
+  car with the wrong list or a repeated boot number, and a frame whose uptime is over a second ahead
+  of the van's clock.
+- Once a boot number is taken for a repeated one, nothing with it is shown or handed over to be
+  saved. Telling a repeat from a late frame is only tested.
 - The time that a value's age counts from is never later than when it was taken, as long as the
   car's clock runs within 0.1% of the van's. That it isn't much earlier is only tested.
 
 **Gaps**
 - Each sample of the current boot is exactly one of received, missing and lost.
-- A sample counts as received only if it's been handed over to be saved, which happens once, or was
-  found in the history file for the same boot. A missing sample that's heard is handed over, with
-  the same two exceptions as for the display.
-- A sample is lost only if the car has said that its log no longer has it, or has rebooted. A reboot
-  adds all that was missing to LOST, for as long as the boot before can have lasted.
+- A sample counts as received only if it's been handed over to be saved, or was found in the history
+  file for the same boot. It then stays received, whichever boots come between, and isn't handed
+  over again. A missing sample that's heard is handed over, with the same exceptions as for the
+  display.
+- A sample of the current boot is lost only if the car has said that its log no longer has it.
+- LOST also has all that wasn't received of each other boot, for as long as that's taken to have
+  lasted. For a boot that the tuner saw end, that's at least as long as it can have. Working out
+  the lengths from the file, and that none is too long, is only tested.
 - The counts behind GAPS, MISSING and LOST are exactly those of that account, up to a second before
-  the car's latest uptime. Out of contact, that's the most that its clock could have reached.
+  the car's latest uptime. Out of contact, that's the most that its clock could have reached. Before
+  the first contact it's a guess from the file. While a repeated boot number is warned of, the
+  screen moves MISSING to LOST. Those two are only tested.
 
 **Reconnecting**
 - Whatever came before, an awaited answer from a car with the right list puts the link up, on that
-  car's boot. Each request has all the rates, and its answer is awaited until it or a later one
-  comes, a new boot is heard, or 60 more requests have left.
+  car's boot, unless its number is taken for a repeated one.
+- Each request has all the rates, and its answer is awaited until it or a later one comes, a new
+  boot is heard, or 60 more requests have left.
 
 ## What's only tested
-The rest: measuring the link and setting the budget, the proportions between rates, the bytes on the
-air, the car's pacing, noticing a dropout, sending a request every second and reopening the socket,
-counting the time that the laptop slept, the screen's text, and reading and writing the history file
-and the times in it. The tests run the tuner against the simulated car through fades, noise,
-reordering, drifting clocks, reboots, kills, changes of the date and disks that fail or hang, and over
-real sockets. It has never met a real car or radio.
+The rest: measuring the link and its noise, setting the budget, the proportions between rates, the
+bytes on the air, the car's pacing, noticing a dropout, sending a request every second and reopening
+the socket, counting the time that the laptop slept, the screen's text, and reading and writing the
+history file and the times in it. The tests run the tuner against the simulated car through fades,
+noise, radios with no queue, repeated boot numbers, changes of car, reordering, drifting clocks,
+reboots, kills, changes of the date and disks that fail or hang, and over real sockets. It has never
+met a real car or radio.
 
 Some indexes and sums are checked at run time, and one that failed would end the program. That no
 frame can make one fail is only tested.
