@@ -215,8 +215,13 @@ fn Tuner.accept(edit self, boot: Boot, source: Source, samples: [Sample]) -> Lis
   claim are_news(old self, self, result) and changes_only(old self, self, result)
 
   var records = List<Record>()
-  for sample in samples {
+  for at, sample in samples {
     invariant are_news(old self, self, records) and changes_only(old self, self, records)
+
+    // The prover finds this by itself, but only after a long search.
+    invariant every done in samples[..at] {
+      @fate(boot.id, done.id.reading, done.id.number) is not :missing
+    }
 
     SampleId { reading, number } = sample.id
     uptime = Uptime(Int(number) * @list[reading].fresh_ms)
