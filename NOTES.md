@@ -1,11 +1,9 @@
 # Notes
 
 ## Open questions
-- **Is it all right that a noisy link now has to be probed?** To use a wide one, the tuner has to
-  try more on a narrow one too. With no noise, the battery readings are as fresh as ever. With noise
-  they're fresher on most narrow links, but up to a third older on average in two cases: a sharp
-  fade that finds the car at its full rates, which costs what it does with no noise, and a narrow
-  radio that has no queue.
+- **Should a sample whose value can't be read be fetched again?** The tuner never writes such a row,
+  but an edit to the file or to the list can make one. The report and the alarms pass over it, and
+  it isn't counted as checked. GAPS and LOST still take it for received, so it isn't saved twice.
 
 ## What must always hold
 1. The tuner never asks for more bytes per second than the current budget, history included.
@@ -18,6 +16,10 @@
 7. After a dropout or a reboot, the readings come back without anyone touching the tuner. After a
    reboot that repeats a boot number, against the protocol, that waits for a new number.
 8. No sample is saved twice.
+9. No saved sample that breaks a limit goes unreported, whatever the order of arrival, and across
+   restarts.
+10. History that's older than the displayed value never raises or clears an ALARM.
+11. A sample that I haven't got never counts as checked.
 
 ## Other rules
 - The tuner speaks its own protocol, in PROTOCOL.md, and so does the simulated car. It has no
@@ -46,6 +48,9 @@
   been seen to carry.
 - With steady noise of up to 40% on a wide link, the readings reach their full rates within a minute
   and keep them nine tenths of the time. At 40%, about one simulated drive in 200 falls short.
+- A noisy link is probed for more, even if it's narrow. That can leave the battery readings up to a
+  third older on average, after a sharp fade from the full rates, or on a narrow radio with no
+  queue.
 - A new budget reaches the car with the next request, within a second.
 - Three seconds of silence is a dropout, during which only the safety minimums are asked for. The
   budget then resumes at half of what it was, or in full if the car rebooted.
@@ -75,6 +80,19 @@
   holes go back from LOST to MISSING, while the car still has them.
 - If the disk fails, or a save takes over 3 seconds, the screen warns, and rows wait in memory. If
   some are still unsaved 5 seconds after it's told to stop, the tuner exits with 1.
+- A limit is written in digits, with no exponent. Zeros at its end count as places, so 60.50 has
+  two. Without its point, it has to fit in 64 bits.
+- Within a boot, "earliest" and "latest" go by the samples' numbers. Between boots, they go by the
+  samples' times.
+- A restarted tuner displays no value until one arrives, so its lines all begin EARLIER until then.
+- A sample that's heard but isn't saved, such as one that was already counted as lost, still counts
+  toward the screen's lines until the tuner is restarted. The report doesn't have it.
+- The bell rings for a sample that breaks a limit and joins no known excursion, whether it's live or
+  recovered, and even if its line isn't among the six. It doesn't ring for what the file already
+  had.
+- A saved value can be read if it has `count` numbers, with no more places than `decimals`, by the
+  present list. A row whose time can't be read is a damaged one. In the report, a row that's passed
+  over doesn't lengthen its boot, and doesn't make a later row a repeat.
 - A line that's too wide for the terminal is cut after a whole word, and ends with `>`.
 - If the output isn't a terminal, a new screen is printed every second.
 - A bad option, a bad list or a history folder that another tuner is using exits with 2.
