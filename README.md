@@ -40,7 +40,8 @@ To see the rates that a budget of 300 B/s would give:
 A real car has to speak [PROTOCOL.md](PROTOCOL.md), through a radio that carries UDP.
 
 ## The list of readings
-It's a CSV file of up to 256 readings, like demo/readings.csv, and needs all of these columns.
+It's a CSV file of up to 256 readings, like demo/readings.csv, and needs all of these columns,
+except that `low` and `high` may be left out together.
 
 | Column | Meaning |
 |-|-|
@@ -51,12 +52,13 @@ It's a CSV file of up to 256 readings, like demo/readings.csv, and needs all of 
 | importance | From 1 to 100 |
 | fresh_ms | The freshness target, from 10 to 1,000,000. The car takes and logs a sample this often |
 | safety_min_hz | The minimum rate of a battery safety reading, and empty for any other |
+| low, high | The limits, each empty or a number with no more places than `decimals` |
 
 When not everything fits, each rate is in proportion to √(importance ÷ (size × target)), and stays
-between the reading's minimum and one sample per target. The crew can change `unit`, `importance`
-and `safety_min_hz` in the van alone. The other columns have to match the car's. The car still goes
-by its own `safety_min_hz`, though. So a reading that's made a safety one in the van alone isn't
-sent first, and stops 10 seconds after the last request that the car heard.
+between the reading's minimum and one sample per target. The crew can change `unit`, `importance`,
+`safety_min_hz` and the limits in the van alone. The other columns have to match the car's. The car
+still goes by its own `safety_min_hz`, though. So a reading that's made a safety one in the van
+alone isn't sent first, and stops 10 seconds after the last request that the car heard.
 
 ## What's proved
 The proofs begin at a frame that has been decoded. They end at a request before it's encoded, the

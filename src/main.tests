@@ -130,6 +130,35 @@ test "a list that can't be used is refused" {
   })
 }
 
+test "limits change no rate, and one with too many places is refused" {
+  with_tool(() => {
+    limited = """
+      name,unit,bytes,count,decimals,importance,fresh_ms,safety_min_hz,low,high
+      pack_voltage,V,3,1,2,1,500,1,100,151.2
+      cell_temp_max,C,3,1,1,1,1000,0.5,-10,60
+      speed,km/h,3,1,1,100,100,,,110
+      """
+    write_file("limited.csv", limited)
+    expect run_command("plan 12 --readings limited.csv") == CommandResult {
+      exit_code: 0,
+      stdout: """
+          READING          RATE  FULL RATE  B/s
+        * pack_voltage     1 Hz       2 Hz  8.0
+        * cell_temp_max  0.5 Hz       1 Hz  4.0
+          speed             off      10 Hz  0.0
+          (history)                         0.0
+
+        """,
+    }
+
+    write_file("limited.csv", limited.replace("-10,60", ",60.05"))
+    expect run_command("plan 300 --readings limited.csv") == CommandResult {
+      exit_code: 2,
+      stderr: "tuner: limited.csv: cell_temp_max: high must be a number with at most 1 decimal place\n",
+    }
+  })
+}
+
 test "the simulated car answers a request over UDP" {
   with_tool(() => {
     _ = start_command("car --readings readings.csv --listen 127.0.0.1:7411 --route 1000:9s")

@@ -19,6 +19,12 @@ pub type Importance = Int where 1 <= it <= 100
 pub type PeriodMs = Int where 10 <= it <= 1_000_000
 type Hertz = Decimal(3)
 
+// Which of a reading's two limits is meant.
+pub table Side | word: Str {
+  low          | "below"
+  high         | "above"
+}
+
 pub data Reading {
   name: Name,
   unit: Text = "",
@@ -28,6 +34,8 @@ pub data Reading {
   importance: Importance = 1,
   fresh_ms: PeriodMs,  // the freshness target, which is also how often the car takes a sample
   min_rate: Rate = 0,  // This is above 0 just for a battery safety reading.
+  low: Int? = none,    // The limits are in units of the last decimal place.
+  high: Int? = none,
 } where bytes * count <= max_value_bytes and min_rate <= rate_for_period(fresh_ms)
 
 pub type Readings = List<Reading> where 1 <= it.size <= max_readings
@@ -35,7 +43,7 @@ pub type Readings = List<Reading> where 1 <= it.size <= max_readings
 pub data InvalidList { message: Text }
 
 // Every column has to be there, so that a misspelled heading can't leave the battery with no
-// minimums.
+// minimums. The two limits may be left out together.
 data Row is csv.Csv {
   name: Name,
   unit: Text?,
@@ -45,6 +53,8 @@ data Row is csv.Csv {
   importance: Importance,
   fresh_ms: PeriodMs,
   safety_min_hz: Hertz?,
+  low: Text?,
+  high: Text?,
 }
 
 fn is_name(text: Str) -> Bool {
@@ -81,6 +91,33 @@ pub fn Reading.number_text(self, number: Int) -> Text {
   "{sign}{number.abs() / scale}.{(number.abs() % scale).zero_pad(@decimals)}"
 }
 
+// The reverse of `number_text`, except that the text may have fewer places.
+pub fn Reading.read_number(self, text: [u8]) -> Int? {
+  is_negative = text.starts_with("-")
+  unsigned = if is_negative or text.starts_with("+") { text[1..] } else { text }
+  var units = 0, has_digit = false, places: Int? = none
+  for byte in unsigned {
+    if byte == '.' and places is none {
+      places = 0
+      continue
+    }
+
+    units = try (try units.checked_mul(10)).checked_add(try byte.to_digit(10))
+    (has_digit, places) = (true, places.map(so_far => so_far + 1))
+  }
+
+  spare_places = @decimals - (places else 0)
+  if not has_digit or spare_places < 0 { return none }
+  (if is_negative { -units } else { units }).checked_mul(10.pow(spare_places))
+}
+
+fn Reading.read_limit(self, side: Side, cell: Text?) -> Int? {
+  text = try cell
+  if @read_number(text.trim()) is some(limit) { return limit }
+  places = @decimals.with_noun("decimal place", "decimal places")
+  fail InvalidList { message: "{@name}: {side.name} must be a number with at most {places}" }
+}
+
 fn Row.reading(self) -> Reading {
   count = @count else 1
   if @bytes * count > max_value_bytes {
@@ -96,7 +133,7 @@ fn Row.reading(self) -> Reading {
     fail InvalidList { message: "{@name}: safety_min_hz is faster than one sample per fresh_ms" }
   }
 
-  Reading {
+  reading = Reading {
     name: @name,
     unit: @unit else "",
     bytes: @bytes,
@@ -106,10 +143,23 @@ fn Row.reading(self) -> Reading {
     fresh_ms: @fresh_ms,
     min_rate,
   }
+
+  (low, high) = (reading.read_limit(:low, @low), reading.read_limit(:high, @high))
+  if low is some(least) and high is some(most) and least > most {
+    fail InvalidList { message: "{@name}: low is above high" }
+  }
+
+  Reading { ..reading, low, high }
+}
+
+fn read_rows(text: Str) -> List<Row> {
+  columns = csv.named_reader(text, ',').names
+  if columns.has("low") or columns.has("high") { return csv.decode<Row>(text, ',') }
+  csv.decode<Row>(text, ',', csv.RecordOptions { allow_missing: ["low", "high"] })
 }
 
 pub fn parse(text: Str) -> Readings {
-  rows = csv.decode<Row>(text, ',') catch e { fail InvalidList { message: "{e}" } }
+  rows = read_rows(text) catch e { fail InvalidList { message: "{e}" } }
   var list = List<Reading>(), names = Set<Text>()
   for row in rows {
     if not names.add(row.name) { fail InvalidList { message: "{row.name} is listed twice" } }

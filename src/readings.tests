@@ -42,3 +42,33 @@ test "the safety column can't be left out by a typo" {
   misspelled = header.replace("safety_min_hz", "safety_hz")
   expect parse("{misspelled}a,1,,1,100,1,,\n") fails e and e.message.starts_with("safety_min_hz")
 }
+
+// The limits of a reading with one decimal place, or what's wrong with them.
+fn limits(cells: Str, columns: Str = "low,high") -> Text {
+  list = parse("{columns},{header}{cells},heat,2,,1,100,,,1\n") catch e { return e.message }
+  [list[0].low, list[0].high].map(limit => limit.map(units => "{units}") else "none").join(" ")
+}
+
+test limits {
+  ","        => "none none"
+  "-10,60.5" => "-100 605"
+  "-0.5,"    => "-5 none"
+  ", +.5"    => "none 5"
+  "60,60.0"  => "600 600"
+  "60.1,60"  => "heat: low is above high"
+  ",60.05"   => "heat: high must be a number with at most 1 decimal place"
+}
+
+test "a limit that isn't a number with the reading's places is refused" {
+  cell = each("x", "-", ".", " ", "--1", "1-", "1.2.3", "1e3", "1.50", "1 2", "922337203685477581")
+  expect limits("{cell},").starts_with("heat: low must be a number")
+}
+
+test "a list with one column of limits is refused, by the name of the other" {
+  expect limits("1", "low").starts_with("high: ") and limits("1", "high").starts_with("low: ")
+}
+
+test "a number is read back as it was written" (number: i32, decimals: Places) {
+  reading = Reading { name: "a", bytes: 4, decimals, fresh_ms: 100 }
+  expect reading.read_number(reading.number_text(number)) == Int(number)
+}
