@@ -25,6 +25,10 @@ pub table Side | word: Str {
   high         | "above"
 }
 
+pub fn Side.is_beyond(self, number: Int, other: Int) -> Bool {
+  if self is :low { number < other } else { number > other }
+}
+
 pub data Reading {
   name: Name,
   unit: Text = "",
