@@ -39,6 +39,22 @@ To see the rates that a budget of 300 B/s would give:
 
 A real car has to speak [PROTOCOL.md](PROTOCOL.md), through a radio that carries UDP.
 
+## Limits
+A sample breaks a limit if any of its numbers is beyond it. Those that break the same limit in one
+boot are one excursion while each is next in number, or at most 10 seconds after the one before.
+
+To list every excursion in a history, even while a tuner is using it:
+
+    out/tuner report --readings demo/readings.csv --history history
+
+It prints lines like these, and exits with 2 if the list has no limit or the file can't be read:
+
+    2027-01-08T10:00:01.625Z to 2027-01-08T10:00:09.125Z cell_temp_max above 60.0 for 1.500s, worst 61.2
+    cell_temp_max: checked 120 of 150 samples
+
+The length counts only the samples that broke the limit. The total is all that the car took in every
+boot, so an excursion may be hiding in the 30 samples that weren't checked.
+
 ## The list of readings
 It's a CSV file of up to 256 readings, like demo/readings.csv, and needs all of these columns,
 except that `low` and `high` may be left out together.

@@ -22,6 +22,12 @@ pub fn Account.new(list: Readings) -> Account {
   Account { tracks: List.filled(list.size, Track.new()) }
 }
 
+// Notes a sample that's in the history file, and returns false if it's a repeat.
+pub fn Account.note_sample(edit self, list: Readings, reading: Size, number: u32) -> Bool {
+  @reached = max(@reached, Int(number) * list[reading].fresh_ms)
+  @tracks[reading].receive(number)
+}
+
 pub fn Account.note_start(edit self, began: MonotonicTime) {
   @start = Start { first: @start?.first else began, latest: began }
 }

@@ -1,9 +1,12 @@
 // Lays out what the crew sees, as plain text.
+import time
 import unicode
 import ./board { Value }
+import ./excursions { Breach }
 import ./plan { BytesPerSecond }
-import ./readings { Rate, Reading, Readings }
+import ./readings { Rate, Reading, Readings, Side }
 import ./recovery { Tally }
+import ./review { Finding, Review }
 import ./tuner { Tuner }
 
 type Thousandths = Decimal(3)
@@ -44,6 +47,38 @@ pub fn plan_table(list: Readings, budget: BytesPerSecond) -> Text {
 
   rows.push(["  (history)", "", "", "{chosen.history}.0"])
   unicode.format_table(rows, [:left, :right, :right, :right]) + shortfall_warning(list, budget)
+}
+
+fn limit_text(reading: Reading, side: Side) -> Text {
+  limit = reading.limit(side) else panic("only a limit that's in the list can be broken")
+  "{reading.name} {side.word} {reading.number_text(limit)}"
+}
+
+fn worst_text(reading: Reading, worst: Breach) -> Text {
+  text = "worst {reading.number_text(worst.value)}"
+  if reading.count == 1 { text } else { "{text} #{worst.position + 1}" }
+}
+
+fn report_line(list: Readings, finding: Finding) -> Text {
+  (reading, excursion) = (list[finding.limit.reading], finding.excursion)
+  times = "{time.format(excursion.first.taken_at)} to {time.format(excursion.last.taken_at)}"
+  limit = limit_text(reading, finding.limit.side)
+  length = Thousandths.units(excursion.samples * reading.fresh_ms)
+  "{times} {limit} for {length}s, {worst_text(reading, excursion.worst)}\n"
+}
+
+pub fn report(found: Review) -> Text {
+  var text = ""
+  for finding in found.findings() { text += report_line(found.list, finding) }
+  if text.is_empty() { text += "No excursions found\n" }
+  taken = found.taken()
+  for i, reading in found.list {
+    if reading.has_limit() {
+      text += "{reading.name}: checked {found.checked[i]} of {taken[i]} samples\n"
+    }
+  }
+
+  text
 }
 
 // This rounds up, so that nothing looks fresher or more complete than it is.

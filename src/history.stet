@@ -5,7 +5,9 @@ import io
 import time
 import ./boots { Account, Past }
 import ./readings { Readings }
+import ./review { Review }
 import ./tuner { Record }
+import ./watch { Observation }
 import ./wire { Source }
 
 // A row ends with a word, so that one which a crash cut short can't pass for a whole one.
@@ -22,18 +24,58 @@ pub fn row(list: Readings, record: Record, taken_at: Moment) -> Text {
   "{date},{reading.name},{value},{record.boot},{id.number},{record.source.name}\n"
 }
 
-data SavedSample { taken_at: Moment?, name: Str, boot: u32, number: u32 }
+// `reading` is a place in the list.
+data SavedSample { taken_at: Moment?, reading: Size, value: Str, boot: u32, number: u32 }
 
-fn read_row(line: [u8]) -> SavedSample? {
+fn read_row(line: [u8], positions: Map<Text, Size>) -> SavedSample? {
   if line.has(0) { return none }  // A power cut can leave zeros in place of part of a row.
-  [date, name, _, boot, number, source] = (try line.utf8()).split(',').list()[..] else return none
+  [date, name, value, boot, number, source] =
+    (try line.utf8()).split(',').list()[..] else return none
   _ = try Source.from_name(source)
   SavedSample {
     taken_at: time.parse(date),
-    name,
+    reading: try positions.get(name),
+    value,
     boot: try u32.of(try boot.to_int()),
     number: try u32.of(try number.to_int()),
   }
+}
+
+// Passes over a row that a crash damaged, and one whose reading isn't in the list.
+fn each_sample(take input: io.Reader, list: Readings, handle: fn(SavedSample)) {
+  var positions = Map<Text, Size>()
+  for i, reading in list { positions[reading.name] = i }
+  input.each_line(line => {
+    if read_row(line, positions) is some(saved) { handle(saved) }
+  })
+}
+
+// When the sample's boot began. `now` and `date` are one moment by the two clocks.
+fn SavedSample.began(self, list: Readings, now: MonotonicTime, date: Moment) -> MonotonicTime? {
+  uptime = Duration.from_ms(Int(@number) * list[@reading].fresh_ms)
+  now - (date - try @taken_at) - uptime
+}
+
+// Returns none if the time or the value can't be read.
+fn SavedSample.observation(self, list: Readings) -> Observation? {
+  var numbers = List<Int>()
+  for word in @value.split(' ') { numbers.push(try list[@reading].read_number(word)) }
+  if numbers.size != list[@reading].count { return none }
+  Observation { boot: @boot, reading: @reading, number: @number, taken_at: try @taken_at, numbers }
+}
+
+fn samples_file(folder: Path) -> Path { "{folder}/samples.csv" }
+
+// This takes no lock, so a tuner may be adding to the file.
+pub fn read_review(folder: Path, list: Readings, now: MonotonicTime, date: Moment) -> Review {
+  var found = Review.new(list)
+  each_sample(io.reader(samples_file(folder)), list, saved => {
+    if saved.observation(list) is some(sample) and saved.began(list, now, date) is some(began) {
+      found.add(sample, began)
+    }
+  })
+
+  found
 }
 
 // `saved_size` is the file's size before the first try at writing the unsaved rows.
@@ -43,7 +85,7 @@ pub type History { file: Path, lock: io.Lock, unsaved: Text = "", saved_size: Si
 pub fn History.open(folder: Path) -> History {
   io.make_folders(folder)
   lock = io.lock("{folder}/", 0s)
-  History { file: "{folder}/samples.csv", lock }
+  History { file: samples_file(folder), lock }
 }
 
 // Finds what earlier runs saved from each boot, so that it isn't fetched again.
@@ -51,19 +93,11 @@ pub fn History.open(folder: Path) -> History {
 // `now` and `date` are one moment by the two clocks.
 pub fn History.read_past(self, list: Readings, now: MonotonicTime, date: Moment) -> Past {
   input = io.reader(@file) catch io.Error { reason: :missing, .. } { return Past {} }
-  var positions = Map<Text, Size>(), past = Past {}
-  for i, reading in list { positions[reading.name] = i }
-  input.each_line(line => {
-    saved = read_row(line) else return
-    position = positions.get(saved.name) else return
+  var past = Past {}
+  each_sample(input, list, saved => {
     edit account = past.accounts.get_or_insert_by(saved.boot, () => Account.new(list))
-    _ = account.tracks[position].receive(saved.number)
-    uptime = Int(saved.number) * list[position].fresh_ms
-    account.reached = max(account.reached, uptime)
-    if saved.taken_at is some(taken_at) {
-      account.note_start(now - (date - taken_at) - Duration.from_ms(uptime))
-    }
-
+    _ = account.note_sample(list, saved.reading, saved.number)
+    if saved.began(list, now, date) is some(began) { account.note_start(began) }
     past.last = saved.boot
   })
 

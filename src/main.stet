@@ -22,11 +22,16 @@ data Options {
 type Command =
   | run(RunOptions)                    // tune the link, and show the readings until Ctrl-C
   | plan(budget: plan.BytesPerSecond)  // print the rates for a budget, in bytes per second
+  | report(ReportOptions)              // list the times when a reading broke its limits
   | car(CarOptions)                    // simulate a car and its radio
 
 data RunOptions {
   car: settings.Peer,  // the radio's UDP address
   history: cli.File,   // where to keep samples.csv
+}
+
+data ReportOptions {
+  history: cli.File,  // the folder that has samples.csv
 }
 
 data CarOptions {
@@ -44,6 +49,8 @@ RunOptions is cli.Cli {
   car as "--car HOST:PORT"
   history as "--history FOLDER"
 }
+
+ReportOptions is cli.Cli { history as "--history FOLDER" }
 
 CarOptions is cli.Cli {
   listen as "--listen HOST:PORT"
@@ -81,6 +88,26 @@ fn print_plan(list: Readings, budget: plan.BytesPerSecond) -> u8 {
   0
 }
 
+fn print_report(list: Readings, options: ReportOptions) -> u8 {
+  claim never uses files except [files.read]
+
+  if not list.any(reading => reading.has_limit()) {
+    return complain(2, "no reading in the list has a low or a high limit")
+  }
+
+  found = history.read_review(
+    options.history.path(),
+    list,
+    Clock.monotonic(),
+    Clock.now(),
+  ) catch e {
+    return complain(2, "{e}")
+  }
+
+  io.write_stdout(display.report(found)) catch e { return complain(1, "{e}") }
+  0
+}
+
 fn simulate_car(list: Readings, options: CarOptions) -> u8 {
   CarOptions { listen, route, noise, log } = options
   socket = net.listen_udp(listen.host, listen.port) catch e { return complain(2, "{e}") }
@@ -97,6 +124,7 @@ fn main() -> u8 {
   match options.command {
     :run(run) => run_tuner(list, run)
     :plan(budget) => print_plan(list, budget)
+    :report(report) => print_report(list, report)
     :car(car) => simulate_car(list, car)
   }
 }

@@ -69,6 +69,12 @@ fn rate_for_period(period: PeriodMs) -> Rate { 1_000_000.ceil_div(period) }
 
 pub fn Reading.is_safety(self) -> Bool { @min_rate > 0 }
 
+pub fn Reading.limit(self, side: Side) -> Int? {
+  if side is :low { @low } else { @high }
+}
+
+pub fn Reading.has_limit(self) -> Bool { @low is not none or @high is not none }
+
 // The rate at which every sample is sent, so that the freshness target is met.
 pub fn Reading.full_rate(self) -> Rate { rate_for_period(@fresh_ms) }
 

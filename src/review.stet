@@ -1,0 +1,45 @@
+// What the samples in a history file show: the excursions, and how much of the drive was checked.
+import ./boots { Account, Boots, Past }
+import ./excursions { Excursion }
+import ./readings { Readings }
+import ./watch { Limit, Observation, Watch }
+
+// `checked` counts each reading's samples.
+pub type Review {
+  pub readonly list: Readings,
+  accounts: Map<u32, Account> = Map(),
+  pub readonly watch: Watch = Watch.new(),
+  pub readonly checked: List<Int>,
+}
+
+pub fn Review.new(list: Readings) -> Review { Review { list, checked: List.filled(list.size, 0) } }
+
+// Checks a sample, unless it's a repeat. By its time, its boot began at `began`.
+pub fn Review.add(edit self, sample: Observation, began: MonotonicTime) {
+  edit account = @accounts.get_or_insert_by(sample.boot, () => Account.new(@list))
+  if not account.note_sample(@list, sample.reading, sample.number) { return }
+  account.note_start(began)
+  @watch.check(@list, sample)
+  @checked[sample.reading] += 1
+}
+
+// How many samples of each reading the car took, in all its boots.
+pub fn Review.taken(self) -> List<Int> {
+  accounts = Boots.new(@list, Past { accounts: @accounts }).accounts.values()
+  @list.map(reading => accounts.sum(account => account.lasted / reading.fresh_ms + 1))
+}
+
+pub data Finding { limit: Limit, excursion: Excursion }
+
+// Every excursion, by its starting time, and then by the list's order, low before high.
+pub fn Review.findings(self) -> List<Finding> {
+  var found = List<Finding>()
+  for limit, by_boot in @watch.broken {
+    for _, in_boot in by_boot {
+      for excursion in in_boot.all { found.push(Finding { limit, excursion }) }
+    }
+  }
+
+  found.sort_by(each => (each.excursion.first.taken_at, each.limit.reading, Int(each.limit.side)))
+  found
+}
