@@ -43,6 +43,15 @@ A real car has to speak [PROTOCOL.md](PROTOCOL.md), through a radio that carries
 A sample breaks a limit if any of its numbers is beyond it. Those that break the same limit in one
 boot are one excursion while each is next in number, or at most 10 seconds after the one before.
 
+Each limit that's been broken gets a line above the table, with the worst number of all its
+excursions, how many there are, and the UTC time of the latest sample that broke it:
+
+    ALARM: cell_voltages below 2.800, worst 2.710 #17, count 2, last 10:04:31
+
+It begins `ALARM` while the displayed value breaks the limit, however old that is, and otherwise
+`EARLIER`. So what happened during a dropout appears once it has been recovered. `#17` is the
+number's position in its sample. Six lines are shown at most, alarms and safety readings first.
+
 To list every excursion in a history, even while a tuner is using it:
 
     out/tuner report --readings demo/readings.csv --history history

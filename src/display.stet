@@ -1,6 +1,7 @@
 // Lays out what the crew sees, as plain text.
 import time
 import unicode
+import ./alarms { Alarm }
 import ./board { Value }
 import ./excursions { Breach }
 import ./plan { BytesPerSecond }
@@ -149,6 +150,23 @@ fn link_line(state: Tuner, now: MonotonicTime) -> Text {
   }
 }
 
+fn alarm_line(list: Readings, alarm: Alarm) -> Text {
+  reading = list[alarm.limit.reading]
+  state = if alarm.is_active { "ALARM" } else { "EARLIER" }
+  (limit, worst) = (limit_text(reading, alarm.limit.side), worst_text(reading, alarm.worst))
+  time.TimeOfDay { hour, minute, second, .. } = time.time_of_day(alarm.last)
+  last = "{hour.zero_pad(2)}:{minute.zero_pad(2)}:{second.zero_pad(2)}"
+  "{state}: {limit}, {worst}, count {alarm.count}, last {last}\n"
+}
+
+const max_alarm_lines = 6
+
+fn alarm_lines(state: Tuner) -> Text {
+  all = state.alarms()
+  lines = all.first_items(max_alarm_lines).map(alarm => alarm_line(state.list, alarm)).join("")
+  if all.size > max_alarm_lines { "{lines}and {all.size - max_alarm_lines} more\n" } else { lines }
+}
+
 const max_unanswered = 10s
 
 const repeated_boot_warning =
@@ -167,6 +185,7 @@ pub fn live_screen(state: Tuner, now: MonotonicTime, warnings: Str = "") -> Text
     screen += "WARNING: the car isn't answering requests, so its rates may differ from these\n"
   }
 
+  screen += alarm_lines(state)
   var rows: List<List<Text>> = [["  READING", "VALUE", "AGE ", "RATE", "GAPS", "MISSING", "LOST"]]
   for i in List.filled_by(list.size, i => i).sorted_by(i => not list[i].is_safety()) {
     rows.push(reading_row(state, i, now))

@@ -56,3 +56,10 @@ pub fn Excursions.add(edit self, breach: Breach) -> Bool {
 
   false
 }
+
+// All the excursions, as if they were one.
+pub fn Excursions.whole(self) -> Excursion? {
+  var whole = try @all.first()
+  for each in @all[1..] { whole = join(@side, whole, each) }
+  whole
+}

@@ -2,6 +2,7 @@
 // returns what to send.
 part tuner_rules
 
+import ./alarms { Alarm }
 import ./board { Board, Value }
 import ./boots { Boots, Past }
 import ./budget { Budget }
@@ -13,6 +14,7 @@ import ./readings { Reading, Readings }
 import ./recovery { Recovery, Tally }
 import ./sync
 import ./track { Fate }
+import ./watch { Observation, Watch }
 import ./wire { Frame, Request, Sample, SampleId, Source, Uptime }
 
 pub const request_interval = 1s
@@ -40,6 +42,7 @@ pub type Tuner {
   pub readonly board: Board,
   recovery: Recovery,
   boots: Boots,
+  pub readonly watch: Watch,
   pub readonly events: Deque<Event> = Deque(),
 }
   claim plan.is_within(@list, @plan, @budget.current)
@@ -63,7 +66,13 @@ pub type Tuner {
   claim every method { board.never_goes_back(old @board, @board) }
   claim every method { link.order_only_rises(old @link.boot, @link.boot) }
 
-pub fn Tuner.new(list: Readings, run: u32, now: MonotonicTime, take past: Past = Past {}) -> Tuner {
+pub fn Tuner.new(
+  list: Readings,
+  run: u32,
+  now: MonotonicTime,
+  take past: Past = Past {},
+  take watched: Watch = Watch.new(),
+) -> Tuner {
   claim every boot: u32 {
     every i in 0..list.size {
       every number in 0..number_limit {
@@ -82,6 +91,7 @@ pub fn Tuner.new(list: Readings, run: u32, now: MonotonicTime, take past: Past =
     board: Board.new(list.size),
     recovery: Recovery.new(list, known.current_tracks()),
     boots: known,
+    watch: watched,
   }
 }
 
@@ -245,8 +255,20 @@ fn Tuner.accept(edit self, boot: Boot, source: Source, samples: [Sample]) -> Lis
   records
 }
 
-// Takes in a datagram from the radio, and returns the samples in it that are new.
-pub fn Tuner.hear(edit self, datagram: [u8], now: MonotonicTime) -> List<Record> {
+// A sample can be displayed without being new, so this checks all that are heard.
+fn check_limits(edit watched: Watch, list: Readings, boot: u32, began: Moment, samples: [Sample]) {
+  for sample in samples {
+    SampleId { reading, number } = sample.id
+    if not list[reading].has_limit() { continue }
+    taken_at = began + Duration.from_ms(Int(number) * list[reading].fresh_ms)
+    numbers = list[reading].numbers(sample.value)
+    watched.check(list, Observation { boot, reading, number, taken_at, numbers })
+  }
+}
+
+// Takes in a datagram from the radio, and returns the samples in it that are new. `now` and `date`
+// are one moment by the two clocks.
+pub fn Tuner.hear(edit self, datagram: [u8], now: MonotonicTime, date: Moment) -> List<Record> {
   spec heard = wire.decode_frame(datagram, old @list)
   claim if heard is none { identical(self, old self) and result.is_empty() }
   claim forgets_nothing(old self, self)
@@ -266,13 +288,18 @@ pub fn Tuner.hear(edit self, datagram: [u8], now: MonotonicTime) -> List<Record>
   boot = @make_contact(frame, now) else return []
   @measure(frame, now)
   match frame.body {
-    :samples(source, samples) => @accept(boot, source, samples)
+    :samples(source, samples) => {
+      check_limits(edit @watch, @list, boot.id, date - (now - boot.began), samples)
+      @accept(boot, source, samples)
+    }
     :status(status) => {
       @recovery.expire(status.oldest, frame.uptime)
       []
     }
   }
 }
+
+pub fn Tuner.alarms(self) -> List<Alarm> { alarms.by_urgency(@list, @watch, @board) }
 
 // While the car is unheard it's taken to be still logging, so the gaps go on growing.
 pub fn Tuner.tally(self, reading: Size, now: MonotonicTime) -> Tally {

@@ -56,6 +56,8 @@ fn Chase.new(
 
 fn Chase.now(self) -> MonotonicTime { @start + @elapsed }
 
+fn Chase.date(self) -> Moment { Moment.epoch() + @elapsed }
+
 // The drive runs on the car's clock.
 fn Chase.drive_time(self) -> Duration { @elapsed * 1_000_000 / (1_000_000 + @drift) }
 
@@ -76,7 +78,7 @@ fn Chase.listen(edit self) {
   @elapsed += car.tick
   var datagrams = @transmissions()
   if edit @bottleneck is some(radio) { datagrams = radio.pass(datagrams) }
-  for datagram in datagrams { @records.append(@tuner.hear(datagram, @now())) }
+  for datagram in datagrams { @records.append(@tuner.hear(datagram, @now(), @date())) }
 }
 
 fn Chase.step(edit self) {
@@ -525,7 +527,7 @@ fn Chase.step_through(edit self, edit network: Mischief) {
     if flight.to_car {
       _ = @drive.hear(flight.datagram, @drive_time())
     } else {
-      @records.append(@tuner.hear(flight.datagram, now))
+      @records.append(@tuner.hear(flight.datagram, now, @date()))
     }
   }
 
@@ -620,7 +622,7 @@ test "the rules hold on a network that loses, repeats and reorders, through rebo
         continue
       }
 
-      for record in chase.tuner.hear(flight.datagram, now) {
+      for record in chase.tuner.hear(flight.datagram, now, chase.date()) {
         expect seen.add((record.boot, record.sample.id))
         chase.records.push(record)
       }

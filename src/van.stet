@@ -70,7 +70,7 @@ fn Station.next_request(edit self) -> List<u8> {
 
 fn Station.hear(edit self, datagram: [u8]) {
   (now, date) = (@now(), Clock.now())
-  for record in @tuner.hear(datagram, now) {
+  for record in @tuner.hear(datagram, now, date) {
     @new_rows += history.row(@tuner.list, record, date - (now - record.taken_at))
   }
 }
