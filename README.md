@@ -17,6 +17,7 @@ During the dropout, its screen begins like this:
 
     NO CONTACT for 7.4s, reconnecting
     Budget 21 B/s: 21 for live values, 0 for history
+    EARLIER: cell_temp_max above 40.5, worst 40.7, count 1, last 10:00:11
       READING           VALUE            AGE     RATE  GAPS  MISSING  LOST
     * pack_voltage      130.37 V        7.5s!    1 Hz    23      13s     -
     * pack_current      11.76 A         7.4s!    1 Hz    42      15s     -
@@ -51,6 +52,7 @@ excursions, how many there are, and the UTC time of the latest sample that broke
 It begins `ALARM` while the displayed value breaks the limit, however old that is, and otherwise
 `EARLIER`. So what happened during a dropout appears once it has been recovered. `#17` is the
 number's position in its sample. Six lines are shown at most, alarms and safety readings first.
+They cover every boot in the history file, by the limits that are in the list now.
 
 To list every excursion in a history, even while a tuner is using it:
 

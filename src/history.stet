@@ -7,7 +7,7 @@ import ./boots { Account, Past }
 import ./readings { Readings }
 import ./review { Review }
 import ./tuner { Record }
-import ./watch { Observation }
+import ./watch { Observation, Watch }
 import ./wire { Source }
 
 // A row ends with a word, so that one which a crash cut short can't pass for a whole one.
@@ -64,17 +64,17 @@ fn SavedSample.observation(self, list: Readings) -> Observation? {
   Observation { boot: @boot, reading: @reading, number: @number, taken_at: try @taken_at, numbers }
 }
 
+fn SavedSample.add_to(self, edit found: Review, now: MonotonicTime, date: Moment) {
+  sample = @observation(found.list) else return
+  if @began(found.list, now, date) is some(began) { found.add(sample, began) }
+}
+
 fn samples_file(folder: Path) -> Path { "{folder}/samples.csv" }
 
 // This takes no lock, so a tuner may be adding to the file.
 pub fn read_review(folder: Path, list: Readings, now: MonotonicTime, date: Moment) -> Review {
   var found = Review.new(list)
-  each_sample(io.reader(samples_file(folder)), list, saved => {
-    if saved.observation(list) is some(sample) and saved.began(list, now, date) is some(began) {
-      found.add(sample, began)
-    }
-  })
-
+  each_sample(io.reader(samples_file(folder)), list, saved => saved.add_to(edit found, now, date))
   found
 }
 
@@ -88,20 +88,22 @@ pub fn History.open(folder: Path) -> History {
   History { file: samples_file(folder), lock }
 }
 
-// Finds what earlier runs saved from each boot, so that it isn't fetched again.
+// Finds what earlier runs saved from each boot, so that it isn't fetched again, and which
+// limits it broke.
 // A row that a crash damaged is passed over, which leaves its sample to be fetched.
 // `now` and `date` are one moment by the two clocks.
-pub fn History.read_past(self, list: Readings, now: MonotonicTime, date: Moment) -> Past {
-  input = io.reader(@file) catch io.Error { reason: :missing, .. } { return Past {} }
-  var past = Past {}
+pub fn History.read_past(self, list: Readings, now: MonotonicTime, date: Moment) -> (Past, Watch) {
+  input = io.reader(@file) catch io.Error { reason: :missing, .. } { return (Past {}, Watch.new()) }
+  var past = Past {}, found = Review.new(list)
   each_sample(input, list, saved => {
     edit account = past.accounts.get_or_insert_by(saved.boot, () => Account.new(list))
     _ = account.note_sample(list, saved.reading, saved.number)
     if saved.began(list, now, date) is some(began) { account.note_start(began) }
     past.last = saved.boot
+    if list[saved.reading].has_limit() { saved.add_to(edit found, now, date) }
   })
 
-  past
+  (past, found.watch)
 }
 
 // A slow disk mustn't hold up the radio. A write that's abandoned might be done twice if it were

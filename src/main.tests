@@ -875,3 +875,55 @@ test "a report needs a limit, and a history file that it can read" {
     }
   })
 }
+
+// The simulated speed is above 83.4 from 16 s to 20.5 s after a boot, and again every 40 s.
+const limited_list = """
+  name,unit,bytes,count,decimals,importance,fresh_ms,safety_min_hz,low,high
+  pack_voltage,V,2,1,2,10,500,1,100,
+  speed,km/h,2,1,1,8,500,,,83.4
+  cell_voltages,V,2,10,3,2,1000,,,
+  """
+
+fn limit_lines(screen: Str) -> List<Text> {
+  screen.lines().filter(line => line.contains(", worst ")).map(line => copy line)
+}
+
+test "an excursion in a dropout is shown, reported, and still shown by a restarted tuner" {
+  with_tool(() => {
+    write_file("readings.csv", limited_list)
+    car = start_car("1000:12s,0:12s,1000:999s")
+    tuner = start_command(run_arguments)
+    wait(23s)
+    expect limit_lines(last_screen(tuner)) == []
+    wait(21s)
+    [line] = limit_lines(last_screen(tuner))[..] else panic("one limit was broken")
+    expect line.starts_with("EARLIER: speed above 83.4, worst 83.6, count 1, last ")
+
+    [excursion, _, checked] = run_command("report --readings readings.csv --history log").stdout
+        .lines()[..]
+      else panic("the report has one excursion")
+    expect excursion.ends_with(" speed above 83.4 for 5.000s, worst 83.6")
+    expect excursion.cut_text(" to ").1?.cut('T').1?.first_bytes(8) == line.last_bytes(8)
+    expect checked.words().list() is ["speed:", "checked", some_of, "of", all, "samples"]
+      and some_of == all
+
+    for process in [tuner, car] { process.signal(:kill) }
+    wait(1s)
+    screen = follow("car", 2s)
+    expect screen.contains("SEARCHING") and limit_lines(screen) == [line]
+
+    // It's the present limits that count.
+    write_file("readings.csv", limited_list.replace("83.4", "83.6"))
+    expect limit_lines(follow("car", 2s)) == []
+  })
+}
+
+test "a restarted tuner carries on with an excursion, and adds those of a new boot" {
+  with_tool(() => {
+    write_file("readings.csv", limited_list)
+    _ = start_car("1000:30s,reboot,1000:999s")
+    expect follow("car", 18s).contains("ALARM: speed above 83.4, worst 83.6, count 1,")
+    expect follow("car", 10s).contains("EARLIER: speed above 83.4, worst 83.6, count 1,")
+    expect follow("car", 21s).contains("ALARM: speed above 83.4, worst 83.6, count 2,")
+  })
+}

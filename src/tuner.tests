@@ -652,3 +652,23 @@ test "the rules hold on a network that loses, repeats and reorders, through rebo
     expect chase.tuner.tally(i, chase.now()).lost >= wiped
   }
 }
+
+test "the simulated car breaks one of the demo's limits within a minute" {
+  var chase = Chase.new("3000:999s")
+  chase.run_to(45s)
+  expect chase.screen().contains("\nALARM: cell_temp_max above 40.5, worst 40.7, count 2")
+  expect chase.tuner.alarms().size == 1
+}
+
+test "limits change no request, and needn't match the car's list" {
+  unlimited: Readings = demo_list().map(reading => Reading { ..reading, low: none, high: none })
+  var plain = Chase.new("3000:10s,200:10s,0:5s", list: unlimited), limited = copy plain
+  limited.tuner = Tuner.new(demo_list(), 1, limited.start)
+  for second in 1..60 {
+    plain.run_to(1s * second)
+    limited.run_to(1s * second)
+    expect limited.tuner.next_request(limited.now()) == plain.tuner.next_request(plain.now())
+  }
+
+  expect limited.tuner.alarms().size == 1
+}

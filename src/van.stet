@@ -51,8 +51,8 @@ fn WakingClock.now(edit self) -> MonotonicTime {
 
 fn Station.new(list: Readings, saved: History) -> Station {
   var clock = WakingClock { last_tick: Clock.monotonic(), last_date: Clock.now() }
-  past = saved.read_past(list, clock.last_tick, clock.last_date)
-  Station { tuner: Tuner.new(list, u32(Random.below(1 << 32)), clock.now(), past), clock }
+  (past, watched) = saved.read_past(list, clock.last_tick, clock.last_date)
+  Station { tuner: Tuner.new(list, u32(Random.below(1 << 32)), clock.now(), past, watched), clock }
 }
 
 fn Station.now(edit self) -> MonotonicTime {
