@@ -52,7 +52,8 @@ excursions, how many there are, and the UTC time of the latest sample that broke
 It begins `ALARM` while the displayed value breaks the limit, however old that is, and otherwise
 `EARLIER`. So what happened during a dropout appears once it has been recovered. `#17` is the
 number's position in its sample. Six lines are shown at most, alarms and safety readings first.
-They cover every boot in the history file, by the limits that are in the list now.
+They cover every boot in the history file, by the limits that are in the list now. On a terminal,
+the bell rings when a new excursion arrives.
 
 To list every excursion in a history, even while a tuner is using it:
 

@@ -927,3 +927,34 @@ test "a restarted tuner carries on with an excursion, and adds those of a new bo
     expect follow("car", 21s).contains("ALARM: speed above 83.4, worst 83.6, count 2,")
   })
 }
+
+test "a terminal's bell rings once for each new excursion, live or recovered" {
+  with_tool(() => {
+    write_file("readings.csv", limited_list)
+    _ = start_car(each("1000:999s", "1000:12s,0:12s,1000:999s"))
+    first = start_command(run_arguments, has_terminal: true)
+    wait(15s)
+    expect first.terminal_output().count("\u{7}") == 0
+    wait(30s)
+    expect first.terminal_output().count("\u{7}") == 1
+    first.signal(:kill)
+    wait(1s)
+
+    // What the file already has isn't new.
+    second = start_command(run_arguments, has_terminal: true)
+    wait(9s)
+    expect second.terminal_output().count("\u{7}") == 0
+    wait(10s)
+    expect second.terminal_output().count("\u{7}") == 1
+  })
+}
+
+test "there's no bell unless the output is a terminal" {
+  with_tool(() => {
+    write_file("readings.csv", limited_list)
+    _ = start_car("1000:999s")
+    tuner = start_command(run_arguments)
+    wait(20s)
+    expect tuner.stdout().contains("ALARM") and not tuner.stdout().contains("\u{7}")
+  })
+}

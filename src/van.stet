@@ -23,6 +23,7 @@ shared port Van = Station {
   hear,
   silence,
   screen,
+  take_bell,
   begin_save,
   end_save,
   set_radio_problem,
@@ -31,6 +32,7 @@ shared port Van = Station {
 type Station {
   tuner: Tuner,
   clock: WakingClock,
+  announced: Int,  // how many excursions had started when the bell was last due
   new_rows: Text = "",
   radio_problem: Text? = none,
   disk_problem: Text? = none,
@@ -52,7 +54,8 @@ fn WakingClock.now(edit self) -> MonotonicTime {
 fn Station.new(list: Readings, saved: History) -> Station {
   var clock = WakingClock { last_tick: Clock.monotonic(), last_date: Clock.now() }
   (past, watched) = saved.read_past(list, clock.last_tick, clock.last_date)
-  Station { tuner: Tuner.new(list, u32(Random.below(1 << 32)), clock.now(), past, watched), clock }
+  state = Tuner.new(list, u32(Random.below(1 << 32)), clock.now(), past, watched)
+  Station { announced: state.watch.started, tuner: state, clock }
 }
 
 fn Station.now(edit self) -> MonotonicTime {
@@ -100,6 +103,11 @@ fn Station.screen(edit self) -> Text {
 
   now = @now()
   display.live_screen(@tuner, now, warnings)
+}
+
+// Returns true if a new excursion has arrived since the last call.
+fn Station.take_bell(edit self) -> Bool {
+  replace(edit @announced, @tuner.watch.started) < @tuner.watch.started
 }
 
 // Returns once this socket has been tried for a while, and the car is silent.
@@ -151,6 +159,7 @@ fn keep_connected(car: settings.Peer) {
 fn keep_showing() {
   is_terminal = Terminal.is_terminal(:output)
   while tasks.sleep(if is_terminal { 250ms } else { 1s }) is :woke {
+    bell = if is_terminal and Van.take_bell() { "\u{7}" } else { "" }
     screen = Van.screen()
     output = if not is_terminal {
       "{screen}\n"
@@ -160,7 +169,7 @@ fn keep_showing() {
       display.for_terminal(screen, 80, 24)
     }
 
-    io.write_stdout(output) catch io.Error { reason: :canceled, .. } { return }
+    io.write_stdout("{output}{bell}") catch io.Error { reason: :canceled, .. } { return }
   }
 }
 

@@ -8,7 +8,11 @@ pub data Limit { reading: Size, side: Side }
 pub data Observation { boot: u32, reading: Size, number: u32, taken_at: Moment, numbers: List<Int> }
 
 // `broken` has each limit that's been broken, with its excursions in each boot that has any.
-pub type Watch { pub readonly broken: Map<Limit, Map<u32, Excursions>> = Map() }
+// `started` counts the samples that started an excursion, so it doesn't fall when two are joined.
+pub type Watch {
+  pub readonly broken: Map<Limit, Map<u32, Excursions>> = Map(),
+  pub readonly started: Int = 0,
+}
 
 pub fn Watch.new() -> Watch { Watch {} }
 
@@ -27,7 +31,8 @@ fn Watch.check_limit(edit self, reading: Reading, side: Side, sample: Observatio
   edit boots = @broken.get_or_insert(Limit { reading: sample.reading, side }, Map())
   edit found = boots.get_or_insert(sample.boot, Excursions.new(side, reading.fresh_ms))
   value = sample.numbers[position]
-  _ = found.add(Breach { number: sample.number, taken_at: sample.taken_at, value, position })
+  breach = Breach { number: sample.number, taken_at: sample.taken_at, value, position }
+  if found.add(breach) { @started += 1 }
 }
 
 pub fn Watch.check(edit self, list: Readings, sample: Observation) {
