@@ -22,10 +22,8 @@ pub fn Account.new(list: Readings) -> Account {
   Account { tracks: List.filled(list.size, Track.new()) }
 }
 
-// Notes a sample that's in the history file, and returns false if it's a repeat.
-pub fn Account.note_sample(edit self, list: Readings, reading: Size, number: u32) -> Bool {
-  @reached = max(@reached, Int(number) * list[reading].fresh_ms)
-  @tracks[reading].receive(number)
+pub fn Account.note_sample(edit self, reading: Reading, number: u32) {
+  @reached = max(@reached, Int(number) * reading.fresh_ms)
 }
 
 pub fn Account.note_start(edit self, began: MonotonicTime) {

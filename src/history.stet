@@ -94,14 +94,21 @@ pub fn History.open(folder: Path) -> History {
 // `now` and `date` are one moment by the two clocks.
 pub fn History.read_past(self, list: Readings, now: MonotonicTime, date: Moment) -> (Past, Watch) {
   input = io.reader(@file) catch io.Error { reason: :missing, .. } { return (Past {}, Watch.new()) }
-  var past = Past {}, found = Review.new(list)
+  var past = Past {}, found = Review.new(list), received = Map<(u32, Size), List<u32>>()
   each_sample(input, list, saved => {
     edit account = past.accounts.get_or_insert_by(saved.boot, () => Account.new(list))
-    _ = account.note_sample(list, saved.reading, saved.number)
+    account.note_sample(list[saved.reading], saved.number)
+    received.get_or_insert((saved.boot, saved.reading), []).push(saved.number)
     if saved.began(list, now, date) is some(began) { account.note_start(began) }
     past.last = saved.boot
     if list[saved.reading].has_limit() { saved.add_to(edit found, now, date) }
   })
+
+  // A track is only quick to take samples that are near its end.
+  for (boot, reading), numbers in received {
+    edit track = past.accounts[boot].tracks[reading]
+    for number in numbers.sorted() { _ = track.receive(number) }
+  }
 
   (past, found.watch)
 }

@@ -4,9 +4,12 @@ import ./excursions { Excursion }
 import ./readings { Readings }
 import ./watch { Limit, Observation, Watch }
 
-// `checked` counts each reading's samples.
+data SampleKey { boot: u32, reading: Size, number: u32 }
+
+// `checked` counts each reading's samples. The accounts are only for the boots' lengths.
 pub type Review {
   pub readonly list: Readings,
+  seen: Set<SampleKey> = Set(),
   accounts: Map<u32, Account> = Map(),
   pub readonly watch: Watch = Watch.new(),
   pub readonly checked: List<Int>,
@@ -16,11 +19,13 @@ pub fn Review.new(list: Readings) -> Review { Review { list, checked: List.fille
 
 // Checks a sample, unless it's a repeat. By its time, its boot began at `began`.
 pub fn Review.add(edit self, sample: Observation, began: MonotonicTime) {
-  edit account = @accounts.get_or_insert_by(sample.boot, () => Account.new(@list))
-  if not account.note_sample(@list, sample.reading, sample.number) { return }
+  Observation { boot, reading, number, .. } = sample
+  if not @seen.add(SampleKey { boot, reading, number }) { return }
+  edit account = @accounts.get_or_insert_by(boot, () => Account.new(@list))
+  account.note_sample(@list[reading], number)
   account.note_start(began)
   @watch.check(@list, sample)
-  @checked[sample.reading] += 1
+  @checked[reading] += 1
 }
 
 // How many samples of each reading the car took, in all its boots.
