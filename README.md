@@ -126,8 +126,11 @@ values and counts behind the screen, and the samples that are handed over to be 
   display.
 - A sample of the current boot is lost only if the car has said that its log no longer has it.
 - LOST also has all that wasn't received of each other boot, for as long as that's taken to have
-  lasted. For a boot that the tuner saw end, that's at least as long as it can have. Working out
-  the lengths from the file, and that none is too long, is only tested.
+  lasted. For a boot that the tuner saw end, that's at least as long as it can have.
+- No earlier boot is counted for too long. It lasts exactly until the latest of three times: its
+  last saved sample, the start of the first boot that began after it, and, if the tuner saw it end,
+  the most that its clock can have reached. Reading the samples and starts from the file is only
+  tested.
 - The counts behind GAPS, MISSING and LOST are exactly those of that account, up to a second before
   the car's latest uptime. Out of contact, that's the most that its clock could have reached. Before
   the first contact it's a guess from the file. While a repeated boot number is warned of, the

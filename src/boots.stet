@@ -51,9 +51,54 @@ pub type Boots {
   claim every _, account in @accounts {
     account.tracks.size == @list.size and account.lasted >= account.reached
   }
+  claim every _, account in @accounts { lasts_until_next(account, @accounts) }
   claim if @current is some(id) { @accounts.has(id) }
   claim @lost.size == @list.size
     and every i, reading in @list { @lost[i] == lost_besides(@accounts, @current, i, reading) }
+
+// The uptime that one boot would have got to as another began, if that one began later.
+spec fn uptime_as_begins(start: Start?, other: Start?) -> Int? {
+  if start is some(own) and other is some(next) and next.first > own.first {
+    return (next.first - own.latest).ms()
+  }
+
+  none
+}
+
+// A boot isn't counted beyond what it's known to have reached, except to take it on to when the
+// next began. If there's a next one, it's counted that far.
+spec fn lasts_until_next(account: Account, accounts: Map<u32, Account>) -> Bool {
+  (every _, other in accounts {
+    if uptime_as_begins(account.start, other.start) is some(uptime) {
+      account.lasted <= max(account.reached, uptime)
+    }
+  })
+    and if any _, other in accounts { uptime_as_begins(account.start, other.start) is not none } {
+      any _, next in accounts {
+        uptime_as_begins(account.start, next.start) is some(uptime)
+          and account.lasted == max(account.reached, uptime)
+      }
+    } else {
+      account.lasted == account.reached
+    }
+}
+
+// No boot is added but `next`, and no start changes but its own, which was at `began`.
+pub spec fn notes_only_start(
+  before: Map<u32, Account>,
+  after: Map<u32, Account>,
+  next: u32,
+  began: MonotonicTime,
+) -> Bool {
+  after.get(next) is some(account)
+    and account.start == Start { first: before.get(next)?.start?.first else began, latest: began }
+    and (before.has(next) or account.reached == 0)
+    and every id: u32 {
+      if id != next {
+        after.has(id) == before.has(id) and after.get(id)?.start == before.get(id)?.start
+      }
+    }
+}
 
 pub spec fn fate_in(accounts: Map<u32, Account>, id: u32, reading: Int, number: Int) -> Fate {
   if accounts.get(id) is some(account) and account.tracks.get(reading) is some(found) {
@@ -76,7 +121,30 @@ spec fn lost_besides(accounts: Map<u32, Account>, current: u32?, i: Int, reading
   accounts.keys().sum(id => if id == current { 0 } else { lost_in(accounts.get(id), i, reading) })
 }
 
-// Each boot is taken to have lasted until the next began.
+spec fn are_starts_of(starts: [MonotonicTime], accounts: Map<u32, Account>) -> Bool {
+  (every _, account in accounts {
+    if account.start is some(start) { starts.has(start.first) }
+  })
+    and every began in starts {
+      any _, account in accounts { account.start?.first == began }
+    }
+}
+
+// Each boot is taken to have lasted until the next began. `starts` is in order.
+fn Account.length(self, starts: [MonotonicTime]) -> Size {
+  proved require starts.is_sorted()
+  claim result >= @reached
+  claim every accounts: Map<u32, Account> {
+    if are_starts_of(starts, accounts) {
+      lasts_until_next(Account { ..self, lasted: result }, accounts)
+    }
+  }
+
+  start = @start else return @reached
+  next = starts.get(starts.partition_point(other => other <= start.first)) else return @reached
+  @uptime_at(next)
+}
+
 fn set_lengths(edit accounts: Map<u32, Account>) {
   claim every id: u32 {
     accounts.has(id) == (old accounts).has(id)
@@ -86,13 +154,12 @@ fn set_lengths(edit accounts: Map<u32, Account>) {
       }
   }
 
+  claim every _, account in accounts { lasts_until_next(account, accounts) }
+
   starts = accounts.filter_map((_, account) => account.start?.first).sorted()
-  for _, edit account in accounts {
-    account.lasted = account.reached
-    start = account.start else continue
-    next = starts.get(starts.partition_point(other => other <= start.first)) else continue
-    account.lasted = account.uptime_at(next)
-  }
+  prove are_starts_of(starts, accounts)
+  for _, edit account in accounts { account.lasted = account.length(starts) }
+  prove every _, account in accounts { lasts_until_next(account, old accounts) }
 }
 
 fn count_lost(list: Readings, accounts: Map<u32, Account>, current: u32?) -> List<Int> {
@@ -128,7 +195,10 @@ pub fn Boots.new(list: Readings, take past: Past) -> Boots {
   require if past.last is some(id) { past.accounts.has(id) }
   claim result.list == list and result.current == old past.last
   claim every id: u32 {
-    identical(result.accounts.get(id)?.tracks, (old past).accounts.get(id)?.tracks)
+    (account, was) = (result.accounts.get(id), (old past).accounts.get(id))
+    identical(account?.tracks, was?.tracks)
+      and account?.reached == was?.reached
+      and account?.start == was?.start
   }
 
   var accounts = take past.accounts
@@ -157,6 +227,7 @@ pub fn Boots.switch(
   began: MonotonicTime,
 ) {
   require tracks.size == @list.size
+  claim notes_only_start(old @accounts, @accounts, next, began)
   claim every id, was in old @accounts {
     @accounts.get(id) is some(account)
       and account.reached

@@ -81,6 +81,11 @@ pub fn Tuner.new(
     }
   }
 
+  claim every boot: u32 {
+    (account, saved) = (result.boots.accounts.get(boot), (old past).accounts.get(boot))
+    account?.reached == saved?.reached and account?.start == saved?.start
+  }
+
   known = Boots.new(list, past)
   first_budget = Budget.new(plan.budget_for(list, plan.min_rates(list)))
   Tuner {

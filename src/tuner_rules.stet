@@ -184,9 +184,15 @@ pub spec fn closes_gaps(before: Tuner, after: Tuner, frame: Frame, now: Monotoni
 }
 
 // Only a change of boot changes what the other boots have lost. The one that's left is taken to
-// have got as far as it can have, and each of the others as far as before.
+// have got as far as it can have, and each of the others as far as before. The new one began when
+// its uptime says.
 pub spec fn keeps_losses(before: Tuner, after: Tuner, frame: Frame, now: MonotonicTime) -> Bool {
-  (if after.link.boot?.id == before.link.boot?.id { identical(after.boots, before.boots) })
+  (if after.link.boot?.id == before.link.boot?.id {
+    identical(after.boots, before.boots)
+  } else {
+    began = now - Duration.from_ms(frame.uptime)
+    boots.notes_only_start(before.boots.accounts, after.boots.accounts, frame.boot, began)
+  })
     and every id, was in before.boots.accounts {
       after.boots.accounts.get(id) is some(account)
         and account.reached
