@@ -1,4 +1,6 @@
 // Groups the samples that break one limit in one boot into excursions, in any order of arrival.
+part excursion_rules
+
 import ./readings { PeriodMs, Side }
 
 // Samples that are this close together are in the same excursion.
@@ -14,7 +16,19 @@ pub type Excursions {
   pub readonly side: Side,
   pub readonly period: PeriodMs,
   pub readonly all: List<Excursion> = [],
+
+  // Every sample that has been added.
+  pub readonly added: ProofOnly<List<Breach>> = proof_only([]),
 }
+  claim are_separate(@all, @period)
+  claim every breach in @added {
+    any each in @all { each.spans(breach.number) }
+  }
+  claim every each in @all { each.sums_up(@added, @side) }
+  claim every each in @all { each.is_unbroken(@added, @period) }
+  claim every each in @all {
+    each.samples == @added.count(breach => each.spans(breach.number))
+  }
 
 pub fn Excursions.new(side: Side, period: PeriodMs) -> Excursions { Excursions { side, period } }
 
@@ -40,6 +54,10 @@ fn join(side: Side, a: Excursion, b: Excursion) -> Excursion {
 // Returns true if the sample starts a new excursion. One that's added again changes nothing but the
 // count of samples.
 pub fn Excursions.add(edit self, breach: Breach) -> Bool {
+  claim @added == old @added + [breach] and not @all.is_empty()
+  claim result == (@all.size > old @all.size)
+
+  @added = proof_only(@added + [breach])
   (period, number) = (@period, breach.number)
   alone = Excursion { first: breach, last: breach, worst: breach, samples: 1 }
   at = @all.partition_point(each => are_apart(period, each.last.number, number))
