@@ -62,7 +62,7 @@
   the laptop was asleep, unless that was a second or less. Setting its date forward counts as sleep.
 - LOST counts every boot but the current one that's in samples.csv, or that this run has heard. Each
   is taken to have lasted until the next began, by the file's times, and at least until its own last
-  saved sample. One that this run saw end lasts until the latest moment when the next can have
+  saved sample. One that this run saw end also lasts until the latest moment when the next can have
   begun. A boot with no row for any reading in the list is unknown to a later run.
 - Until a restarted tuner hears the car, it takes the boot in the file's last row to be still going.
 - An answer shows a repeated boot number if its uptime is less than one that this run had heard

@@ -89,8 +89,9 @@ still goes by its own `safety_min_hz`, though. So a reading that's made a safety
 alone isn't sent first, and stops 10 seconds after the last request that the car heard.
 
 ## What's proved
-The proofs begin at a frame that has been decoded. They end at a request before it's encoded, the
-values and counts behind the screen, and the samples that are handed over to be saved.
+The proofs begin at a frame that has been decoded, or a row that has been read. They end at a
+request before it's encoded, the values and counts behind the screen and the report, and the samples
+that are handed over to be saved.
 
 **Requests**
 - The rates and the history allowance in a request never add up to more than the budget of that
@@ -135,6 +136,22 @@ values and counts behind the screen, and the samples that are handed over to be 
   the car's latest uptime. Out of contact, that's the most that its clock could have reached. Before
   the first contact it's a guess from the file. While a repeated boot number is warned of, the
   screen moves MISSING to LOST. Those two are only tested.
+
+**Limits**
+- Each sample that's handed over to be saved is in an excursion of every limit that it breaks, and
+  stays in one. So is each sample that's been read from the history file, unless it repeats an
+  earlier one. Reading the file's rows, and passing what they show to a restarted tuner, is only
+  tested.
+- In any order of arrival, the excursions are exactly those of the 10-second rule. Each has its true
+  first, last and worst sample, and counts the samples that it was given.
+- The lines behind the screen have every limit that's been broken, and the report's list has every
+  excursion. Their order and text, a line's worst number, count and time, the cut at six lines and
+  the bell are only tested.
+- A limit has an ALARM exactly when the displayed value breaks it. So older history, which never
+  replaces that value, can't raise or clear one. Turning a sample's bytes into numbers is only
+  tested.
+- The report's count of checked samples is that of the distinct ones that were read from the file.
+  The total beside it is only tested. The report uses files only to read them.
 
 **Reconnecting**
 - Whatever came before, an awaited answer from a car with the right list puts the link up, on that

@@ -6,7 +6,7 @@ spec fn follows(period: Int, earlier: Int, later: Int) -> Bool {
   later <= earlier + 1 or (later - earlier) * period <= 10_000
 }
 
-spec fn Excursion.spans(self, number: Int) -> Bool { @first.number <= number <= @last.number }
+pub spec fn Excursion.spans(self, number: Int) -> Bool { @first.number <= number <= @last.number }
 
 // They're in order, and no two should have been one.
 spec fn are_separate(all: [Excursion], period: Int) -> Bool {

@@ -30,7 +30,11 @@ pub type Excursions {
     each.samples == @added.count(breach => each.spans(breach.number))
   }
 
-pub fn Excursions.new(side: Side, period: PeriodMs) -> Excursions { Excursions { side, period } }
+pub fn Excursions.new(side: Side, period: PeriodMs) -> Excursions {
+  claim result.side == side and result.period == period and result.added.is_empty()
+
+  Excursions { side, period }
+}
 
 // The later sample is too long after the earlier one to follow it in an excursion.
 fn are_apart(period: PeriodMs, earlier: u32, later: u32) -> Bool {

@@ -93,7 +93,10 @@ pub fn History.open(folder: Path) -> History {
 // A row that a crash damaged is passed over, which leaves its sample to be fetched.
 // `now` and `date` are one moment by the two clocks.
 pub fn History.read_past(self, list: Readings, now: MonotonicTime, date: Moment) -> (Past, Watch) {
-  input = io.reader(@file) catch io.Error { reason: :missing, .. } { return (Past {}, Watch.new()) }
+  input = io.reader(@file) catch io.Error { reason: :missing, .. } {
+    return (Past {}, Watch.new(list))
+  }
+
   var past = Past {}, found = Review.new(list), received = Map<(u32, Size), List<u32>>()
   each_sample(input, list, saved => {
     edit account = past.accounts.get_or_insert_by(saved.boot, () => Account.new(list))

@@ -14,7 +14,7 @@ import ./readings { Reading, Readings }
 import ./recovery { Recovery, Tally }
 import ./sync
 import ./track { Fate }
-import ./watch { Observation, Watch }
+import ./watch { Limit, Observation, Watch }
 import ./wire { Frame, Request, Sample, SampleId, Source, Uptime }
 
 pub const request_interval = 1s
@@ -55,6 +55,12 @@ pub type Tuner {
   claim every shown in @board.values {
     if shown is some(value) { @link.boot is some(boot) and value.boot <= boot.order }
   }
+  claim @watch.list == @list
+  // A displayed value that breaks a limit has a line on the screen.
+  claim every limit: Limit {
+    if alarms.is_showing(@list, @board, limit) { @watch.broken.has(limit) }
+  }
+  claim every method { watch.keeps_all(old @watch, @watch) }
   claim every method { @list == old @list }
   // Only hearing a frame changes the display, the accounts or the boot.
   claim every method except [hear, make_contact, accept] {
@@ -71,8 +77,10 @@ pub fn Tuner.new(
   run: u32,
   now: MonotonicTime,
   take past: Past = Past {},
-  take watched: Watch = Watch.new(),
+  take watched: Watch? = none,
 ) -> Tuner {
+  require if watched is some(earlier) { earlier.list == list }
+  claim if old watched is some(earlier) { identical(result.watch, earlier) }
   claim every boot: u32 {
     every i in 0..list.size {
       every number in 0..number_limit {
@@ -96,7 +104,7 @@ pub fn Tuner.new(
     board: Board.new(list.size),
     recovery: Recovery.new(list, known.current_tracks()),
     boots: known,
-    watch: watched,
+    watch: watched else Watch.new(list),
   }
 }
 
@@ -216,6 +224,8 @@ fn Tuner.measure(edit self, frame: Frame, now: MonotonicTime) {
 
 fn Tuner.accept(edit self, boot: Boot, source: Source, samples: [Sample]) -> List<Record> {
   proved require @link.boot == boot
+  proved require are_checked(@watch, boot.id, samples)
+  claim identical(@watch, old @watch)
   claim every sample in samples { is_up_to(@board, boot, sample.id) }
   claim every i, shown in @board.values {
     shown == (old @board).values[i]
@@ -261,13 +271,18 @@ fn Tuner.accept(edit self, boot: Boot, source: Source, samples: [Sample]) -> Lis
 }
 
 // A sample can be displayed without being new, so this checks all that are heard.
-fn check_limits(edit watched: Watch, list: Readings, boot: u32, began: Moment, samples: [Sample]) {
-  for sample in samples {
+fn Tuner.check_limits(edit self, boot: u32, began: Moment, samples: [Sample]) {
+  claim are_checked(@watch, boot, samples)
+
+  for at, sample in samples {
+    invariant are_checked(@watch, boot, samples[..at])
+
     SampleId { reading, number } = sample.id
-    if not list[reading].has_limit() { continue }
-    taken_at = began + Duration.from_ms(Int(number) * list[reading].fresh_ms)
-    numbers = list[reading].numbers(sample.value)
-    watched.check(list, Observation { boot, reading, number, taken_at, numbers })
+    listed = @list[reading]
+    if not listed.has_limit() { continue }
+    taken_at = began + Duration.from_ms(Int(number) * listed.fresh_ms)
+    numbers = listed.numbers(sample.value)
+    @watch.check(Observation { boot, reading, number, taken_at, numbers })
   }
 }
 
@@ -276,6 +291,7 @@ fn check_limits(edit watched: Watch, list: Readings, boot: u32, began: Moment, s
 pub fn Tuner.hear(edit self, datagram: [u8], now: MonotonicTime, date: Moment) -> List<Record> {
   spec heard = wire.decode_frame(datagram, old @list)
   claim if heard is none { identical(self, old self) and result.is_empty() }
+  claim every record in result { is_checked(@watch, record.boot, record.sample) }
   claim forgets_nothing(old self, self)
   claim if heard is some(frame) and @link.repeated.has(frame.boot) {
     result.is_empty() and @board == old @board
@@ -294,7 +310,7 @@ pub fn Tuner.hear(edit self, datagram: [u8], now: MonotonicTime, date: Moment) -
   @measure(frame, now)
   match frame.body {
     :samples(source, samples) => {
-      check_limits(edit @watch, @list, boot.id, date - (now - boot.began), samples)
+      @check_limits(boot.id, date - (now - boot.began), samples)
       @accept(boot, source, samples)
     }
     :status(status) => {
@@ -304,7 +320,18 @@ pub fn Tuner.hear(edit self, datagram: [u8], now: MonotonicTime, date: Moment) -
   }
 }
 
-pub fn Tuner.alarms(self) -> List<Alarm> { alarms.by_urgency(@list, @watch, @board) }
+pub fn Tuner.alarms(self) -> List<Alarm> {
+  claim every limit, _ in @watch.broken {
+    any alarm in result { alarm.limit == limit }
+  }
+
+  claim every limit: Limit {
+    (any alarm in result { alarm.limit == limit and alarm.is_active })
+      == alarms.is_showing(@list, @board, limit)
+  }
+
+  alarms.by_urgency(@watch, @board)
+}
 
 // While the car is unheard it's taken to be still logging, so the gaps go on growing.
 pub fn Tuner.tally(self, reading: Size, now: MonotonicTime) -> Tally {

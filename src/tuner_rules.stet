@@ -203,3 +203,14 @@ pub spec fn keeps_losses(before: Tuner, after: Tuner, frame: Frame, now: Monoton
           }
     }
 }
+
+// The sample is in an excursion of each limit that it breaks.
+pub spec fn is_checked(watched: Watch, boot: u32, sample: Sample) -> Bool {
+  SampleId { reading, number } = sample.id
+  watched.list.get(reading) is some(listed)
+    and watched.has_checked(boot, reading, number, listed.numbers(sample.value))
+}
+
+spec fn are_checked(watched: Watch, boot: u32, samples: [Sample]) -> Bool {
+  every sample in samples { is_checked(watched, boot, sample) }
+}

@@ -1,5 +1,5 @@
 // Checks samples against their readings' limits, and keeps the excursions of every boot.
-import ./excursions { Breach, Excursions }
+import ./excursions { Breach, Excursions, is_further }
 import ./readings { Reading, Readings, Side }
 
 pub data Limit { reading: Size, side: Side }
@@ -10,23 +10,106 @@ pub data Observation { boot: u32, reading: Size, number: u32, taken_at: Moment, 
 // `broken` has each limit that's been broken, with its excursions in each boot that has any.
 // `started` counts the samples that started an excursion, so it doesn't fall when two are joined.
 pub type Watch {
+  pub readonly list: Readings,
   pub readonly broken: Map<Limit, Map<u32, Excursions>> = Map(),
   pub readonly started: Int = 0,
 }
+  claim every limit, by_boot in @broken {
+    limit.reading < @list.size and not by_boot.is_empty() and every _, found in by_boot {
+      found.side == limit.side
+        and found.period == @list[limit.reading].fresh_ms
+        and not found.all.is_empty()
+    }
+  }
+  claim every method { @list == old @list and keeps_all(old self, self) }
 
-pub fn Watch.new() -> Watch { Watch {} }
+pub spec fn breaks(reading: Reading, side: Side, numbers: [Int]) -> Bool {
+  any number in numbers {
+    match side {
+      :low => reading.low is some(least) and number < least
+      :high => reading.high is some(most) and number > most
+    }
+  }
+}
+
+// The samples that this limit's excursions in one boot are made of.
+pub spec fn Watch.breaches(self, limit: Limit, boot: u32) -> [Breach] {
+  if @broken.get(limit) is some(by_boot) and by_boot.get(boot) is some(found) { return found.added }
+  []
+}
+
+pub spec fn Watch.has_breach(self, limit: Limit, boot: u32, number: u32) -> Bool {
+  any breach in @breaches(limit, boot) { breach.number == number }
+}
+
+pub spec fn keeps_all(before: Watch, after: Watch) -> Bool {
+  every limit: Limit {
+    (if before.broken.has(limit) { after.broken.has(limit) }) and every boot: u32 {
+      every breach in before.breaches(limit, boot) { after.breaches(limit, boot).has(breach) }
+    }
+  }
+}
+
+// The sample is in an excursion of each limit that it breaks.
+pub spec fn Watch.has_checked(self, boot: u32, reading: Size, number: u32, numbers: [Int]) -> Bool {
+  @list.get(reading) is some(listed) and every side: Side {
+    if breaks(listed, side, numbers) { @has_breach(Limit { reading, side }, boot, number) }
+  }
+}
+
+pub fn Watch.new(list: Readings) -> Watch {
+  claim result.list == list and result.broken.is_empty()
+
+  Watch { list }
+}
 
 // Returns the position of the first of the numbers that are furthest beyond the limit, if any is.
 pub fn worst_position(reading: Reading, side: Side, numbers: [Int]) -> Size? {
+  claim (result is not none) == breaks(reading, side, numbers)
+  claim if result is some(worst) {
+    worst < numbers.size and every at, number in numbers {
+      is_further(side, numbers[worst], number) or (numbers[worst] == number and worst <= at)
+    }
+  }
+
   var furthest = try reading.limit(side), position: Size? = none
   for at, number in numbers {
+    invariant every earlier in numbers[..at] { not is_further(side, earlier, furthest) }
+    invariant if position is some(worst) {
+      worst < at
+        and numbers[worst] == furthest
+        and breaks(reading, side, numbers)
+        and every earlier in numbers[..worst] { earlier != furthest }
+    } else {
+      reading.limit(side) == furthest
+    }
+
     if side.is_beyond(number, furthest) { (furthest, position) = (number, at) }
   }
 
   position
 }
 
-fn Watch.check_limit(edit self, reading: Reading, side: Side, sample: Observation) {
+fn Watch.check_limit(edit self, side: Side, sample: Observation) {
+  require sample.reading < @list.size
+
+  // A sample that breaks the limit is added with its worst number, and nothing else is.
+  claim every limit: Limit {
+    every boot: u32 {
+      was = (old self).breaches(limit, boot)
+      if limit == Limit { reading: sample.reading, side }
+          and boot == sample.boot
+          and worst_position(@list[sample.reading], side, sample.numbers) is some(position) {
+        Observation { number, taken_at, numbers, .. } = sample
+        @breaches(limit, boot)
+          == was + [Breach { number, taken_at, value: numbers[position], position }]
+      } else {
+        @breaches(limit, boot) == was
+      }
+    }
+  }
+
+  reading = @list[sample.reading]
   position = worst_position(reading, side, sample.numbers) else return
   edit boots = @broken.get_or_insert(Limit { reading: sample.reading, side }, Map())
   edit found = boots.get_or_insert(sample.boot, Excursions.new(side, reading.fresh_ms))
@@ -35,9 +118,12 @@ fn Watch.check_limit(edit self, reading: Reading, side: Side, sample: Observatio
   if found.add(breach) { @started += 1 }
 }
 
-pub fn Watch.check(edit self, list: Readings, sample: Observation) {
-  @check_limit(list[sample.reading], :low, sample)
-  @check_limit(list[sample.reading], :high, sample)
+pub fn Watch.check(edit self, sample: Observation) {
+  require sample.reading < @list.size
+  claim @has_checked(sample.boot, sample.reading, sample.number, sample.numbers)
+
+  @check_limit(:low, sample)
+  @check_limit(:high, sample)
 }
 
 test "the worst number is the first that's furthest beyond the limit, and equal is fine" {
