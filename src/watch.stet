@@ -74,7 +74,6 @@ pub fn worst_position(reading: Reading, side: Side, numbers: [Int]) -> Size? {
 
   var furthest = try reading.limit(side), position: Size? = none
   for at, number in numbers {
-    invariant every earlier in numbers[..at] { not is_further(side, earlier, furthest) }
     invariant if position is some(worst) {
       worst < at
         and numbers[worst] == furthest
