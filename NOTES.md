@@ -1,9 +1,10 @@
 # Notes
 
 ## Open questions
-- **Should a sample whose value can't be read be fetched again?** The tuner never writes such a row,
-  but an edit to the file or to the list can make one. The report and the alarms pass over it, and
-  it isn't counted as checked. GAPS and LOST still take it for received, so it isn't saved twice.
+- **Should a whole row whose time or value can't be read be fetched again?** The tuner never writes
+  one, but an edit to the file or to the list can make one. The report and the screen's lines pass
+  over it, and it isn't counted as checked. GAPS and LOST still take it for received, so it isn't
+  saved twice.
 
 ## What must always hold
 1. The tuner never asks for more bytes per second than the current budget, history included.
@@ -91,8 +92,8 @@
   recovered, and even if its line isn't among the six. It doesn't ring for what the file already
   had.
 - A saved value can be read if it has `count` numbers, with no more places than `decimals`, by the
-  present list. A row whose time can't be read is a damaged one. In the report, a row that's passed
-  over doesn't lengthen its boot, and doesn't make a later row a repeat.
+  present list. In the report, a row that's passed over doesn't lengthen its boot, and doesn't make
+  a later row a repeat.
 - A line that's too wide for the terminal is cut after a whole word, and ends with `>`.
 - If the output isn't a terminal, a new screen is printed every second.
 - A bad option, a bad list or a history folder that another tuner is using exits with 2.

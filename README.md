@@ -140,8 +140,8 @@ that are handed over to be saved.
 **Limits**
 - Each sample that's handed over to be saved is in an excursion of every limit that it breaks, and
   stays in one. So is each sample that's been read from the history file, unless it repeats an
-  earlier one. Reading the file's rows, and passing what they show to a restarted tuner, is only
-  tested.
+  earlier one. Reading the file's rows, passing what they show to a restarted tuner, the samples'
+  times, and that no sample is made up, are only tested.
 - In any order of arrival, the excursions are exactly those of the 10-second rule. Each has its true
   first, last and worst sample, and counts the samples that it was given.
 - The lines behind the screen have every limit that's been broken, and the report's list has every

@@ -89,9 +89,8 @@ pub fn History.open(folder: Path) -> History {
 }
 
 // Finds what earlier runs saved from each boot, so that it isn't fetched again, and which
-// limits it broke.
-// A row that a crash damaged is passed over, which leaves its sample to be fetched.
-// `now` and `date` are one moment by the two clocks.
+// limits it broke. A row that a crash damaged is passed over, which leaves its sample to be
+// fetched. `now` and `date` are one moment by the two clocks.
 pub fn History.read_past(self, list: Readings, now: MonotonicTime, date: Moment) -> (Past, Watch) {
   input = io.reader(@file) catch io.Error { reason: :missing, .. } {
     return (Past {}, Watch.new(list))
