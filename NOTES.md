@@ -1,10 +1,10 @@
 # Notes
 
 ## Open questions
-- **Should a whole row whose time or value can't be read be fetched again?** The tuner never writes
-  one, but an edit to the file or to the list can make one. The report and the screen's lines pass
-  over it, and it isn't counted as checked. GAPS and LOST still take it for received, so it isn't
-  saved twice.
+- **Is it right that a focus gives way on a narrow link?** A focused reading is meant to get its full
+  rate, but that can't always be done within rules 1 and 2, so they win. It then gets all that the
+  other readings' safety minimums leave. If the budget can't cover every minimum, the focus changes
+  nothing, even if it's on a battery reading. Only its RATE shows that it's been held back.
 
 ## What must always hold
 1. The tuner never asks for more bytes per second than the current budget, history included.
@@ -21,13 +21,17 @@
    restarts.
 10. History that's older than the displayed value never raises or clears an ALARM.
 11. A sample that I haven't got never counts as checked.
+12. At the same budget, focusing on a reading never gives it a lower rate than it would have had.
+13. A focus lasts through dropouts and the car's reboots, without anyone touching the tuner.
 
 ## Other rules
 - The tuner speaks its own protocol, in PROTOCOL.md, and so does the simulated car. It has no
   authentication, so anyone who can send on the link can pose as either end.
 - If the budget can't cover the battery safety minimums, the budget wins. Safety readings share all
   of it, in proportion to their minimums. Nothing else is asked for, and the screen warns.
-- History is one sample of each reading per freshness target, from the car's boot. So samples that a
+- Until a focused reading has its full rate, no other gets more than its safety minimum. What it
+  then leaves for the others isn't rounded to whole bytes per second.
+ reading per freshness target, from the car's boot. So samples that a
   lowered rate skipped are gaps too, as are those from before the tuner started.
 - The car's log doesn't survive a reboot. What hadn't been fetched by then is shown as lost, along
   with the time that the car was off.
@@ -94,6 +98,8 @@
 - A saved value can be read if it has `count` numbers, with no more places than `decimals`, by the
   present list. In the report, a row that's passed over doesn't lengthen its boot, and doesn't make
   a later row a repeat.
+- A whole row whose time or value can't be read isn't fetched again, and GAPS and LOST take it for
+  received. The report and the screen's lines pass over it, and it isn't counted as checked.
 - A line that's too wide for the terminal is cut after a whole word, and ends with `>`.
 - If the output isn't a terminal, a new screen is printed every second.
 - A bad option, a bad list or a history folder that another tuner is using exits with 2.
