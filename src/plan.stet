@@ -12,6 +12,9 @@ pub type BytesPerSecond = Int where 0 <= it <= max_budget
 // `rates` has a rate for each reading, in the order of the list.
 pub data Plan { rates: List<Rate>, history: BytesPerSecond }
 
+// The position in the list of the reading that the crew is following closely, if there is one.
+pub type Focus = Size?
+
 // Between its limits, a reading's rate is its weight times a level that all the readings share.
 type Weight = Int where 1 <= it <= 2_000_000
 
@@ -120,7 +123,9 @@ fn share(list: Readings, low: [Rate], high: [Rate], weights: [Weight], limit: In
   best
 }
 
-pub fn choose(list: Readings, budget: BytesPerSecond) -> Plan {
+// The budget goes to the safety minimums, the focus, the other readings and history, in that order.
+pub fn choose(list: Readings, budget: BytesPerSecond, focus: Focus = none) -> Plan {
+  require if focus is some(i) { i < list.size }
   claim is_within(list, result, budget)
   claim puts_safety_first(list, result)
   claim puts_history_last(list, result)
@@ -131,13 +136,20 @@ pub fn choose(list: Readings, budget: BytesPerSecond) -> Plan {
   spare = limit - cost(list, most)
   if spare >= 0 { return Plan { rates: most, history: spare / 1000 } }
 
-  rates = if cost(list, least) <= limit {
-    share(list, least, most, list.map(reading => weight(reading)), limit)
-  } else {
+  above_minimums = limit - cost(list, least)
+  if above_minimums < 0 {
     // Each safety reading gets the same fraction of its minimum.
     weights: List<Weight> = list.map(reading => Weight(max(reading.min_rate, 1)))
-    share(list, List.filled(list.size, Rate(0)), least, weights, limit)
+    rates = share(list, List.filled(list.size, Rate(0)), least, weights, limit)
+    return Plan { rates, history: 0 }
   }
 
+  var assured = least
+  if focus is some(i) {
+    assured[i] = min(most[i], assured[i] + above_minimums / list[i].size())
+    if assured[i] < most[i] { return Plan { rates: assured, history: 0 } }
+  }
+
+  rates = share(list, assured, most, list.map(reading => weight(reading)), limit)
   Plan { rates, history: 0 }
 }
