@@ -4,7 +4,7 @@ import unicode
 import ./alarms { Alarm }
 import ./board { Value }
 import ./excursions { Breach }
-import ./plan { BytesPerSecond }
+import ./plan { BytesPerSecond, Focus }
 import ./readings { Rate, Reading, Readings, Side }
 import ./recovery { Tally }
 import ./review { Finding, Review }
@@ -32,8 +32,8 @@ fn shortfall_warning(list: Readings, budget: BytesPerSecond) -> Str {
 }
 
 // Shows what the tuner would ask for with this budget.
-pub fn plan_table(list: Readings, budget: BytesPerSecond) -> Text {
-  chosen = plan.choose(list, budget)
+pub fn plan_table(list: Readings, budget: BytesPerSecond, focus: Focus) -> Text {
+  chosen = plan.choose(list, budget, focus)
   var rows: List<List<Text>> = [["  READING", "RATE", "FULL RATE", "B/s"]]
   for i, reading in list {
     rate = chosen.rates[i]

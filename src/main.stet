@@ -8,7 +8,7 @@ import system
 import ./display
 import ./drive
 import ./history { History }
-import ./plan
+import ./plan { BytesPerSecond, Focus }
 import ./readings { Readings }
 import ./simulator
 import ./van
@@ -20,14 +20,18 @@ data Options {
 }
 
 type Command =
-  | run(RunOptions)                    // tune the link, and show the readings until Ctrl-C
-  | plan(budget: plan.BytesPerSecond)  // print the rates for a budget, in bytes per second
-  | report(ReportOptions)              // list the times when a reading broke its limits
-  | car(CarOptions)                    // simulate a car and its radio
+  | run(RunOptions)                            // tune the link, and show the readings until Ctrl-C
+  | plan(budget: BytesPerSecond, PlanOptions)  // print the rates for a budget, in bytes per second
+  | report(ReportOptions)                      // list the times when a reading broke its limits
+  | car(CarOptions)                            // simulate a car and its radio
 
 data RunOptions {
   car: settings.Peer,  // the radio's UDP address
   history: cli.File,   // where to keep samples.csv
+}
+
+data PlanOptions {
+  focus: Text?,  // a reading to ask for at its full rate, after the safety minimums
 }
 
 data ReportOptions {
@@ -50,6 +54,8 @@ RunOptions is cli.Cli {
   history as "--history FOLDER"
 }
 
+PlanOptions is cli.Cli { focus as "--focus NAME" }
+
 ReportOptions is cli.Cli { history as "--history FOLDER" }
 
 CarOptions is cli.Cli {
@@ -64,6 +70,14 @@ fn complain(exit_code: u8, message: Str) -> u8 {
 fn load_readings(file: cli.File) -> Readings {
   text = io.read_text(file.path()) catch e { fail readings.InvalidList { message: "{e.reason}" } }
   readings.parse(text)
+}
+
+data UnknownReading { message: Text }
+
+fn find_focus(list: Readings, name: Text?) -> Focus {
+  wanted = try name
+  if list.find_where(reading => reading.name == wanted) is some(i) { return i }
+  fail UnknownReading { message: "--focus: the list has no reading named \"{wanted}\"" }
 }
 
 fn run_tuner(list: Readings, options: RunOptions) -> u8 {
@@ -83,8 +97,9 @@ fn run_tuner(list: Readings, options: RunOptions) -> u8 {
   exit_code
 }
 
-fn print_plan(list: Readings, budget: plan.BytesPerSecond) -> u8 {
-  io.write_stdout(display.plan_table(list, budget)) catch e { return complain(1, "{e}") }
+fn print_plan(list: Readings, budget: BytesPerSecond, options: PlanOptions) -> u8 {
+  focus = find_focus(list, options.focus) catch e { return complain(2, e.message) }
+  io.write_stdout(display.plan_table(list, budget, focus)) catch e { return complain(1, "{e}") }
   0
 }
 
@@ -123,7 +138,7 @@ fn main() -> u8 {
 
   match options.command {
     :run(run) => run_tuner(list, run)
-    :plan(budget) => print_plan(list, budget)
+    :plan(budget, planning) => print_plan(list, budget, planning)
     :report(report) => print_report(list, report)
     :car(car) => simulate_car(list, car)
   }
