@@ -180,6 +180,7 @@ pub fn live_screen(state: Tuner, now: MonotonicTime, warnings: Str = "") -> Text
   if state.link.state is :repeated_boot { screen += repeated_boot_warning }
   screen += "{warnings}{link_line(state, now)}\n"
   screen += "Budget {budget} B/s: {live} for live values, {state.plan.history} for history\n"
+  if state.focus is some(i) { screen += "Focus: {list[i].name}\n" }
   screen += shortfall_warning(list, budget)
   if state.link.state is :up and now - state.link.answered_at > max_unanswered {
     screen += "WARNING: the car isn't answering requests, so its rates may differ from these\n"

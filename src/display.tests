@@ -73,6 +73,13 @@ test "a repeated boot number is warned of above the rest, and its gaps are lost"
   ]
 }
 
+test "a focus adds its line directly below the budget" {
+  now = Clock.monotonic()
+  plain = live_screen(Tuner.new(list, 1, now), now)
+  expect live_screen(Tuner.new(list, 1, now, focus: 0), now)
+    == plain.replace("for history\n", "for history\nFocus: cells\n")
+}
+
 test duration_text {
   0s     => "0.0s"
   9.9s   => "9.9s"

@@ -28,6 +28,7 @@ type Command =
 data RunOptions {
   car: settings.Peer,  // the radio's UDP address
   history: cli.File,   // where to keep samples.csv
+  focus: Text?,        // a reading to ask for at its full rate, after the safety minimums
 }
 
 data PlanOptions {
@@ -52,6 +53,7 @@ Options is cli.Cli { readings as "--readings FILE", command as "COMMAND" }
 RunOptions is cli.Cli {
   car as "--car HOST:PORT"
   history as "--history FOLDER"
+  focus as "--focus NAME"
 }
 
 PlanOptions is cli.Cli { focus as "--focus NAME" }
@@ -81,6 +83,7 @@ fn find_focus(list: Readings, name: Text?) -> Focus {
 }
 
 fn run_tuner(list: Readings, options: RunOptions) -> u8 {
+  focus = find_focus(list, options.focus) catch e { return complain(2, e.message) }
   var saved = History.open(options.history.path()) catch e {
     return complain(
       2,
@@ -89,7 +92,7 @@ fn run_tuner(list: Readings, options: RunOptions) -> u8 {
   }
 
   (exit_code, received) = sockets.until_signal([:int, :term, :hup], 10s, () => {
-    van.run(list, options.car, edit saved) catch e { return complain(1, "{e}") }
+    van.run(list, focus, options.car, edit saved) catch e { return complain(1, "{e}") }
     0
   })
 

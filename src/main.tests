@@ -309,8 +309,8 @@ test "the simulated car answers a request over UDP" {
   })
 }
 
-fn start_car(route: Str, name: Str = "car") -> HostProcess {
-  host(name).write_file("readings.csv", list)
+fn start_car(route: Str, name: Str = "car", listed: Str = list) -> HostProcess {
+  host(name).write_file("readings.csv", listed)
   host(name).start_command("car --readings readings.csv --listen 0.0.0.0:7411 --route {route}")
 }
 
@@ -370,6 +370,45 @@ test "a car that's switched off and on gets its rates back" {
     screen = last_screen(tuner)
     expect screen.contains("the car rebooted") and row(screen, "speed")[4..6] == ["2", "Hz"]
     expect row(screen, "speed")[8] != "-" and not row(screen, "speed")[3].ends_with("!")
+  })
+}
+
+test "a focus is on every screen, lasts through a dropout and a reboot, and isn't saved" {
+  with_tool(() => {
+    write_file("readings.csv", five_readings)
+    _ = start_car("300:40s,0:10s,300:30s,reboot,300:999s", listed: five_readings)
+    tuner = start_command("{run_arguments} --focus cell_voltages")
+    for event in ["connected", "reconnected", "the car rebooted"] {
+      wait(38s)
+      screen = last_screen(tuner).replace("Focus: cell_voltages\n", "")
+      expect screen.contains("ago: {event}") and row(screen, "cell_voltages")[4..6] == ["2", "Hz"]
+      expect row(screen, "motor_current")[4] != "10"
+    }
+
+    tuner.signal(:int)
+    expect tuner.wait_for_exit(2s) == 130
+    screens = tuner.stdout()
+    expect screens.count("for history\nFocus: cell_voltages\n") == screens.count("Budget")
+
+    next = start_command(run_arguments)
+    wait(30s)
+    expect not next.stdout().contains("Focus") and row(last_screen(next), "cell_voltages")[4] != "2"
+  })
+}
+
+test "run refuses an unknown focus" {
+  with_tool(() => {
+    expect run_command("{run_arguments} --focus motor_temp") == CommandResult {
+      exit_code: 2,
+      stderr: "tuner: --focus: the list has no reading named \"motor_temp\"\n",
+    }
+  })
+}
+
+test "the help for run and plan shows the focus" {
+  command = each("run", "plan")
+  with_tool(() => {
+    expect run_command("{command} --help").stdout.contains("--focus NAME")
   })
 }
 

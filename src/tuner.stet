@@ -9,7 +9,7 @@ import ./budget { Budget }
 import ./gaps { number_limit }
 import ./link { Boot, Link }
 import ./meter { Measurement, Meter }
-import ./plan { Plan }
+import ./plan { Focus, Plan }
 import ./readings { Reading, Readings }
 import ./recovery { Recovery, Tally }
 import ./sync
@@ -34,6 +34,7 @@ pub data Record { boot: u32, sample: Sample, source: Source, taken_at: Monotonic
 
 pub type Tuner {
   pub readonly list: Readings,
+  pub readonly focus: Focus,
   pub readonly link: Link,
   meter: Meter = Meter.new(),
   pub readonly measured: Measurement? = none,
@@ -78,6 +79,7 @@ pub fn Tuner.new(
   now: MonotonicTime,
   take past: Past = Past {},
   take watched: Watch? = none,
+  focus: Focus = none,
 ) -> Tuner {
   require if watched is some(earlier) { earlier.list == list }
   claim if old watched is some(earlier) { identical(result.watch, earlier) }
@@ -98,9 +100,10 @@ pub fn Tuner.new(
   first_budget = Budget.new(plan.budget_for(list, plan.min_rates(list)))
   Tuner {
     list,
+    focus,
     link: Link.new(run, wire.list_id(list), now),
     budget: first_budget,
-    plan: plan.choose(list, first_budget.current),
+    plan: plan.choose(list, first_budget.current, focus),
     board: Board.new(list.size),
     recovery: Recovery.new(list, known.current_tracks()),
     boots: known,
@@ -116,7 +119,7 @@ fn Tuner.note(edit self, change: Change, now: MonotonicTime) {
 // The budget and the plan only ever change together.
 fn Tuner.change_budget(edit self, change: fn(edit Budget)) {
   change(edit @budget)
-  @plan = plan.choose(@list, @budget.current)
+  @plan = plan.choose(@list, @budget.current, @focus)
 }
 
 fn Tuner.forget_measurements(edit self) { (@meter, @measured) = (Meter.new(), none) }

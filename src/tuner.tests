@@ -48,10 +48,12 @@ fn Chase.new(
   seed: u64 = 1,
   drift: Drift = 0,
   list: Readings = demo_list(),
+  focus: Focus = none,
 ) -> Chase {
   start = Clock.monotonic()
   conditions = Conditions { route: Route.read(route) else panic("a bad route"), noise, log_length }
-  Chase { tuner: Tuner.new(list, 1, start), drive: Drive.new(list, conditions, seed), start, drift }
+  state = Tuner.new(list, 1, start, focus: focus)
+  Chase { tuner: state, drive: Drive.new(list, conditions, seed), start, drift }
 }
 
 fn Chase.now(self) -> MonotonicTime { @start + @elapsed }
@@ -671,4 +673,45 @@ test "limits change no request, and needn't match the car's list" {
   }
 
   expect limited.tuner.alarms().size == 1
+}
+
+// This is the demo's largest reading. Its full rate is 2 Hz, which costs 154 B/s.
+const cell_voltages = 10
+
+test "every request keeps the focus and the minimums, through fades, dropouts and reboots" (
+  seed: u64,
+) {
+  route = "3000:14s,reboot,400:10s,100:6s,0:4s,3000:8s,reboot"
+  var chase = Chase.new(route, seed: seed, focus: cell_voltages)
+  var network = Mischief { rng: random.new(seed) }
+  while chase.elapsed < 60s {
+    for _ in 0..10 { chase.step_through(edit network) }
+    request = chase.tuner.next_request(chase.now())
+    budget = chase.tuner.budget.current
+    check_request(request.encode(), chase.tuner.list, budget)
+    expect request.plan.rates[cell_voltages] == ((budget - 21) * 1000 / 77).clamp(0, 2000)
+  }
+}
+
+test "on a link that can't carry everything, a focused reading's samples all arrive live" {
+  var chase = Chase.new("500:999s", focus: cell_voltages)
+  chase.run_to(125s)
+  arrived = chase.records.count(record => {
+    id = record.sample.id
+    record.source is :live and id.reading == cell_voltages and 60 <= id.number < 240
+  })
+
+  expect arrived == 180 and not chase.has_full_rates()
+}
+
+test "safety readings stay fresh on a link that's too narrow for the focus" {
+  var chase = Chase.new("3000:20s,120:999s", focus: each(0..=cell_voltages))
+  chase.run_to(60s)
+  expect chase.watch_to(200s).1 < 3s
+}
+
+test "the focus's line comes before the warning that the minimums don't fit" {
+  var chase = Chase.new("3000:20s,40:999s", focus: cell_voltages)
+  while chase.tuner.budget.current >= 21 and chase.elapsed < 200s { chase.step() }
+  expect chase.screen().contains("for history\nFocus: cell_voltages\nWARNING: the budget can't")
 }

@@ -7,6 +7,7 @@ import settings
 import tasks
 import ./display
 import ./history { History }
+import ./plan { Focus }
 import ./readings { Readings }
 import ./tuner { Tuner }
 import ./wire
@@ -51,10 +52,10 @@ fn WakingClock.now(edit self) -> MonotonicTime {
   tick + @slept
 }
 
-fn Station.new(list: Readings, saved: History) -> Station {
+fn Station.new(list: Readings, focus: Focus, saved: History) -> Station {
   var clock = WakingClock { last_tick: Clock.monotonic(), last_date: Clock.now() }
   (past, watched) = saved.read_past(list, clock.last_tick, clock.last_date)
-  state = Tuner.new(list, u32(Random.below(1 << 32)), clock.now(), past, watched)
+  state = Tuner.new(list, u32(Random.below(1 << 32)), clock.now(), past, watched, focus)
   Station { announced: state.watch.started, tuner: state, clock }
 }
 
@@ -189,10 +190,10 @@ fn keep_saving(edit saved: History) {
 }
 
 // Runs until it's canceled, or the display can't be written.
-pub fn run(list: Readings, car: settings.Peer, edit saved: History) {
+pub fn run(list: Readings, focus: Focus, car: settings.Peer, edit saved: History) {
   claim never uses Udp except [Udp.connect, Udp.receive, Udp.close, keep_asking]
 
-  with Van = Station.new(list, saved) {
+  with Van = Station.new(list, focus, saved) {
     // Unsaved history is what's reported, even if the display failed first.
     var disk_failure: error.Error? = none, display_failure: io.Error? = none
     _ = tasks.all(

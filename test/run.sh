@@ -34,6 +34,12 @@ has_two_boots() {
   test "$(awk -F, '$2 == "speed" { print $4 }' log/samples.csv | sort -u | wc -l)" = 2
 }
 
+# A focus that isn't in the list is refused before the history folder is made.
+status=0
+"$PROGRAM" run --readings readings.csv --car "127.0.0.1:$PORT" --history log --focus Speed || status=$?
+test $status = 2
+test ! -e log
+
 "$PROGRAM" run --readings readings.csv --car "127.0.0.1:$PORT" --history log > screens &
 tuner=$!
 start_car 2000:4s,0:6s,2000:999s
