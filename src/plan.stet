@@ -57,6 +57,22 @@ pub spec fn asks_for_enough(list: Readings, plan: Plan, budget: Int) -> Bool {
     }
 }
 
+// A focused reading falls short of its full rate only if nothing else has more than its safety
+// minimum. If the minimums fit, it then has all that they leave.
+pub spec fn puts_focus_next(list: Readings, plan: Plan, budget: Int, focus: Focus) -> Bool {
+  plan.rates.size == list.size
+    and if focus is some(at) {
+      at < list.size
+        and if plan.rates[at] != full_rates(list)[at] {
+          plan.history == 0
+            and (every i in 0..list.size { i == at or plan.rates[i] <= list[i].min_rate })
+            and if air_cost(list, min_rates(list)) <= budget * 1000 {
+              air_cost(list, plan.rates) + air_size(list[at]) > budget * 1000
+            }
+        }
+    }
+}
+
 pub fn cost(list: Readings, rates: [Rate]) -> Int {
   require rates.size == list.size
   claim result == air_cost(list, rates) and result >= 0
@@ -123,6 +139,35 @@ fn share(list: Readings, low: [Rate], high: [Rate], weights: [Weight], limit: In
   best
 }
 
+proof fn cost_of_raising_one(list: [Reading], low: [Rate], high: [Rate], at: Size) {
+  require at < list.size and list.size == low.size == high.size
+  require every i in 0..list.size { i == at or low[i] == high[i] }
+  claim air_cost(list, high) == air_cost(list, low) + (high[at] - low[at]) * air_size(list[at])
+
+  sum_differs_at(
+    range_list(0, list.size),
+    at,
+    i => (low.get(i) else 0) * air_size(list[i]),
+    i => (high.get(i) else 0) * air_size(list[i]),
+  )
+}
+
+// The safety minimums, with one reading raised as near to its full rate as `limit` allows.
+fn focused_minimums(list: Readings, at: Size, limit: Int) -> List<Rate> {
+  require at < list.size
+  proved require air_cost(list, min_rates(list)) <= limit
+  claim result.size == list.size and air_cost(list, result) <= limit
+  claim every i in 0..list.size { i == at or result[i] == list[i].min_rate }
+  claim list[at].min_rate <= result[at] <= full_rates(list)[at]
+  claim result[at] == full_rates(list)[at] or air_cost(list, result) + air_size(list[at]) > limit
+
+  var rates = min_rates(list)
+  spare = limit - cost(list, rates)
+  rates[at] = min(list[at].full_rate(), rates[at] + spare / list[at].size())
+  proof cost_of_raising_one(list, min_rates(list), rates, at)
+  rates
+}
+
 // The budget goes to the safety minimums, the focus, the other readings and history, in that order.
 pub fn choose(list: Readings, budget: BytesPerSecond, focus: Focus = none) -> Plan {
   require if focus is some(i) { i < list.size }
@@ -130,14 +175,15 @@ pub fn choose(list: Readings, budget: BytesPerSecond, focus: Focus = none) -> Pl
   claim puts_safety_first(list, result)
   claim puts_history_last(list, result)
   claim asks_for_enough(list, result, budget)
+  claim puts_focus_next(list, result, budget, focus)
+  claim every i in 0..list.size { result.rates[i] <= full_rates(list)[i] }
 
   limit = budget * 1000
   (least, most) = (min_rates(list), full_rates(list))
   spare = limit - cost(list, most)
   if spare >= 0 { return Plan { rates: most, history: spare / 1000 } }
 
-  above_minimums = limit - cost(list, least)
-  if above_minimums < 0 {
+  if cost(list, least) > limit {
     // Each safety reading gets the same fraction of its minimum.
     weights: List<Weight> = list.map(reading => Weight(max(reading.min_rate, 1)))
     rates = share(list, List.filled(list.size, Rate(0)), least, weights, limit)
@@ -146,10 +192,43 @@ pub fn choose(list: Readings, budget: BytesPerSecond, focus: Focus = none) -> Pl
 
   var assured = least
   if focus is some(i) {
-    assured[i] = min(most[i], assured[i] + above_minimums / list[i].size())
+    assured = focused_minimums(list, i, limit)
     if assured[i] < most[i] { return Plan { rates: assured, history: 0 } }
   }
 
   rates = share(list, assured, most, list.map(reading => weight(reading)), limit)
   Plan { rates, history: 0 }
+}
+
+proof fn cost_of_raising(list: [Reading], low: [Rate], high: [Rate], at: Size) {
+  require at < list.size and list.size == low.size == high.size
+  require low[at] < high[at] and every i in 0..list.size { low[i] <= high[i] }
+  claim air_cost(list, high) >= air_cost(list, low) + air_size(list[at])
+
+  between = low.with_item_at(at, high[at])
+  cost_of_raising_one(list, low, between, at)
+  sum_le(
+    range_list(0, list.size),
+    i => (between.get(i) else 0) * air_size(list[i]),
+    i => (high.get(i) else 0) * air_size(list[i]),
+  )
+}
+
+// A focus never slows its own reading. Nor does it take any part of a safety minimum, even if the
+// minimums don't all fit.
+pub fn focus_does_no_harm(list: Readings, budget: BytesPerSecond, at: Size) -> ProofOnly<Bool> {
+  require at < list.size
+  claim result
+
+  (focused, usual) = (choose(list, budget, at).rates, choose(list, budget).rates)
+  prove if air_cost(list, min_rates(list)) <= budget * 1000 { focused[at] >= usual[at] } by {
+    // Otherwise the usual rates would be over the budget.
+    if focused[at] < usual[at] { cost_of_raising(list, focused, usual, at) }
+  }
+
+  prove if air_cost(list, min_rates(list)) > budget * 1000 { focused == usual }
+  proof_only(
+    focused[at] >= usual[at]
+      and every i in 0..list.size { focused[i] >= min(usual[i], list[i].min_rate) }
+  )
 }

@@ -50,6 +50,8 @@ pub type Tuner {
   claim plan.puts_safety_first(@list, @plan)
   claim plan.puts_history_last(@list, @plan)
   claim plan.asks_for_enough(@list, @plan, @budget.current)
+  claim plan.puts_focus_next(@list, @plan, @budget.current, @focus)
+  claim @plan == plan.choose(@list, @budget.current, @focus)
   claim @board.values.size == @list.size and @recovery.list == @list and @boots.list == @list
   claim if @link.boot is some(boot) { @boots.current == boot.id }
   // No value that's shown can keep the current boot's samples off the display.
@@ -62,7 +64,7 @@ pub type Tuner {
     if alarms.is_showing(@list, @board, limit) { @watch.broken.has(limit) }
   }
   claim every method { watch.keeps_all(old @watch, @watch) }
-  claim every method { @list == old @list }
+  claim every method { @list == old @list and @focus == old @focus }
   // Only hearing a frame changes the display, the accounts or the boot.
   claim every method except [hear, make_contact, accept] {
     @board == old @board
@@ -82,6 +84,7 @@ pub fn Tuner.new(
   focus: Focus = none,
 ) -> Tuner {
   require if watched is some(earlier) { earlier.list == list }
+  claim result.focus == focus
   claim if old watched is some(earlier) { identical(result.watch, earlier) }
   claim every boot: u32 {
     every i in 0..list.size {
