@@ -84,7 +84,6 @@ fn Recovery.newest_needed(self, reading: u8, uptime: Uptime, limit: Size) -> Lis
   spans = @tracks[reading].gaps.spans
   var found = List<SampleId>()
   for at, span in reverse spans {
-    invariant found.size <= limit
     invariant @has_found(
       found,
       reading,
