@@ -867,6 +867,22 @@ test "a row that a power cut left zeros in is fetched again" {
   })
 }
 
+test "a whole row whose time or value can't be read isn't fetched again" {
+  cell = each(0, 2)
+  with_tool(() => {
+    _ = start_car("1000:999s")
+    _ = follow("car", 15s)
+    var rows = saved_rows()
+    rows[0][cell] = "junk"
+    write_file(
+      "log/samples.csv",
+      samples_header + rows.map(cells => "{cells.join(",")}\n").join(""),
+    )
+    expect is_fresh_and_complete(follow("car", 20s))
+    expect_whole_history(30)
+  })
+}
+
 const limits_header = "name,unit,bytes,count,decimals,importance,fresh_ms,safety_min_hz,low,high\n"
 const samples_header = "time,reading,value,boot,number,source\n"
 const report_arguments = "report --readings limited.csv --history log"
