@@ -40,6 +40,20 @@ To see the rates that a budget of 300 B/s would give:
 
 A real car has to speak [PROTOCOL.md](PROTOCOL.md), through a radio that carries UDP.
 
+## Focusing on one reading
+To follow one reading closely, give `run` or `plan` the option `--focus NAME`, with its exact name:
+
+    out/tuner plan 300 --readings demo/readings.csv --focus cell_voltages
+
+It's asked for at its full rate, here 2 Hz and not 0.6, and the others share what's left as if it
+weren't in the list. The live screen says `Focus: cell_voltages` below its Budget line. The focus
+lasts through dropouts and reboots, and isn't saved for the next run.
+
+**The budget and the battery safety minimums still come first.** If the other readings' minimums
+leave too little for the full rate, the focused reading gets all that they leave. The other battery
+readings then stay at their minimums, and the rest are off. If the minimums don't all fit, the focus
+changes nothing.
+
 ## Limits
 A sample breaks a limit if any of its numbers is beyond it. Those that break the same limit in one
 boot are one excursion while each is next in number, or at most 10 seconds after the one before.
@@ -99,6 +113,11 @@ that are handed over to be saved.
 - If any safety reading is asked for at less than its minimum, then no other reading is asked for,
   no safety reading gets more than its minimum, and history gets nothing. A request has every
   minimum whenever the budget covers them, and every full rate whenever it covers those.
+- If the budget covers the minimums, a focused reading is asked for at its full rate, or else at the
+  highest that the others' minimums leave room for. At any budget, a focus never lowers its
+  reading's rate, or takes any part of a minimum from a safety reading.
+- A tuner keeps the focus that it was started with, whatever it hears. Finding the reading by its
+  name, and how the others share what's left, are only tested.
 - History gets an allowance only when every reading is at its full rate.
 - Each sample that a request wants is missing, and is named once. None is wanted without an
   allowance, and all but the last fit in one second of it. The last may run over, and it's the car

@@ -14,6 +14,7 @@ import ./simulator
 import ./van
 
 // Tunes a solar car's telemetry to what its radio link can carry.
+// To follow one reading closely, give run or plan --focus NAME.
 data Options {
   readings: cli.File,  // the CSV file that lists the car's readings
   command: Command,

@@ -405,11 +405,9 @@ test "run refuses an unknown focus" {
   })
 }
 
-test "the help for run and plan shows the focus" {
-  command = each("run", "plan")
-  with_tool(() => {
-    expect run_command("{command} --help").stdout.contains("--focus NAME")
-  })
+test "the help shows the focus" {
+  command = each("--help", "run --help", "plan --help")
+  with_tool(() => { expect run_command(command).stdout.contains("--focus NAME") })
 }
 
 test "time that the laptop spent asleep counts toward a value's age" {

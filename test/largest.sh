@@ -9,6 +9,7 @@ for i in $(seq 255); do echo "r$i,V,4,50,9,1,10,,-1,1"; done >> readings.csv
 # Each reading takes 20,500 B/s at its full rate.
 "$PROGRAM" plan 1000000000 --readings readings.csv | grep -q '(history) *994752000.0'
 test "$("$PROGRAM" plan 20500 --readings readings.csv | grep -c ' off ')" = 255
+"$PROGRAM" plan 41000 --readings readings.csv --focus r255 | grep -q 'r255  *100 Hz  *100 Hz'
 
 timeout 100 "$PROGRAM" car --readings readings.csv --listen "127.0.0.1:$PORT" --route 1000000:999s &
 car=$!
