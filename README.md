@@ -78,8 +78,9 @@ It prints lines like these, and exits with 2 if the list has no limit or the fil
     2027-01-08T10:00:01.625Z to 2027-01-08T10:00:09.125Z cell_temp_max above 60.0 for 1.500s, worst 61.2
     cell_temp_max: checked 120 of 150 samples
 
-The length counts only the samples that broke the limit. The total is all that the car took in every
-boot, so an excursion may be hiding in the 30 samples that weren't checked.
+The length counts only the samples that broke the limit. The total is all that the car took in the
+file's boots, so an excursion may be hiding in the 30 samples that weren't checked. **The total
+stops at the last saved sample,** so it leaves out a dropout at the end of a drive.
 
 ## The list of readings
 It's a CSV file of up to 256 readings, like demo/readings.csv, and needs all of these columns,
@@ -103,28 +104,37 @@ still goes by its own `safety_min_hz`, though. So a reading that's made a safety
 alone isn't sent first, and stops 10 seconds after the last request that the car heard.
 
 ## What's proved
-The proofs begin at a frame that has been decoded, or a row that has been read. They end at a
-request before it's encoded, the values and counts behind the screen and the report, and the samples
-that are handed over to be saved.
+The proofs cover what the tuner decides: what to ask for, which values and counts to show, and which
+samples to hand over to be saved. The rules below share three gaps.
+- **Reading and writing are only tested.** That includes the list with its minimums and limits, the
+  radio's bytes and the numbers in them, the history file and all that a restart or a report takes
+  from it, and the text of the screen and the report.
+- **A sample that's handed over isn't proved to be in the file.** A running tuner doesn't notice if
+  samples.csv is replaced or removed.
+- **A boot is known only by its number,** and the car is whoever sends valid frames. Noticing that
+  two boots share a number is only tested.
 
 **Requests**
 - The rates and the history allowance in a request never add up to more than the budget of that
-  moment. The van sends nothing but the request that the tuner has just made.
+  moment. The budget is the tuner's own estimate, and that it suits the link is only tested.
+- The van sends nothing but the request that the tuner has just made.
 - If any safety reading is asked for at less than its minimum, then no other reading is asked for,
-  no safety reading gets more than its minimum, and history gets nothing. A request has every
-  minimum whenever the budget covers them, and every full rate whenever it covers those.
+  no safety reading gets more than its minimum, and history gets nothing.
+- A request has every minimum whenever the budget covers them, and every full rate whenever it
+  covers those. That the rest of a smaller budget is used, and how it's shared, are only tested.
 - If the budget covers the minimums, a focused reading is asked for at its full rate, or else at the
   highest that the others' minimums leave room for. At any budget, a focus never lowers its
   reading's rate, or takes any part of a minimum from a safety reading.
 - A tuner keeps the focus that it was started with, whatever it hears. Finding the reading by its
-  name, and how the others share what's left, are only tested.
+  name is only tested.
 - History gets an allowance only when every reading is at its full rate.
 - Each sample that a request wants is missing, and is named once. None is wanted without an
   allowance, and all but the last fit in one second of it. The last may run over, and it's the car
   that has to pace it.
 - Safety readings are wanted first, then the more important ones, and each reading's newest samples
-  first. While the link is up, a missing sample is left out only if the request is full, the sample
-  is from the car's last second, or one of the last two requests wanted it.
+  first. While the link is up, a missing sample is left out only if the request has used up its
+  allowance or has 1,000 samples, the sample is from the car's last second, or one of the last two
+  requests wanted it.
 
 **The display**
 - A value is only ever replaced by one from a later boot, or by a later sample of the same boot. A
@@ -133,10 +143,10 @@ that are handed over to be saved.
 - Each sample that's heard from the current boot is shown, unless a later one is. That leaves out a
   car with the wrong list or a repeated boot number, and a frame whose uptime is over a second ahead
   of the van's clock.
-- Once a boot number is taken for a repeated one, nothing with it is shown or handed over to be
-  saved. Telling a repeat from a late frame is only tested.
-- The time that a value's age counts from is never later than when it was taken, as long as the
-  car's clock runs within 0.1% of the van's. That it isn't much earlier is only tested.
+- Once a boot number is taken for a repeated one, nothing more with it is shown or handed over to be
+  saved.
+- A value's age never counts from later than when it was taken, as long as the car's clock runs
+  within 0.1% of the van's. That it doesn't count from much earlier is only tested.
 
 **Gaps**
 - Each sample of the current boot is exactly one of received, missing and lost.
@@ -145,38 +155,33 @@ that are handed over to be saved.
   over again. A missing sample that's heard is handed over, with the same exceptions as for the
   display.
 - A sample of the current boot is lost only if the car has said that its log no longer has it.
-- LOST also has all that wasn't received of each other boot, for as long as that's taken to have
-  lasted. For a boot that the tuner saw end, that's at least as long as it can have.
-- No earlier boot is counted for too long. It lasts exactly until the latest of three times: its
-  last saved sample, the start of the first boot that began after it, and, if the tuner saw it end,
-  the most that its clock can have reached. Reading the samples and starts from the file is only
-  tested.
-- The counts behind GAPS, MISSING and LOST are exactly those of that account, up to a second before
-  the car's latest uptime. Out of contact, that's the most that its clock could have reached. Before
-  the first contact it's a guess from the file. While a repeated boot number is warned of, the
-  screen moves MISSING to LOST. Those two are only tested.
+- LOST also has all that wasn't received of each other boot that the tuner knows of.
+- Each such boot is counted until the next one began, or until its own last saved sample if that's
+  later. It's counted for longer only if the tuner saw it end, and then until the latest that it can
+  have ended.
+- GAPS, MISSING and LOST count those samples exactly, apart from the car's last second. In a
+  dropout, the car is taken to be still logging. Two cases are only tested: guessing how far the car
+  has got before the first contact, and showing MISSING as LOST during a repeated boot number.
 
 **Limits**
 - Each sample that's handed over to be saved is in an excursion of every limit that it breaks, and
   stays in one. So is each sample that's been read from the history file, unless it repeats an
-  earlier one. Reading the file's rows, passing what they show to a restarted tuner, the samples'
-  times, and that no sample is made up, are only tested.
+  earlier one. The samples' times, and that no sample is made up, are only tested.
 - In any order of arrival, the excursions are exactly those of the 10-second rule. Each has its true
-  first, last and worst sample, and counts the samples that it was given.
-- The lines behind the screen have every limit that's been broken, and the report's list has every
-  excursion. Their order and text, a line's worst number, count and time, the cut at six lines and
-  the bell are only tested.
-- A limit has an ALARM exactly when the displayed value breaks it. So older history, which never
-  replaces that value, can't raise or clear one. Turning a sample's bytes into numbers is only
+  first, last and worst sample and its count of samples, among those that have arrived.
+- Each limit with an excursion gets a line for the screen, and the report lists every excursion.
+  Their order, a line's worst number, count and time, the cut at six lines and the bell are only
   tested.
-- The report's count of checked samples is that of the distinct ones that were read from the file.
-  The total beside it is only tested. The report uses files only to read them.
+- A limit has an ALARM exactly when the displayed value breaks it. So older history, which never
+  replaces that value, can't raise or clear one.
+- The report counts as checked just the samples that were read from the file, each once. The total
+  beside that count is only tested. The report changes no file.
 
 **Reconnecting**
-- Whatever came before, an awaited answer from a car with the right list puts the link up, on that
-  car's boot, unless its number is taken for a repeated one.
-- Each request has all the rates, and its answer is awaited until it or a later one comes, a new
-  boot is heard, or 60 more requests have left.
+- Each request has all the rates. The tuner waits for its answer until that or a later answer comes,
+  a new boot is heard, or 60 more requests have left.
+- Whatever came before, an answer that it's waiting for puts the link up, on that car's boot, unless
+  the car has the wrong list or a repeated boot number.
 
 ## What's only tested
 The rest: measuring the link and its noise, setting the budget, the proportions between rates, the
