@@ -82,3 +82,81 @@ Most of these are named in README.md, NOTES.md or a ticket. I tried each, and ea
 
 Also, commit e66d32e cut the start off a rule in NOTES.md. The line ` reading per freshness target`
 used to begin `- History is one sample of each`.
+
+## 2027-01-08, at b90da93
+I looked where the last review didn't: the link from the van to the car, the van's own clock and
+network, and other shapes of route and list. I ran the built program against its simulated car, some
+of the time through a relay that drops or delays datagrams. Changes of the date ran the real `main`
+under the tests' simulated clock. These all went right:
+- Recovery after sharp fades, two-second dropouts and two minutes at 15 B/s. Answers that take 11
+  seconds. Lists of 131 readings, and of slow 200-byte samples.
+- Restarts on a history that was sorted, doubled, emptied, changed to CR LF, without its last
+  newline, or a link within its folder. A link out of the folder is refused. The years 1 and 9999.
+- A file that can't grow for 20 seconds, `nohup`, and a terminal that's resized to 1 by 1 or closed.
+  Odd addresses, routes, paths and minimums.
+
+### Bugs, worst first
+The list is demo/readings.csv and the car's route is `3000:999s`, unless another is given.
+
+**1. On a radio with 255-byte packets, the tuner's own requests stop the readings for good.**
+- Input: the list `pack_voltage,V,2,1,2,10,1000,0.5,100,151.2` and 40 readings like
+  `r0,V,2,1,2,5,100,,,`, on the route `10000:40s,0:30s,10000:999s`. The relay drops only datagrams
+  of over 255 bytes, which is the radio packet that the car's frames are sized for.
+- Right: by rule 7 in NOTES.md, the readings come back after the dropout. PROTOCOL.md sets no size
+  for a request, but nor does it or README.md say that the radio has to carry larger packets.
+- Got: the car heard no request from soon after the dropout on. Nearly four minutes after it, the
+  other readings were `4m!` old, and pack_voltage came only at its minimum. The screen had `LINK UP`
+  and a budget of 4,218 B/s, and warned that the car wasn't answering. With 50 such readings, or 130
+  at 1 Hz, it needs no dropout. Without the relay, each of those ended fresh and with no gap.
+- The demo list's requests reached 388 bytes after a two-minute dropout, but it did recover.
+
+**2. After a dropout of over 10 seconds, battery readings that reach the van can go unheard.**
+- Input: from 20 seconds on, the relay drops every request. It drops the car's frames only from 20
+  to 32 seconds. Like the simulated car, it sends to wherever the last request that got through came
+  from. Stop at 100 seconds.
+- Right: show the battery readings from 32 seconds on, by rule 7. PROTOCOL.md has the car go on
+  sending them when it can't hear the van. If the frames come back at 28 seconds, they are shown,
+  and cell_temp_max's next two excursions each get an ALARM.
+- Got, in both of two runs: `NO CONTACT` to the end, every value `80s!` old, and neither ALARM.
+
+**3. Correcting the laptop's date during a drive makes LOST and the report's totals wrong.**
+- Input: the route `3000:60s,0:30s,reboot,3000:999s`. Move the date by an hour at 20 seconds. At 120
+  seconds, stop the tuner, run `report`, and start it again.
+- Right: as when the date is left alone, pack_voltage has 31s LOST before and after the restart, and
+  `checked 450 of 601 samples`. By rule 5, a restart hides no gap.
+- Got, with the date set back: after the restart **LOST was `-`**, and the report said `checked 450
+  of 17851 samples`.
+- Got, with it set forward: LOST was `61m` in a two-minute drive, and `31s` after the restart. The
+  tuner had heard the car for 40 seconds between the change and the dropout.
+- A car's clock that's 0.1% slow, as PROTOCOL.md allows, also adds to LOST. After a simulated
+  eight-hour boot with a 1 Hz reading and no gap, 29 samples were lost, against 1 with a true clock.
+
+**4. A laptop that wakes with no network shows `LINK UP` and no gaps.**
+- Input: at 25 seconds, switch the car off and suspend the tuner with SIGSTOP. Resume it 12 seconds
+  later, unable to open a socket (I used `prlimit --nofile=3:`), and wait for 30.
+- Right: `NO CONTACT`, and about 41s MISSING. By NOTES.md, three seconds of silence is a dropout,
+  and no gap is hidden.
+- Got: `LINK UP: 454 B/s through, 0% lost, 0 ms queued`, and `-` under GAPS, MISSING and LOST. The
+  ages were right, and it did warn of the radio and of unanswered requests. A simulated ten-minute
+  sleep, with the socket refused, also kept `LINK UP` and no gaps. Without the sleep it was right.
+
+### For the owner to decide
+I tried each, and each could hurt. README.md or NOTES.md has the rule behind all but the last.
+- **Frequent short dropouts starve a wide link.** After 40 good seconds, `0:4s,3000:5s` over and
+  over took the budget down to about 30 B/s in four minutes, on a link that averages 1,667.
+  cell_voltages was at 0.022 Hz, with 4m MISSING. With 10 good seconds between them, it kept up.
+- **A lasting rise in delay is taken for a queue.** At 10% noise, with 280 ms added to the frames'
+  trip and the link as wide as before, the budget fell from 900 B/s to 20. speed got 29 seconds old.
+- **The report can leave out an excursion that the crew saw.** With `--log 0s` and live frames held
+  back by 3 seconds, the screen had `count 2`. The report had one excursion, and `checked 60 of 61`.
+- **A reading that's made a safety one in the van alone isn't kept going.** With requests dropped,
+  cell_voltages had its `*`, and was 51 seconds old while the other four were under 2.
+- **Large safety readings miss their minimums, even on a wide link.** Eight of 200 bytes, each with
+  a minimum of 0.5 Hz, cost 820 B/s of the 3,000. They got up to 6.5 seconds old.
+- **A second tuner, with its own folder, spoils the first one's link.** Both said `LINK UP`. On the
+  first, motor_temp and tire_pressures, which have limits, stopped for over two minutes at a budget
+  that covered them. The second stayed at the safety minimums. A real car may split them otherwise.
+- **A unit of `"`, for inches, can swallow battery readings.** Put `travel_front,",2,1,2,3,500,,,`
+  before pack_current, and another such row before speed. That's valid CSV, so the three battery
+  rows between them became part of a unit, with no error. A car with the right list would give
+  `WRONG LIST`, but `plan` and the simulated car just go on without them.
