@@ -1,11 +1,5 @@
 # Notes
 
-## Open questions
-- **Is it right that a focus gives way on a narrow link?** A focused reading is meant to get its full
-  rate, but that can't always be done within rules 1 and 2, so they win. It then gets all that the
-  other readings' safety minimums leave. If the budget can't cover every minimum, the focus changes
-  nothing, even if it's on a battery reading. Only its RATE shows that it's been held back.
-
 ## What must always hold
 1. The tuner never asks for more bytes per second than the current budget, history included.
 2. Battery safety readings get their minimum rates before anything else gets a share.
@@ -29,9 +23,12 @@
   authentication, so anyone who can send on the link can pose as either end.
 - If the budget can't cover the battery safety minimums, the budget wins. Safety readings share all
   of it, in proportion to their minimums. Nothing else is asked for, and the screen warns.
+- A focus gives way to the budget and the safety minimums. If its reading's full rate doesn't fit,
+  it gets all that the other readings' minimums leave. If the budget can't cover every minimum, the
+  focus changes nothing, even if it's on a battery reading. Only its RATE shows that.
 - Until a focused reading has its full rate, no other gets more than its safety minimum. What it
   then leaves for the others isn't rounded to whole bytes per second.
- reading per freshness target, from the car's boot. So samples that a
+- History is one sample of each reading per freshness target, from the car's boot. So samples that a
   lowered rate skipped are gaps too, as are those from before the tuner started.
 - The car's log doesn't survive a reboot. What hadn't been fetched by then is shown as lost, along
   with the time that the car was off.
