@@ -1,8 +1,8 @@
 // These tests run the real main on simulated machines.
 import server/scenarios {
   CommandResult, DiskFault, HostProcess, checkpoint, heal_network, host, move_clock, partition,
-  read_file, run_command, set_disk_fault, start_command, udp_connect_to, wait, write_bytes,
-  write_file,
+  main_host, read_file, run_command, set_disk_fault, start_command, udp_connect_to, wait,
+  write_bytes, write_file,
 }
 import time
 import ./wire
@@ -1251,5 +1251,40 @@ test "for rows in any order, the report and a restarted tuner's lines match a pl
       == "{plain_report(limits, in_order).join("\n")}\n"
     expect read_file("log/samples.csv") == saved
     expect limit_lines(follow("car", 2s)) == plain_lines(limits)
+  })
+}
+
+const demo_list: Str = embed "../demo/readings.csv"
+
+// Starts the tuner and a car, both with the demo's list.
+fn start_demo(route: Str = "3000:999s") -> HostProcess {
+  write_file("readings.csv", demo_list)
+  _ = start_car(route, listed: demo_list)
+  start_command(run_arguments)
+}
+
+// The numbers of the reading's samples that are in the file, in order.
+fn saved_numbers(name: Str) -> List<Int> {
+  rows = saved_rows().filter(cells => is_whole(cells) and cells[1] == name)
+  rows.filter_map(cells => cells[4].to_int()).sorted()
+}
+
+// The car's frames reach the van again, but no request reaches the car.
+fn heal_one_way() {
+  heal_network()
+  main_host().block_traffic_to(host("car"))
+}
+
+test "battery readings are heard after a dropout of 12 seconds, though the car can't hear the van" {
+  with_tool(() => {
+    tuner = start_demo()
+    wait(20s)
+    partition([host("car")])
+    wait(12s)
+    heal_one_way()
+    wait(68s)
+    screen = last_screen(tuner)
+    expect screen.starts_with("LINK UP") and screen.contains("above 40.5, worst 40.7, count 3")
+    expect saved_numbers("pack_voltage").count(number => number >= 32 * 5) >= 66
   })
 }
