@@ -1288,3 +1288,30 @@ test "battery readings are heard after a dropout of 12 seconds, though the car c
     expect saved_numbers("pack_voltage").count(number => number >= 32 * 5) >= 66
   })
 }
+
+type Seconds = Int where 0 <= it <= 45
+
+test "whenever the car stops hearing the van, its battery readings are shown as soon as they come" (
+  one_way: Seconds,
+  both_ways: Seconds,
+) {
+  with_tool(() => {
+    _ = start_car("1000:999s")
+    tuner = start_command(run_arguments)
+    wait(5.5s)
+    host("car").block_traffic_to(main_host())
+    wait(1s * one_way)
+    main_host().block_traffic_to(host("car"))
+    wait(1s * both_ways)
+    heal_one_way()
+    wait(2s)
+    for _ in 0..25 {
+      screen = last_screen(tuner)
+      expect screen.starts_with("LINK UP") and not row(screen, "pack_voltage")[3].ends_with("!")
+      wait(1s)
+    }
+
+    came_back = 6 + one_way + both_ways
+    expect saved_numbers("pack_voltage").count(number => number >= came_back * 2) >= 25
+  })
+}

@@ -298,6 +298,20 @@ test "a car whose clock drifts doesn't make values look fresher, even if it stop
   expect chase.age(0) < 1.5s
 }
 
+test "battery readings are used after a dropout of any length, whatever the car's clock has done" {
+  var chase = Chase.new("3000:99999s", drift: each(-1000, 0, 1000))
+  chase.run_to(20s)
+  chase.elapsed += each(12s, 10m, 20m, 3h)
+  _ = chase.transmissions()
+  _ = chase.tuner.next_request(chase.now())
+  chase.records = []
+
+  // The car still hears no request, and has four safety readings, which send three samples a
+  // second.
+  for _ in 0..100 { chase.listen() }
+  expect chase.tuner.link.state is :up and chase.records.size >= 29
+}
+
 // Each sample goes to the history with the time when it was truly taken, to within a tick.
 fn Chase.check_record_times(self) {
   for record in @records {
