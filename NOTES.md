@@ -1,5 +1,11 @@
 # Notes
 
+## Open questions
+- **Should battery readings be shown from a boot that has never answered?** If the car hears one
+  request after it boots, its answer is lost and it then hears no more, its samples reach the van
+  and aren't used. Without an answer, the tuner can't tell their age, their list, or whether they're
+  late ones from an earlier boot. So rules 3 and 6 win over rule 14.
+
 ## What must always hold
 1. The tuner never asks for more bytes per second than the current budget, history included.
 2. Battery safety readings get their minimum rates before anything else gets a share.
@@ -17,6 +23,8 @@
 11. A sample that I haven't got never counts as checked.
 12. At the same budget, focusing on a reading never gives it a lower rate than it would have had.
 13. A focus lasts through dropouts and the car's reboots, without anyone touching the tuner.
+14. Battery readings that reach the van are shown, checked and saved, even while the car can't hear
+    it, and however long the dropout was. That needs one answer from the car's present boot.
 
 ## Other rules
 - The tuner speaks its own protocol, in PROTOCOL.md, and so does the simulated car. It has no
@@ -56,6 +64,8 @@
 - A new budget reaches the car with the next request, within a second.
 - Three seconds of silence is a dropout, during which only the safety minimums are asked for. The
   budget then resumes at half of what it was, or in full if the car rebooted.
+- In a dropout, the tuner looks every 10 seconds for a new address of the radio's or its own. It goes
+  on listening at each one that it has used.
 - History is fetched for safety readings first, then by importance, and newest first, at up to 1,000
   samples a second. A sample that's larger than the allowance is asked for until it comes.
 - The last sample that a request wants may overrun that second's allowance.

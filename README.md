@@ -142,7 +142,7 @@ samples to hand over to be saved. The rules below share three gaps.
 - A value that's shown came from the car, with those bytes, for that reading and from that boot.
 - Each sample that's heard from the current boot is shown, unless a later one is. That leaves out a
   car with the wrong list or a repeated boot number, and a frame whose uptime is over a second ahead
-  of the van's clock.
+  of the van's clock, and of any that runs within 0.1% of it.
 - Once a boot number is taken for a repeated one, nothing more with it is shown or handed over to be
   saved.
 - A value's age never counts from later than when it was taken, as long as the car's clock runs
@@ -185,8 +185,8 @@ samples to hand over to be saved. The rules below share three gaps.
 
 ## What's only tested
 The rest: measuring the link and its noise, setting the budget, the proportions between rates, the
-bytes on the air, the car's pacing, noticing a dropout, sending a request every second and reopening
-the socket, counting the time that the laptop slept, the screen's text, and reading and writing the
+bytes on the air, the car's pacing, noticing a dropout, sending a request every second and keeping
+the sockets open, counting the time that the laptop slept, the screen's text, and reading and writing the
 history file and the times in it. The tests run the tuner against the simulated car through fades,
 noise, radios with no queue, repeated boot numbers, changes of car, reordering, drifting clocks,
 reboots, kills, changes of the date and disks that fail or hang, and over real sockets. It has never

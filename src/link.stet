@@ -96,12 +96,14 @@ pub spec fn Link.is_answer(self, frame: Frame) -> Bool {
     and not @shows_repeat(frame)
 }
 
-// The frame is from the current boot, and its uptime isn't over a second ahead of our clock.
+// The frame is from the current boot. Its uptime isn't over a second ahead of our clock, or else of
+// the fastest clock that the car may have.
 pub spec fn Link.is_current(self, frame: Frame, now: MonotonicTime) -> Bool {
   @state is not :wrong_list | :repeated_boot
     and @boot is some(boot)
     and boot.id == frame.boot
-    and now - Duration.from_ms(frame.uptime) >= boot.began - 1s
+    and (now - Duration.from_ms(frame.uptime) >= boot.began - 1s
+      or frame.uptime <= boot.sync.latest_uptime(now) + 1000)
 }
 
 // The sync pairs the uptime in this answer with the time when its own request left.
@@ -223,9 +225,11 @@ fn Link.hear_answer(
 fn Link.hear_other(edit self, frame: Frame, now: MonotonicTime) -> Verdict {
   edit boot = @boot else return :ignored
   latest_start = now - Duration.from_ms(frame.uptime)
-  if @state is :wrong_list | :repeated_boot
-      or boot.id != frame.boot
-      or latest_start < boot.began - max_drift {
+
+  // In a long dropout, a clock that keeps time can gain much more than `max_drift`.
+  is_from_future = latest_start < boot.began - max_drift
+    and frame.uptime > boot.sync.latest_uptime(now) + max_drift.ms()
+  if @state is :wrong_list | :repeated_boot or boot.id != frame.boot or is_from_future {
     return :ignored
   }
 

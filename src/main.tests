@@ -1291,27 +1291,42 @@ test "battery readings are heard after a dropout of 12 seconds, though the car c
 
 type Seconds = Int where 0 <= it <= 45
 
+// The car's frames are lost for `one_way` seconds, and then the requests too. Only the frames come
+// back.
+fn expect_battery_is_heard(one_way: Seconds, both_ways: Seconds) {
+  tuner = start_command(run_arguments)
+  wait(5.5s)
+  host("car").block_traffic_to(main_host())
+  wait(1s * one_way)
+  main_host().block_traffic_to(host("car"))
+  wait(1s * both_ways)
+  heal_one_way()
+  wait(2s)
+  for _ in 0..25 {
+    screen = last_screen(tuner)
+    expect screen.starts_with("LINK UP") and not row(screen, "pack_voltage")[3].ends_with("!")
+    wait(1s)
+  }
+
+  came_back = 6 + one_way + both_ways
+  expect saved_numbers("pack_voltage").count(number => number >= came_back * 2) >= 25
+}
+
 test "whenever the car stops hearing the van, its battery readings are shown as soon as they come" (
   one_way: Seconds,
   both_ways: Seconds,
 ) {
   with_tool(() => {
     _ = start_car("1000:999s")
-    tuner = start_command(run_arguments)
-    wait(5.5s)
-    host("car").block_traffic_to(main_host())
-    wait(1s * one_way)
-    main_host().block_traffic_to(host("car"))
-    wait(1s * both_ways)
-    heal_one_way()
-    wait(2s)
-    for _ in 0..25 {
-      screen = last_screen(tuner)
-      expect screen.starts_with("LINK UP") and not row(screen, "pack_voltage")[3].ends_with("!")
-      wait(1s)
-    }
+    expect_battery_is_heard(one_way, both_ways)
+  })
+}
 
-    came_back = 6 + one_way + both_ways
-    expect saved_numbers("pack_voltage").count(number => number >= came_back * 2) >= 25
+test "so they are if the radio's address seems to change meanwhile, or no socket can be opened" {
+  fault = each("error(Dns.lookup, 2, missing)", "error(Udp.connect, 2, too_many)")
+  one_way = each(5, 15, 25)
+  with_tool(() => {
+    _ = start_car("1000:999s")
+    simulate(replay: fault, () => expect_battery_is_heard(one_way, 30))
   })
 }

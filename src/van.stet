@@ -1,9 +1,11 @@
 // Runs the tuner. Asking, listening, drawing and saving are separate tasks, so that none holds up
 // another.
+import addr
 import error
 import io
 import net
 import settings
+import sockets
 import tasks
 import ./display
 import ./history { History }
@@ -12,8 +14,7 @@ import ./readings { Readings }
 import ./tuner { Tuner }
 import ./wire
 
-// After this much silence the socket is opened anew, in case the radio or the van has a new
-// address.
+// After this much silence, the tuner checks whether the radio or the van has a new address.
 const redial_after = 10s
 
 // A save that takes longer than this is warned of, since a disk that has hung reports no error.
@@ -74,6 +75,7 @@ fn Station.next_request(edit self) -> List<u8> {
 
 fn Station.hear(edit self, datagram: [u8]) {
   (now, date) = (@now(), Clock.now())
+  @radio_problem = none
   for record in @tuner.hear(datagram, now, date) {
     @new_rows += history.row(@tuner.list, record, date - (now - record.taken_at))
   }
@@ -111,8 +113,7 @@ fn Station.take_bell(edit self) -> Bool {
   replace(edit @announced, @tuner.watch.started) < @tuner.watch.started
 }
 
-// Returns once this socket has been tried for a while, and the car is silent.
-fn keep_asking(socket: net.Socket) {
+fn ask(socket: net.Socket) {
   // Nothing goes to the car but the request that the tuner has just made.
   claim before Udp.write(_, datagram) {
     last Van.next_request returned request and request == datagram
@@ -120,36 +121,71 @@ fn keep_asking(socket: net.Socket) {
 
   claim never uses Udp except [Udp.write]
 
-  opened_at = Clock.monotonic()
-  while Clock.monotonic() - opened_at < redial_after or Van.silence() < redial_after {
-    // A request that can't be sent is like one that the radio lost, and the next says it all again.
-    _ = Udp.write(socket, Van.next_request())
-    if tasks.sleep(tuner.request_interval) is not :woke { return }
+  // A request that can't be sent is like one that the radio lost, and the next says it all again.
+  _ = Udp.write(socket, Van.next_request())
+}
+
+// The van's address and the radio's, as far as they can be found.
+data Addresses { van: addr.Addr?, radio: Set<addr.Addr> }
+
+// The car sends to wherever its last request came from, and the van can't know which that was. So
+// there's one socket for each pair of addresses, which stays open and is always listened to.
+type Line { addresses: Addresses, socket: net.Socket }
+
+fn dial(car: settings.Peer) -> Line? {
+  radio = if Dns.lookup(car.host) is :ok(found) { Set.of(found) } else { Set<addr.Addr>() }
+  problem: Text = match take Udp.connect(car.host, car.port) {
+    :ok(socket) => {
+      Van.set_radio_problem(none)
+      van = Datagrams.local_address(socket)?.endpoint()?.address
+      return Line { addresses: Addresses { van, radio }, socket }
+    }
+    :refused(reason) => "{reason}"
+    :denied => "the system forbids it"
+    :too_many => "there's no socket to spare"
+    :timed_out | :canceled | :malformed => "looking up its name failed"
+  }
+
+  Van.set_radio_problem(problem)
+  none
+}
+
+// Starts on the last of the lines. Returns a new one if none of them has the present addresses, or
+// none if it's canceled.
+fn keep_asking(car: settings.Peer, lines: [Line]) -> Line? {
+  var current = lines.size - 1, dialed_at = Clock.monotonic()
+  loop {
+    ask(lines[current].socket)
+    if tasks.sleep(tuner.request_interval) is not :woke { return none }
+    if Clock.monotonic() - dialed_at < redial_after or Van.silence() < redial_after { continue }
+    dialed = dial(car) else continue
+    current = lines.find_where(line => line.addresses == dialed.addresses) else return dialed
+    dialed_at = Clock.monotonic()
   }
 }
 
-fn keep_listening(socket: net.Socket) {
-  while not tasks.is_canceled() {
-    var datagram = List<u8>()
-    match Udp.receive(socket, edit datagram, wire.max_datagram_bytes) {
-      :ok(_, _) => Van.hear(datagram)
-      :refused | :timed_out => {}  // Nothing listens while the car is rebooting.
-      :closed | :canceled | :malformed => return
+// Returns if it's canceled, or any of the sockets has broken.
+fn keep_listening(lines: [Line]) {
+  tasks.each_index(lines.size, i => {
+    while not tasks.is_canceled() {
+      var datagram = List<u8>()
+      match Udp.receive(lines[i].socket, edit datagram, wire.max_datagram_bytes) {
+        :ok(_, _) => Van.hear(datagram)
+        :refused | :timed_out => {}  // Nothing listens while the car is rebooting.
+        :closed | :canceled | :malformed => break
+      }
     }
-  }
+
+    tasks.cancel_siblings()
+  })
 }
 
 fn keep_connected(car: settings.Peer) {
   loop {
-    match Udp.connect(car.host, car.port) {
-      :ok(socket) => {
-        Van.set_radio_problem(none)
-        tasks.cancel_when(() => keep_asking(socket), () => keep_listening(socket))
-      }
-      :refused(reason) => Van.set_radio_problem("{reason}")
-      :denied => Van.set_radio_problem("the system forbids it")
-      :too_many => Van.set_radio_problem("there's no socket to spare")
-      :timed_out | :canceled | :malformed => Van.set_radio_problem("looking up its name failed")
+    var lines = List<Line>(), next = dial(car)
+    while next.take() is some(line) {
+      lines.push(line)
+      next = tasks.cancel_when(() => keep_asking(car, lines), () => keep_listening(lines))
     }
 
     if tasks.sleep(tuner.request_interval) is not :woke { return }
@@ -191,7 +227,7 @@ fn keep_saving(edit saved: History) {
 
 // Runs until it's canceled, or the display can't be written.
 pub fn run(list: Readings, focus: Focus, car: settings.Peer, edit saved: History) {
-  claim never uses Udp except [Udp.connect, Udp.receive, Udp.close, keep_asking]
+  claim never uses Udp except [Udp.connect, Udp.receive, Udp.close, ask]
 
   with Van = Station.new(list, focus, saved) {
     // Unsaved history is what's reported, even if the display failed first.
