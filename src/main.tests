@@ -1330,3 +1330,70 @@ test "so they are if the radio's address seems to change meanwhile, or no socket
     simulate(replay: fault, () => expect_battery_is_heard(one_way, 30))
   })
 }
+
+// The list of three readings, with these headings after the minimum's, and these cells under them.
+fn list_with(headings: Str, cells: [Str] = ["100,151.2", ",40.5", ","]) -> Text {
+  """
+    name,unit,bytes,count,decimals,importance,fresh_ms,safety_min_hz,{headings}
+    pack_voltage,V,3,1,2,1,500,1,{cells[0]}
+    cell_temp_max,C,3,1,1,1,1000,0.5,{cells[1]}
+    speed,km/h,3,1,1,100,100,,{cells[2]}
+    """
+}
+
+const four_rows = """
+  2027-01-08T10:00:00.125Z,pack_voltage,130.00,7,0,live
+  2027-01-08T10:00:00.125Z,cell_temp_max,40.5,7,0,live
+  2027-01-08T10:00:02.125Z,cell_temp_max,40.7,7,2,live
+  2027-01-08T10:00:01.125Z,cell_temp_max,40.6,7,1,recovered
+  """
+
+test "every command refuses a list whose limits have other headings, and names the first" {
+  headings = each("Low,High", "LOW,HIGH", " low, high", "min,max", "lower_limit,upper_limit")
+  command = each(
+    "plan 32",
+    "run --car car:7411 --history day2",
+    "report --history day1",
+    "car --listen 0.0.0.0:7411 --route 1000:9s",
+  )
+
+  with_tool(() => {
+    write_file("readings.csv", list_with(headings))
+    write_file("day1/samples.csv", "{samples_header}{four_rows}")
+    process = start_command("{command} --readings readings.csv")
+    expect process.wait_for_exit(1s) == 2 and process.stdout() == ""
+    expect process.stderr().contains("\"{headings.cut(',').0}\"")
+    expect not main_host().edit_disk(disk => disk.is_folder("day2"))
+  })
+}
+
+test "a list with both columns of limits may have others, in any order" {
+  expect_plan(
+    list_with("low,high,notes", [",,main pack", ",,hottest cell", ",,"]),
+    "32",
+    """
+        READING          RATE  FULL RATE   B/s
+      * pack_voltage     1 Hz       2 Hz   8.0
+      * cell_temp_max  0.5 Hz       1 Hz   4.0
+        speed          2.5 Hz      10 Hz  20.0
+        (history)                          0.0
+      """,
+  )
+}
+
+test "the limits in such a list are used" {
+  with_tool(() => {
+    cells: [Str] = ["151.2,main pack,100", "40.5,hottest cell,", ",,"]
+    write_file("limited.csv", list_with("high,notes,low", cells))
+    write_file("log/samples.csv", "{samples_header}{four_rows}")
+    expect run_command(report_arguments) == CommandResult {
+      exit_code: 0,
+      stdout: """
+        2027-01-08T10:00:01.125Z to 2027-01-08T10:00:02.125Z cell_temp_max above 40.5 for 2.000s, worst 40.7
+        pack_voltage: checked 1 of 5 samples
+        cell_temp_max: checked 3 of 3 samples
+
+        """,
+    }
+  })
+}
