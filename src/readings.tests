@@ -72,3 +72,39 @@ test "a number is read back as it was written" (number: i32, decimals: Places) {
   reading = Reading { name: "a", bytes: 4, decimals, fresh_ms: 100 }
   expect reading.read_number(reading.number_text(number)) == Int(number)
 }
+
+table Heading | text: Str {
+  low         | "low"
+  high        | "high"
+  capital     | "Low"
+  shouted     | "HIGH"
+  space_first | " low"
+  space_last  | "high "
+  blank       | " "
+  other       | "max"
+  unnamed     | ""
+}
+
+// Each column has a limit under it, and so a list that's accepted without one has dropped it.
+test "no named column is passed over, unless the list has both columns of limits" (
+  before: List<Heading>,
+  after: List<Heading>,
+) {
+  headings = before + after
+  names = before.map(each => "{each.text},").join("")
+    + header.trim_end()
+    + after.map(each => ",{each.text}").join("")
+  cells = "{"7,".repeat(before.size)}heat,2,,1,100,,,{",7".repeat(after.size)}"
+  named = headings.filter(each => each is not :unnamed)
+  list = parse("{names}\n{cells}\n") catch e {
+    if headings.has(:low) or headings.has(:high) {
+      expect not (named.has(:low) and named.has(:high)) or Set.of(named).size < named.size
+    } else {
+      expect named.first() is some(first) and e.message.contains("\"{first.text}\"")
+    }
+
+    return
+  }
+
+  expect named.is_empty() or (list[0].low == 7 and list[0].high == 7)
+}
