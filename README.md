@@ -84,7 +84,9 @@ stops at the last saved sample,** so it leaves out a dropout at the end of a dri
 
 ## The list of readings
 It's a CSV file of up to 256 readings, like demo/readings.csv, and needs all of these columns,
-except that `low` and `high` may be left out together.
+except that `low` and `high` may be left out together. Headings have to match exactly. A list with
+`low` and `high` may have other columns too, such as notes. One without them is refused if it has
+any other heading, since `Low` or `max` would otherwise turn the alarms off.
 
 | Column | Meaning |
 |-|-|

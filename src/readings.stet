@@ -61,6 +61,11 @@ data Row is csv.Csv {
   high: Text?,
 }
 
+// The headings of a list with no limits.
+const plain_headings: [Str] = [
+  "name", "unit", "bytes", "count", "decimals", "importance", "fresh_ms", "safety_min_hz",
+]
+
 fn is_name(text: Str) -> Bool {
   text.size > 0 and text.bytes.all(byte => byte.is_letter() or byte.is_digit() or byte == '_')
 }
@@ -163,13 +168,28 @@ fn Row.reading(self) -> Reading {
 }
 
 fn read_rows(text: Str) -> List<Row> {
-  columns = csv.named_reader(text, ',').names
-  if columns.has("low") or columns.has("high") { return csv.decode<Row>(text, ',') }
+  var headings = csv.reader(text, ',')
+  _ = headings.next()
+  if headings.row.has("low") or headings.row.has("high") { return csv.decode<Row>(text, ',') }
+
+  // Any other column may be limits under another name, which would then raise no alarm.
+  if headings.row.first_where(name => name != "" and not plain_headings.has(name)) is some(name) {
+    fail InvalidList {
+      message: "unknown heading \"{name}\": only a list with both low and high may have others",
+    }
+  }
+
   csv.decode<Row>(text, ',', csv.RecordOptions { allow_missing: ["low", "high"] })
 }
 
 pub fn parse(text: Str) -> Readings {
-  rows = read_rows(text) catch e { fail InvalidList { message: "{e}" } }
+  rows = read_rows(text) catch e {
+    fail match e {
+      InvalidList(invalid) => invalid
+      else => InvalidList { message: "{e}" }
+    }
+  }
+
   var list = List<Reading>(), names = Set<Text>()
   for row in rows {
     if not names.add(row.name) { fail InvalidList { message: "{row.name} is listed twice" } }

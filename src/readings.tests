@@ -40,7 +40,9 @@ test "a bad cell is named by its column" {
 
 test "the safety column can't be left out by a typo" {
   misspelled = header.replace("safety_min_hz", "safety_hz")
-  expect parse("{misspelled}a,1,,1,100,1,,\n") fails e and e.message.starts_with("safety_min_hz")
+  expect parse("{misspelled}a,1,,1,100,1,,\n") fails e and e.message.contains("\"safety_hz\"")
+  expect parse("low,high,{misspelled},,a,1,,1,100,1,,\n") fails e
+    and e.message.starts_with("safety_min_hz")
 }
 
 // The limits of a reading with one decimal place, or what's wrong with them.
