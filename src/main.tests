@@ -1,4 +1,5 @@
 // These tests run the real main on simulated machines.
+import io
 import server/scenarios {
   CommandResult, DiskFault, HostProcess, checkpoint, heal_network, host, move_clock, partition,
   main_host, read_file, run_command, set_disk_fault, start_command, udp_connect_to, wait,
@@ -1395,5 +1396,26 @@ test "the limits in such a list are used" {
 
         """,
     }
+  })
+}
+
+fn saved_text() -> Text { read_file("log/samples.csv") else "" }
+
+// Renames a new file over the history, as an editor does.
+fn replace_history(text: Str) {
+  main_host().run_function(() => io.save("log/samples.csv", text))
+}
+
+test "samples are fetched again if an older copy is renamed over the history" {
+  with_tool(() => {
+    tuner = start_demo()
+    wait(20s)
+    older = saved_text()
+    wait(28s)
+    replace_history(older)
+    wait(17s)
+    expect row(last_screen(tuner), "pack_voltage")[6..] == ["-", "-", "-"]
+    numbers = saved_numbers("pack_voltage")
+    expect numbers == List.filled_by(numbers.size, i => i) and numbers.size >= 320
   })
 }
