@@ -2,8 +2,8 @@
 import io
 import server/scenarios {
   CommandResult, DiskFault, HostProcess, checkpoint, heal_network, host, move_clock, partition,
-  main_host, read_file, run_command, set_disk_fault, start_command, udp_connect_to, wait,
-  write_bytes, write_file,
+  main_host, read_file, remove_file, run_command, set_disk_fault, start_command, udp_connect_to,
+  wait, write_bytes, write_file,
 }
 import time
 import ./wire
@@ -1417,5 +1417,138 @@ test "samples are fetched again if an older copy is renamed over the history" {
     expect row(last_screen(tuner), "pack_voltage")[6..] == ["-", "-", "-"]
     numbers = saved_numbers("pack_voltage")
     expect numbers == List.filled_by(numbers.size, i => i) and numbers.size >= 320
+  })
+}
+
+type Percent = Int where 0 <= it <= 100
+
+// `undo` puts back what the file had before the last change, which may be more than it has now.
+type Change =
+  | remove
+  | keep_start(Percent, is_renamed: Bool)
+  | drop_every_third_row(is_renamed: Bool)
+  | spoil_rows_in_place
+  | undo(is_renamed: Bool)
+
+fn Change.apply(self, before_last: Str) {
+  saved = saved_text()
+  (text, is_renamed): (Text, Bool) = match self {
+    :remove => return remove_file("log/samples.csv")
+    :keep_start(percent, is_renamed) => {
+      rows = saved.trim_prefix(samples_header)
+      (samples_header + rows[..rows.size * percent / 100], is_renamed)
+    }
+    :drop_every_third_row(is_renamed) => {
+      var kept = ""
+      for i, line in saved.lines() {
+        if i % 3 != 2 { kept += "{line}\n" }
+      }
+
+      (kept, is_renamed)
+    }
+    :spoil_rows_in_place => (saved.replace("0,live", "0,gone"), false)
+    :undo(is_renamed) => (before_last, is_renamed)
+  }
+
+  if is_renamed { replace_history(text) } else { write_file("log/samples.csv", text) }
+}
+
+data Tampering { pause: Seconds, change: Change }
+
+type Tamperings = List<Tampering> where it.size <= 4
+
+// Each pause is in tenths of a second, so some changes come between the same two saves.
+fn tamper(tamperings: [Tampering]) {
+  var before_last = saved_text()
+  for Tampering { pause, change } in tamperings {
+    wait(100ms * pause)
+    change.apply(replace(edit before_last, saved_text()))
+  }
+}
+
+fn voltage_in_file() -> Duration {
+  rows = saved_text().lines().map(line => line.split(',').map(cell => copy cell))
+  500ms * rows.count(cells => is_whole(cells) and cells[1] == "pack_voltage")
+}
+
+// The screen's MISSING and LOST are what the file lacks of this long a drive.
+fn expect_gaps_are_shown(tuner: HostProcess, elapsed: Duration) {
+  shown = row(last_screen(tuner), "pack_voltage").last_items(2).map(word => read_length(word))
+  expect (shown[0] + shown[1] - (elapsed - 1s - voltage_in_file())).abs() <= 2s
+}
+
+test "whatever is done to the history file, what it lacks is shown and fetched, once" (
+  tamperings: Tamperings,
+  is_in_contact: Bool,
+) {
+  with_tool(() => {
+    _ = start_car(if is_in_contact { "1000:999s" } else { "1000:20s,0:35s,1000:999s" })
+    tuner = start_command(run_arguments)
+    wait(25.05s)
+    tamper(tamperings)
+    wait(5s)
+    elapsed = 30s + 100ms * tamperings.sum(each => each.pause)
+    if not is_in_contact { expect_gaps_are_shown(tuner, elapsed) }
+    wait(100s - elapsed)
+    expect is_fresh_and_complete(last_screen(tuner)) and voltage_lost(last_screen(tuner)) == 0s
+    expect_whole_history(98)
+  })
+}
+
+test "what it lacks is lost if the car has rebooted, or its log doesn't go back that far" (
+  tamperings: Tamperings,
+  has_rebooted: Bool,
+) {
+  with_tool(() => {
+    _ = start_car(
+      if has_rebooted { "1000:15s,reboot,1000:10s,0:999s" } else { "1000:25s,0:999s --log 10s" }
+    )
+
+    tuner = start_command(run_arguments)
+    wait(30.05s)
+    tamper(tamperings)
+    wait(5s)
+    expect_gaps_are_shown(tuner, 35s + 100ms * tamperings.sum(each => each.pause))
+
+    // Either way, the car no longer has the first 15 seconds.
+    rows = saved_text().lines().map(line => line.split(',').map(cell => copy cell))
+    early = rows.count(cells => {
+      is_whole(cells)
+        and cells[1] == "pack_voltage"
+        and time.parse(cells[0]) is some(taken_at)
+        and time.time_of_day(taken_at).second < 15
+    })
+
+    expect (voltage_lost(last_screen(tuner)) - (15s - 500ms * early)).abs() <= 1.5s
+  })
+}
+
+test "values and their lines stay when the history is removed, and ring no second bell" {
+  with_tool(() => {
+    write_file("readings.csv", limited_list)
+    _ = start_car("1000:18s,0:12s,1000:999s")
+    tuner = start_command(run_arguments, has_terminal: true)
+    wait(22s)
+    remove_file("log/samples.csv")
+    wait(5s)
+    screen = tuner.terminal_output().split_text("\u{1b}[H").last() else panic("a split has a part")
+    expect screen.contains("ALARM: speed above 83.4, worst 83.6, count 1,")
+    expect screen.contains("83.6 km/h")
+    wait(25s)
+    expect_whole_history(50)
+    expect tuner.terminal_output().count("\u{7}") == 1
+  })
+}
+
+test "a breach in a file that's put in the history's place gets its line, with no bell" {
+  with_tool(() => {
+    write_file("readings.csv", limited_list)
+    _ = start_car("1000:999s")
+    tuner = start_command(run_arguments, has_terminal: true)
+    wait(5s)
+    replace_history("{samples_header}2027-01-08T10:00:00.125Z,pack_voltage,99.00,7,0,live\n")
+    wait(5s)
+    expect tuner.terminal_output().contains("EARLIER: pack_voltage below 100.00, worst 99.00")
+    expect tuner.terminal_output().count("\u{7}") == 0
   })
 }
