@@ -12,7 +12,8 @@
 3. Recovered history never replaces a newer value on the live display.
 4. History is fetched only with capacity that the live readings don't need.
 5. No gap is hidden. A sample that I haven't got shows as missing, or as lost once the car can't
-   supply it. A restart of the tuner hides none either.
+   supply it. A restart of the tuner hides none either, and nor does replacing, removing or cutting
+   the history file.
 6. A value never looks fresher than it is.
 7. After a dropout or a reboot, the readings come back without anyone touching the tuner. After a
    reboot that repeats a boot number, against the protocol, that waits for a new number.
@@ -88,6 +89,11 @@
 - samples.csv is in order of arrival, and is written every second. Its times are UTC, by the van's
   clock, and are early by as long as the quickest request has taken to reach the car. A row that a
   crash damaged stays there, and its sample is fetched again.
+- The tuner looks at samples.csv every second, and reads it again if anyone else has changed it in
+  any way. It then counts as received just what the file has and what's waiting to be saved. A
+  removed file is made anew with the next sample, but a removed folder is a disk that has failed.
+- A changed file takes nothing from the displayed values, the limits' lines or the boots that this
+  run knows. Any other boots and breaches in it are added, with no bell.
 - A boot that's heard again carries on from what was saved of it, whichever boots came between. Its
   holes go back from LOST to MISSING, while the car still has them.
 - If the disk fails, or a save takes over 3 seconds, the screen warns, and rows wait in memory. If

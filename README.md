@@ -26,6 +26,10 @@ During the dropout, its screen begins like this:
 that can still be fetched, in GAPS pieces, and LOST is history that the car no longer has. Every
 sample goes to history/samples.csv, and a tuner that's restarted carries on from that file.
 
+If that file is replaced, removed or cut short during a run, the screen shows what it lacks within
+five seconds, and the tuner fetches again what the car still has. An edit that keeps both the file's
+size and its time of change isn't noticed until a restart.
+
 LOST covers every boot in the file. It takes each to have lasted until the next began, so a night
 with the car off counts as lost. **Use a new history folder for each day.**
 
@@ -111,8 +115,8 @@ samples to hand over to be saved. The rules below share three gaps.
 - **Reading and writing are only tested.** That includes the list with its minimums and limits, the
   radio's bytes and the numbers in them, the history file and all that a restart or a report takes
   from it, and the text of the screen and the report.
-- **A sample that's handed over isn't proved to be in the file.** A running tuner doesn't notice if
-  samples.csv is replaced or removed.
+- **A sample that's handed over isn't proved to be in the file.** Noticing that samples.csv has
+  been changed, and finding what it then holds, are only tested.
 - **A boot is known only by its number,** and the car is whoever sends valid frames. Noticing that
   two boots share a number is only tested.
 

@@ -30,6 +30,12 @@ pub fn Account.note_start(edit self, began: MonotonicTime) {
   @start = Start { first: @start?.first else began, latest: began }
 }
 
+// Takes in all that was known of the boot, apart from which samples had been received.
+fn Account.carry_over(edit self, known: Account) {
+  for i, earlier in known.tracks { @tracks[i].give_up_before(earlier.cutoff) }
+  (@reached, @start) = (max(@reached, known.reached), known.start else @start)
+}
+
 // How far the boot had got if it was still going at that time.
 fn Account.uptime_at(self, time: MonotonicTime) -> Size {
   claim result >= @reached
@@ -256,4 +262,18 @@ pub fn Boots.switch(
   set_lengths(edit @accounts)
   @current = next
   @lost = count_lost(@list, @accounts, next)
+}
+
+// Takes back the current boot's tracks, and from now on counts as received just what `saved` has.
+pub fn Boots.recount(edit self, take tracks: List<Track>, take saved: Past) {
+  require tracks.size == @list.size
+
+  if @current is some(id) { @accounts[id].tracks = tracks }
+  for id, known in @accounts {
+    saved.accounts.get_or_insert(id, Account.new(@list)).carry_over(known)
+  }
+
+  (@accounts, @current) = (saved.accounts, @current else saved.last)
+  set_lengths(edit @accounts)
+  @lost = count_lost(@list, @accounts, @current)
 }

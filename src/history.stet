@@ -4,7 +4,7 @@ import error
 import io
 import time
 import ./boots { Account, Past }
-import ./readings { Readings }
+import ./readings { Readings, Side }
 import ./review { Review }
 import ./tuner { Record }
 import ./watch { Observation, Watch }
@@ -41,10 +41,15 @@ fn read_row(line: [u8], positions: Map<Text, Size>) -> SavedSample? {
   }
 }
 
-// Passes over a row that a crash damaged, and one whose reading isn't in the list.
-fn each_sample(take input: io.Reader, list: Readings, handle: fn(SavedSample)) {
+fn positions_in(list: Readings) -> Map<Text, Size> {
   var positions = Map<Text, Size>()
   for i, reading in list { positions[reading.name] = i }
+  positions
+}
+
+// Passes over a row that a crash damaged, and one whose reading isn't in the list.
+fn each_sample(take input: io.Reader, list: Readings, handle: fn(SavedSample)) {
+  positions = positions_in(list)
   input.each_line(line => {
     if read_row(line, positions) is some(saved) { handle(saved) }
   })
@@ -78,32 +83,25 @@ pub fn read_review(folder: Path, list: Readings, now: MonotonicTime, date: Momen
   found
 }
 
-// `saved_size` is the file's size before the first try at writing the unsaved rows.
-pub type History { file: Path, lock: io.Lock, unsaved: Text = "", saved_size: Size? = none }
-
-// Fails with `busy` if another tuner has the folder, since each would repeat the other's rows.
-pub fn History.open(folder: Path) -> History {
-  io.make_folders(folder)
-  lock = io.lock("{folder}/", 0s)
-  History { file: samples_file(folder), lock }
-}
-
-// Finds what earlier runs saved from each boot, so that it isn't fetched again, and which
-// limits it broke. A row that a crash damaged is passed over, which leaves its sample to be
-// fetched. `now` and `date` are one moment by the two clocks.
-pub fn History.read_past(self, list: Readings, now: MonotonicTime, date: Moment) -> (Past, Watch) {
-  input = io.reader(@file) catch io.Error { reason: :missing, .. } {
-    return (Past {}, Watch.new(list))
-  }
-
-  var past = Past {}, found = Review.new(list), received = Map<(u32, Size), List<u32>>()
+// Finds what the file has from each boot, so that it isn't fetched again, and passes each sample of
+// a reading with a limit to `check`. A row that a crash damaged is passed over, which leaves its
+// sample to be fetched. `now` and `date` are one moment by the two clocks.
+fn read_accounts(
+  file: Path,
+  list: Readings,
+  now: MonotonicTime,
+  date: Moment,
+  check: fn(SavedSample),
+) -> Past {
+  input = io.reader(file) catch io.Error { reason: :missing, .. } { return Past {} }
+  var past = Past {}, received = Map<(u32, Size), List<u32>>()
   each_sample(input, list, saved => {
     edit account = past.accounts.get_or_insert_by(saved.boot, () => Account.new(list))
     account.note_sample(list[saved.reading], saved.number)
     received.get_or_insert((saved.boot, saved.reading), []).push(saved.number)
     if saved.began(list, now, date) is some(began) { account.note_start(began) }
     past.last = saved.boot
-    if list[saved.reading].has_limit() { saved.add_to(edit found, now, date) }
+    if list[saved.reading].has_limit() { check(saved) }
   })
 
   // A track is only quick to take samples that are near its end.
@@ -112,6 +110,69 @@ pub fn History.read_past(self, list: Readings, now: MonotonicTime, date: Moment)
     for number in numbers.sorted() { _ = track.receive(number) }
   }
 
+  past
+}
+
+// What the file holds after someone else has changed it. `breaches` has the samples that break a
+// limit.
+pub data Contents { past: Past, breaches: List<Observation> }
+
+fn read_contents(file: Path, list: Readings, now: MonotonicTime, date: Moment) -> Contents {
+  var breaches = List<Observation>()
+  past = read_accounts(file, list, now, date, saved => {
+    sample = saved.observation(list) else return
+    reading = list[sample.reading]
+    if Side.all.any(side => watch.worst_position(reading, side, sample.numbers) is not none) {
+      breaches.push(sample)
+    }
+  })
+
+  Contents { past, breaches }
+}
+
+// Takes in rows that are waiting to be saved, and returns those that the file doesn't already have.
+pub fn Contents.add_waiting(edit self, list: Readings, rows: Str) -> Text {
+  positions = positions_in(list)
+  var lacking = ""
+  for line in rows.lines() {
+    waiting = read_row(line, positions) else panic("the tuner can read its own rows")
+    edit account = @past.accounts.get_or_insert_by(waiting.boot, () => Account.new(list))
+    if account.tracks[waiting.reading].receive(waiting.number) { lacking += "{line}\n" }
+  }
+
+  lacking
+}
+
+// The file as this tuner last read or wrote it. Any bytes after `end` are from a write that failed.
+data Known { stat: io.Stat, end: Size }
+
+fn look_at(file: Path) -> Known? { io.stat(file).map(stat => Known { stat, end: stat.size }) }
+
+// `known` is none if there was no file.
+pub type History {
+  file: Path,
+  lock: io.Lock,
+  pub readonly unsaved: Text = "",
+  known: Known? = none,
+}
+
+// Fails with `busy` if another tuner has the folder, since each would repeat the other's rows.
+pub fn History.open(folder: Path) -> History {
+  io.make_folders(folder)
+  lock = io.lock("{folder}/", 0s)
+  History { file: samples_file(folder), lock }
+}
+
+// Finds what earlier runs saved, and which limits it broke.
+pub fn History.read_past(
+  edit self,
+  list: Readings,
+  now: MonotonicTime,
+  date: Moment,
+) -> (Past, Watch) {
+  @known = look_at(@file)
+  var found = Review.new(list)
+  past = read_accounts(@file, list, now, date, saved => saved.add_to(edit found, now, date))
   (past, found.watch)
 }
 
@@ -123,33 +184,79 @@ fn on_disk<R: Owned>(work: concurrent fn() -> R fails io.Error) -> R {
   }
 }
 
-// Returns the file's size. A new file gets its header in a save of its own, since a power cut can
-// spoil an append.
-fn prepare(file: Path) -> Size {
-  if io.stat(file) is some(found) { return found.size }
-  io.save(file, header)
-  header.size
+// Rows wait in memory until a save has written them.
+pub fn History.add(edit self, rows: Str) { @unsaved.add(rows) }
+
+// Reads the file again if someone else has changed it. `recount` is given what it now holds and the
+// unsaved rows, and returns the rows that are still to be saved.
+pub fn History.notice_change(
+  edit self,
+  list: Readings,
+  now: MonotonicTime,
+  date: Moment,
+  recount: fn(take Contents, Str) -> Text,
+) {
+  file = @file
+  found = on_disk(() => look_at(file))
+  if found?.stat == @known?.stat { return }
+  contents = on_disk(() => read_contents(file, list, now, date))
+  (@unsaved, @known) = (recount(contents, @unsaved), found)
 }
 
-// A write that fails is normally undone, but a failing disk can refuse that too. A file that has
-// grown by more than we could have written isn't ours to cut.
-fn remove_failed_write(file: Path, saved_size: Size, rows: Str) {
-  var log = io.open_appender(file, none)
-  if 0 < log.size - saved_size <= header.size + rows.size { log.cut_to(saved_size) }
+// A new file gets its header in a save of its own, since a power cut can spoil an append.
+fn create(file: Path) -> Known {
+  io.save_new(file, header)
+  if look_at(file) is some(made) and made.end == header.size { return made }
+  fail io.error(file, :changed)
+}
+
+fn write_rows(edit log: io.Appender, end: Size, rows: Str) {
+  // A write that fails is normally undone, but a failing disk can refuse that too.
+  if log.size > end { log.cut_to(end) }
+  is_torn = end > 0 and log.file.read_exact(end - 1, 1) is not some(['\n'])
+  lead = if end == 0 { header } else if is_torn { "\n" } else { "" }
+  log.add("{lead}{rows}")
+  log.sync()
+}
+
+// Only adds to the file as it's known, since any other may have these rows already. Returns how it
+// left the file even if the write failed, so that a full disk doesn't look like a change.
+fn append(file: Path, known: Known, rows: Str) -> (Known, io.Error?) {
+  var log = io.open_appender(file)
+  if log.file.stat() != known.stat { fail io.error(file, :changed) }
+  write_rows(edit log, known.end, rows) catch e {
+    stat = log.file.stat()
+    if e.reason is :changed or stat.size < known.end { fail e }
+    return (Known { ..known, stat }, e)
+  }
+
+  stat = log.file.stat()
+  if stat.size != log.size { fail io.error(file, :changed) }
+  (Known { stat, end: log.size }, none)
+}
+
+// A file that's rewritten just before an append gets the rows too, and may have had them already.
+fn take_back(file: Path, rows: Str) {
+  var log = io.open_appender(file)
+  start = Size.of(log.size - rows.size) else return
+  if log.file.read_exact(start, rows.size) is some(last) and last == rows.bytes {
+    log.cut_to(start)
+  }
 }
 
 // Rows that can't be written are kept, and go out with the next ones.
-pub fn History.add(edit self, rows: Str) {
-  @unsaved.add(rows)
+pub fn History.save(edit self) {
   if @unsaved.is_empty() { return }
 
   (file, unsaved) = (@file, @unsaved)
-  if @saved_size is some(size) {
-    on_disk(() => remove_failed_write(file, size, unsaved))
-  } else {
-    @saved_size = on_disk(() => prepare(file))
-  }
+  before = @known else on_disk(() => create(file))
+  @known = before
+  (after, failure) = on_disk(() => append(file, before, unsaved) catch e {
+    if e.reason is :changed { take_back(file, unsaved) }
+    fail e
+  })
 
-  on_disk(() => io.append_lines(file, unsaved, header))
-  (@unsaved, @saved_size) = ("", none)
+  @known = after
+  if failure is some(e) { fail e }
+  @unsaved = ""
 }

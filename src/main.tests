@@ -5,6 +5,7 @@ import server/scenarios {
   main_host, read_file, remove_file, run_command, set_disk_fault, start_command, udp_connect_to,
   wait, write_bytes, write_file,
 }
+import sim
 import time
 import ./wire
 
@@ -1520,6 +1521,43 @@ test "what it lacks is lost if the car has rebooted, or its log doesn't go back 
     })
 
     expect (voltage_lost(last_screen(tuner)) - (15s - 500ms * early)).abs() <= 1.5s
+  })
+}
+
+test "a change in the middle of a save or a second reading hides no gap, and repeats no row" {
+  operation = each(1..=45)
+  change = each(Change.remove, :keep_start(0, false), :undo(true), :undo(false))
+  with_tool(() => {
+    _ = start_car("1000:999s")
+    _ = start_command(run_arguments)
+    wait(15.5s)
+
+    // What's put back has the samples that the tuner is fetching again.
+    whole = saved_text()
+    replace_history(samples_header)
+    wait(1s * each(0, 2))
+    (_, changed) =
+      sim.pause_at_file_operation(operation, 1m, () => wait(9s), _ => { change.apply(whole) })
+
+    expect changed is not none
+    wait(15s)
+    expect_whole_history(37)
+  })
+}
+
+test "the gaps follow a file that's cut short while the disk is full" {
+  with_tool(() => {
+    _ = start_car("1000:20s,0:15s,1000:999s")
+    tuner = start_command(run_arguments)
+    wait(18s)
+    set_disk_fault(:full)
+    wait(7s)
+    main_host().edit_disk(disk => disk.write_file("log/samples.csv", samples_header[..9]))
+    wait(5s)
+    expect 25s <= read_length(row(last_screen(tuner), "pack_voltage")[7]) <= 28s
+    set_disk_fault(:ok)
+    wait(30s)
+    expect is_fresh_and_complete(last_screen(tuner)) and voltage_in_file() >= 58s
   })
 }
 

@@ -7,9 +7,9 @@ pub type Track {
   pub readonly gaps: Gaps,
   pub readonly lost: Int,
 
-  // What has happened in this boot.
+  // What has happened in this boot. The car's log has dropped the samples before `cutoff`.
   arrived: ProofOnly<List<Int>> = proof_only([]),
-  cutoff: ProofOnly<Number> = proof_only(0),
+  pub readonly cutoff: Number = 0,
 }
   claim every number in 0..number_limit { @gaps.lacks(number) == (@fate(number) is :missing) }
   claim @lost == @count(:lost, number_limit)
@@ -53,7 +53,7 @@ pub fn Track.give_up_before(edit self, oldest: Number) {
 
   proof losses_add_up(self, oldest, number_limit)
   @lost += @gaps.give_up_before(oldest)
-  @cutoff = proof_only(max(@cutoff, oldest))
+  @cutoff = max(@cutoff, oldest)
 }
 
 pub fn Track.missing(self, taken: Number) -> Int {

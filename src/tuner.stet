@@ -65,12 +65,13 @@ pub type Tuner {
   }
   claim every method { watch.keeps_all(old @watch, @watch) }
   claim every method { @list == old @list and @focus == old @focus }
-  // Only hearing a frame changes the display, the accounts or the boot.
+  // Only hearing a frame changes the display or the boot. The accounts also follow the history
+  // file.
   claim every method except [hear, make_contact, accept] {
-    @board == old @board
-      and identical(@recovery.tracks, old @recovery.tracks)
-      and @link.boot == old @link.boot
-      and identical(@boots, old @boots)
+    @board == old @board and @link.boot == old @link.boot
+  }
+  claim every method except [hear, make_contact, accept, recount] {
+    identical(@recovery.tracks, old @recovery.tracks) and identical(@boots, old @boots)
   }
   claim every method { board.never_goes_back(old @board, @board) }
   claim every method { link.order_only_rises(old @link.boot, @link.boot) }
@@ -324,6 +325,14 @@ pub fn Tuner.hear(edit self, datagram: [u8], now: MonotonicTime, date: Moment) -
       []
     }
   }
+}
+
+// The history file has been changed, and now holds `saved`. It may have samples that this run never
+// heard, so `breaches` has those of its samples that break a limit.
+pub fn Tuner.recount(edit self, take saved: Past, breaches: [Observation]) {
+  @boots.recount(@recovery.tracks, saved)
+  @recovery = Recovery.new(@list, @boots.current_tracks())
+  for sample in breaches { @watch.check(sample) }
 }
 
 pub fn Tuner.alarms(self) -> List<Alarm> {

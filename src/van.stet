@@ -8,7 +8,7 @@ import settings
 import sockets
 import tasks
 import ./display
-import ./history { History }
+import ./history { Contents, History }
 import ./plan { Focus }
 import ./readings { Readings }
 import ./tuner { Tuner }
@@ -26,7 +26,9 @@ shared port Van = Station {
   silence,
   screen,
   take_bell,
+  now,
   begin_save,
+  recount,
   end_save,
   set_radio_problem,
 }
@@ -53,7 +55,7 @@ fn WakingClock.now(edit self) -> MonotonicTime {
   tick + @slept
 }
 
-fn Station.new(list: Readings, focus: Focus, saved: History) -> Station {
+fn Station.new(list: Readings, focus: Focus, edit saved: History) -> Station {
   var clock = WakingClock { last_tick: Clock.monotonic(), last_date: Clock.now() }
   (past, watched) = saved.read_past(list, clock.last_tick, clock.last_date)
   state = Tuner.new(list, u32(Random.below(1 << 32)), clock.now(), past, watched, focus)
@@ -85,6 +87,16 @@ fn Station.hear(edit self, datagram: [u8]) {
 fn Station.begin_save(edit self) -> Text {
   @saving_since = Clock.monotonic()
   replace(edit @new_rows, "")
+}
+
+// Takes the gaps from a history file that has been changed, and returns the rows that are still to
+// be saved. Those include any that came while the file was being read.
+fn Station.recount(edit self, take contents: Contents, unsaved: Str) -> Text {
+  lacking = contents.add_waiting(@tuner.list, unsaved + replace(edit @new_rows, ""))
+  started = @tuner.watch.started
+  @tuner.recount(contents.past, contents.breaches)
+  @announced += @tuner.watch.started - started  // The bell isn't for what the file already had.
+  lacking
 }
 
 fn Station.end_save(edit self, take problem: Text?) {
@@ -210,11 +222,20 @@ fn keep_showing() {
   }
 }
 
+fn save(list: Readings, edit saved: History) {
+  saved.notice_change(list, Van.now(), Clock.now(), (take contents, unsaved) => {
+    Van.recount(contents, unsaved)
+  })
+
+  saved.save()
+}
+
 // A disk that fails doesn't stop the display, which the crew needs more. Once this is canceled it
 // saves the last rows, and fails if it can't.
-fn keep_saving(edit saved: History) {
+fn keep_saving(list: Readings, edit saved: History) {
   while tasks.sleep(1s) is :woke {
-    saved.add(Van.begin_save()) catch e {
+    saved.add(Van.begin_save())
+    save(list, edit saved) catch e {
       Van.end_save("{e}")
       continue
     }
@@ -223,17 +244,18 @@ fn keep_saving(edit saved: History) {
   }
 
   saved.add(Van.begin_save())
+  if not saved.unsaved.is_empty() { save(list, edit saved) }
 }
 
 // Runs until it's canceled, or the display can't be written.
 pub fn run(list: Readings, focus: Focus, car: settings.Peer, edit saved: History) {
   claim never uses Udp except [Udp.connect, Udp.receive, Udp.close, ask]
 
-  with Van = Station.new(list, focus, saved) {
+  with Van = Station.new(list, focus, edit saved) {
     // Unsaved history is what's reported, even if the display failed first.
     var disk_failure: error.Error? = none, display_failure: io.Error? = none
     _ = tasks.all(
-      () => keep_saving(edit saved) catch e {
+      () => keep_saving(list, edit saved) catch e {
         disk_failure = error.other("some history wasn't saved: {e}")
       },
       () => keep_showing(),
