@@ -729,3 +729,31 @@ test "the focus's line comes before the warning that the minimums don't fit" {
   while chase.tuner.budget.current >= 21 and chase.elapsed < 200s { chase.step() }
   expect chase.screen().contains("for history\nFocus: cell_voltages\nWARNING: the budget can't")
 }
+
+// After 40 good seconds, the link is off and on by turns.
+fn patchy_chase(off: Int, on: Int, capacity: Int = 3000, seed: u64 = 1) -> Chase {
+  Chase.new("{capacity}:40s{",0:{off}s,{capacity}:{on}s".repeat(30)}", seed: seed)
+}
+
+// Returns in how many of its 30 good spells the car was sending every reading at its full rate.
+fn Chase.count_full_spells(edit self, off: Int, on: Int) -> Int {
+  var full_spells = 0
+  for spell in 0..30 {
+    @run_to(40s + 1s * (spell * (off + on) + off + 1))
+    var is_full = false
+    for _ in 10..on * 10 {
+      @step()
+      if @has_full_rates() { is_full = true }
+    }
+
+    if is_full { full_spells += 1 }
+  }
+
+  full_spells
+}
+
+test "a wide link that drops out for 4 seconds in every 9 keeps its full rates, and its history" {
+  var chase = patchy_chase(4, 5)
+  expect chase.count_full_spells(4, 5) >= 27
+  expect chase.age(cell_voltages) < 1s and chase.tuner.tally(0, chase.now()).missing < 5 * 5
+}
