@@ -731,8 +731,8 @@ test "the focus's line comes before the warning that the minimums don't fit" {
 }
 
 // After 40 good seconds, the link is off and on by turns.
-fn patchy_chase(off: Int, on: Int, capacity: Int = 3000, seed: u64 = 1) -> Chase {
-  Chase.new("{capacity}:40s{",0:{off}s,{capacity}:{on}s".repeat(30)}", seed: seed)
+fn patchy_chase(off: Int, on: Int, capacity: Int = 3000, noise: drive.Percent = 0) -> Chase {
+  Chase.new("{capacity}:40s{",0:{off}s,{capacity}:{on}s".repeat(30)}", noise: noise)
 }
 
 // Returns in how many of its 30 good spells the car was sending every reading at its full rate.
@@ -756,4 +756,24 @@ test "a wide link that drops out for 4 seconds in every 9 keeps its full rates, 
   var chase = patchy_chase(4, 5)
   expect chase.count_full_spells(4, 5) >= 27
   expect chase.age(cell_voltages) < 1s and chase.tuner.tally(0, chase.now()).missing < 5 * 5
+}
+
+test "however often a wide link drops out, nine in ten of its good spells have the full rates" {
+  off = each(2, 3, 4, 12)
+
+  // It takes two requests to restore the rates, so the shortest spells have none to spare for
+  // noise.
+  (on, noise): (Int, drive.Percent) = each((2, 0), (3, 0), (5, 0), (5, 10), (8, 10))
+  var chase = patchy_chase(off, on, each(1500, 3000), noise)
+  expect chase.count_full_spells(off, on) >= 27
+}
+
+test "a link that comes back narrow gets its cut, even if it goes on dropping out" {
+  (capacity, off, on) = (each(150, 300, 450), each(4, 12), each(5, 999))
+  var chase = Chase.new("3000:40s{",0:{off}s,{capacity}:{on}s".repeat(30)}")
+  chase.run_to(40s + 1s * (2 * off + 15))
+  while chase.elapsed < 200s {
+    chase.step()
+    expect chase.tuner.budget.current < capacity
+  }
 }
