@@ -148,10 +148,10 @@ pub fn Budget.drop_out(edit self) {
   @cut_to(@safety)
 }
 
-// A reboot explains the silence, so the budget is restored in full. Otherwise the link has only
-// just come out of a fade.
-pub fn Budget.reconnect(edit self, has_rebooted: Bool) {
+// A link that has come back narrow is cut by its first measurements, like any other. Holding some
+// of the budget back instead would wear it down, if the dropouts are frequent.
+pub fn Budget.reconnect(edit self) {
   was = @before_dropout.take() else return
-  @current = max(@current, if has_rebooted { was } else { was / 2 })
+  @current = max(@current, was)
   (@growth, @usual_loss, @delay_at_cut) = (max_growth / 5, 0, none)
 }

@@ -72,12 +72,11 @@ test "noise never takes the safety minimums away, but a queue can" {
   expect budget.follow(List.filled(30, (5, 90, 0s))).last() == 50
 }
 
-test "after a dropout the budget comes back by half, or in full if the car rebooted" {
+test "after a dropout the budget comes back in full" {
   var budget = budget_at(1000)
-  has_rebooted = each(false, true)
   budget.drop_out()
   budget.drop_out()
   expect budget.current == 50
-  budget.reconnect(has_rebooted)
-  expect budget.current == if has_rebooted { 1000 } else { 500 }
+  budget.reconnect()
+  expect budget.current == 1000
 }

@@ -169,7 +169,7 @@ pub fn Tuner.next_request(edit self, now: MonotonicTime) -> Request {
 fn Tuner.reconnect(edit self, change: Change, now: MonotonicTime) {
   @note(change, now)
   @forget_measurements()
-  @change_budget((edit it) => it.reconnect(change is :rebooted))
+  @change_budget((edit it) => it.reconnect())
 }
 
 // Leaves the current boot, which may have got to the uptime `reached`, for the one that sent this.
