@@ -30,6 +30,42 @@ fn Bottleneck.pass(edit self, take datagrams: List<List<u8>>) -> List<List<u8>> 
   passed
 }
 
+// A radio with a long queue, which it keeps while it can't send. Each frame then takes `trip`.
+type Backlog {
+  capacity: Int,
+  buffer: Int = 2048,
+  trip: Duration = 0s,
+  queue: Deque<List<u8>> = Deque(),
+  airtime: Int = 0,  // in tenths of a byte
+  flights: Deque<(Duration, List<u8>)> = Deque(),
+}
+
+fn Backlog.queued_bytes(self) -> Int { @queue.map(datagram => datagram.size).sum() }
+
+// How long a frame would have to wait now.
+fn Backlog.wait(self) -> Duration { 1s * @queued_bytes() / @capacity }
+
+// Takes one tick's datagrams, and returns those that arrive in it.
+fn Backlog.pass(edit self, take datagrams: List<List<u8>>, now: Duration) -> List<List<u8>> {
+  for datagram in take datagrams {
+    if @queued_bytes() + datagram.size <= @buffer { @queue.push_back(datagram) }
+  }
+
+  @airtime += @capacity
+  while @queue.first() is some(next) and next.size * 10 <= @airtime {
+    @airtime -= next.size * 10
+    @flights.push_back((now + @trip, @queue.pop_front() else panic("it has a first")))
+  }
+
+  if @queue.is_empty() { @airtime = 0 }
+  var arrived = List<List<u8>>()
+  while @flights.first() is some((arrives, _)) and arrives <= now {
+    arrived.push((@flights.pop_front() else panic("it has a first")).1)
+  }
+
+  arrived
+}
+
 type Chase {
   tuner: Tuner,
   drive: Drive,
@@ -38,6 +74,7 @@ type Chase {
   elapsed: Duration = 0s,
   records: List<Record> = [],
   bottleneck: Bottleneck? = none,
+  backlog: Backlog? = none,
   fixed_boot: u32? = none,  // The car gives this number to every boot.
 }
 
@@ -80,6 +117,7 @@ fn Chase.listen(edit self) {
   @elapsed += car.tick
   var datagrams = @transmissions()
   if edit @bottleneck is some(radio) { datagrams = radio.pass(datagrams) }
+  if edit @backlog is some(radio) { datagrams = radio.pass(datagrams, @elapsed) }
   for datagram in datagrams { @records.append(@tuner.hear(datagram, @now(), @date())) }
 }
 
@@ -776,4 +814,26 @@ test "a link that comes back narrow gets its cut, even if it goes on dropping ou
     chase.step()
     expect chase.tuner.budget.current < capacity
   }
+}
+
+// Runs on, and returns the median age of the pack's voltage.
+fn Chase.median_age_to(edit self, end: Duration) -> Duration {
+  var ages = List<Duration>()
+  while @elapsed < end {
+    @step()
+    ages.push(@age(0))
+  }
+
+  ages.sorted()[ages.size / 2]
+}
+
+test "a queue of 2,048 bytes on a link of 100 B/s is still shown after 50 seconds, and drains" {
+  var chase = Chase.new("3000:999s")
+  chase.run_to(20s)
+  chase.backlog = Backlog { capacity: 100 }
+  chase.run_to(70s)
+  expect chase.age(0) > 5s and chase.tuner.measured?.delay is some(delay) and delay > 5s
+  expect chase.tuner.budget.current <= 21
+  chase.run_to(180s)
+  expect chase.median_age_to(240s) < 3s
 }
