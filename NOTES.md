@@ -64,7 +64,8 @@
   queue.
 - A new budget reaches the car with the next request, within a second.
 - Three seconds of silence is a dropout, during which only the safety minimums are asked for. The
-  budget then resumes at what it was, and is cut as usual if the link has come back narrow.
+  budget then resumes at what it was, and is cut as usual if the link has come back narrow. After a
+  queue of over a second, it only resumes once that's seen to be gone, or the car has rebooted.
 - In a dropout, the tuner looks every 10 seconds for a new address of the radio's or its own. It goes
   on listening at each one that it has used.
 - History is fetched for safety readings first, then by importance, and newest first, at up to 1,000

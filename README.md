@@ -44,6 +44,19 @@ To see the rates that a budget of 300 B/s would give:
 
 A real car has to speak [PROTOCOL.md](PROTOCOL.md), through a radio that carries UDP.
 
+## Queues
+`queued` on the top line is how much longer the car's frames are taking than they used to. While
+that's over 200 ms, the budget is cut or held, and never raised.
+
+The tuner can't always tell a queue from a trip that has become longer for good, so it goes by one
+rule. **A delay is taken for a longer trip once it has lasted 30 seconds, but if it's over a second,
+only once it has been steady that long,** with all the frames' trips within 200 ms of each other.
+
+So the last second of a queue can be overlooked, and so can one that's perfectly steady. And if the
+trip gets over a second longer and also varies by over 200 ms, the tuner keeps to the safety minimums
+until it's restarted or the car reboots. Either of those forgets a queue, and so does a laptop's
+sleep or a date that's set forward.
+
 ## Focusing on one reading
 To follow one reading closely, give `run` or `plan` the option `--focus NAME`, with its exact name:
 

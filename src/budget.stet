@@ -3,7 +3,7 @@
 // The only way to learn that a link has swelled is to ask for more, so the budget climbs until the
 // radio starts to queue, and then drops below what got through. A radio with no queue just loses
 // more, as a noisy one does, so loss is judged by how far it exceeds the link's noise.
-import ./meter { Measurement, Percent }
+import ./meter { Measurement, Percent, long_delay }
 import ./noise { Noise }
 import ./plan { BytesPerSecond }
 
@@ -12,7 +12,6 @@ const least = 8
 
 // A queue this long means that the radio is being given more than it can carry.
 const max_delay = 200ms
-const long_delay = 1s
 
 // Either of these is a first sign that the link is nearly full.
 const slight_delay = 50ms
@@ -116,6 +115,7 @@ fn Budget.cut_for_loss(edit self, through: Size, is_noisy: Bool) {
 
 // `live` is what the live readings were being asked to use.
 pub fn Budget.adjust(edit self, measured: Measurement, live: BytesPerSecond) {
+  if measured.delay <= long_delay { @resume() } else { @before_dropout = none }
   @usual_loss = (@usual_loss * 3 + measured.loss) / 4
   last_delay = replace(edit @last_delay, measured.delay)
   if measured.delay > max_delay { return @handle_queue(measured, last_delay) }
@@ -150,8 +150,15 @@ pub fn Budget.drop_out(edit self) {
 
 // A link that has come back narrow is cut by its first measurements, like any other. Holding some
 // of the budget back instead would wear it down, if the dropouts are frequent.
-pub fn Budget.reconnect(edit self) {
+fn Budget.resume(edit self) {
   was = @before_dropout.take() else return
   @current = max(@current, was)
+}
+
+// A long queue can outlast a dropout, though not a reboot. So after one, the budget only resumes if
+// the first measurement shows that it's gone.
+pub fn Budget.reconnect(edit self, has_rebooted: Bool) {
+  if @before_dropout is none { return }
   (@growth, @usual_loss, @delay_at_cut) = (max_growth / 5, 0, none)
+  if has_rebooted or @last_delay <= long_delay { @resume() }
 }

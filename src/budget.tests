@@ -77,6 +77,17 @@ test "after a dropout the budget comes back in full" {
   budget.drop_out()
   budget.drop_out()
   expect budget.current == 50
-  budget.reconnect()
+  budget.reconnect(each(false, true))
   expect budget.current == 1000
+}
+
+test "after a long queue, it only comes back if the car has rebooted or the queue is seen to be gone" {
+  var budget = budget_at(1000)
+  has_rebooted = each(false, true)
+  expect budget.follow([(500, 0, 2s)]) == [400]
+  budget.drop_out()
+  budget.reconnect(has_rebooted)
+  expect budget.current == if has_rebooted { 400 } else { 50 }
+  (through, delay, next): (Size, Duration, Int) = each((400, 0s, 425), (20, 2s, 40))
+  if not has_rebooted { expect budget.follow([(through, 0, delay)]) == [next] }
 }

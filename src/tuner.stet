@@ -126,12 +126,10 @@ fn Tuner.change_budget(edit self, change: fn(edit Budget)) {
   @plan = plan.choose(@list, @budget.current, @focus)
 }
 
-fn Tuner.forget_measurements(edit self) { (@meter, @measured) = (Meter.new(), none) }
-
 // A jump in our clock may be just the date being corrected. Every frame would then seem to have
 // waited that long in a queue, and the car's uptime to have fallen behind.
 pub fn Tuner.note_jump(edit self, now: MonotonicTime) {
-  @forget_measurements()
+  (@meter, @measured) = (Meter.new(), none)
   @link.note_jump(now)
 }
 
@@ -150,7 +148,7 @@ pub fn Tuner.next_request(edit self, now: MonotonicTime) -> Request {
 
   if @link.notice_silence(now) {
     @note(:dropped_out, now)
-    @forget_measurements()
+    @measured = none
     @change_budget((edit it) => it.drop_out())
   }
 
@@ -168,8 +166,9 @@ pub fn Tuner.next_request(edit self, now: MonotonicTime) -> Request {
 
 fn Tuner.reconnect(edit self, change: Change, now: MonotonicTime) {
   @note(change, now)
-  @forget_measurements()
-  @change_budget((edit it) => it.reconnect())
+  @measured = none
+  if change is :reconnected { @meter.resume(now) } else { @meter = Meter.new() }
+  @change_budget((edit it) => it.reconnect(change is :rebooted))
 }
 
 // Leaves the current boot, which may have got to the uptime `reached`, for the one that sent this.

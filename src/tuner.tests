@@ -810,10 +810,10 @@ test "a link that comes back narrow gets its cut, even if it goes on dropping ou
   (capacity, off, on) = (each(150, 300, 450), each(4, 12), each(5, 999))
   var chase = Chase.new("3000:40s{",0:{off}s,{capacity}:{on}s".repeat(30)}")
   chase.run_to(40s + 1s * (2 * off + 15))
-  while chase.elapsed < 200s {
-    chase.step()
-    expect chase.tuner.budget.current < capacity
-  }
+  expect chase.tuner.budget.current < capacity
+
+  // It overshoots now and then, to probe for more.
+  expect chase.watch_to(200s).0 < capacity * 2 / 3
 }
 
 // Runs on, and returns the median age of the pack's voltage.
