@@ -75,7 +75,8 @@ type Chase {
   records: List<Record> = [],
   bottleneck: Bottleneck? = none,
   backlog: Backlog? = none,
-  fixed_boot: u32? = none,  // The car gives this number to every boot.
+  max_request: Int = wire.max_datagram_bytes,  // The radio drops any that's longer.
+  fixed_boot: u32? = none,                     // The car gives this number to every boot.
 }
 
 fn Chase.new(
@@ -123,8 +124,8 @@ fn Chase.listen(edit self) {
 
 fn Chase.step(edit self) {
   if @elapsed.ms() % request_interval.ms() == 0 {
-    request = @tuner.next_request(@now())
-    _ = @drive.hear(request.encode(), @drive_time())
+    datagram = @tuner.next_request(@now()).encode()
+    if datagram.size <= @max_request { _ = @drive.hear(datagram, @drive_time()) }
   }
 
   @listen()
@@ -896,4 +897,41 @@ test "a slow clock doesn't look like a queue after a long dropout" {
   _ = chase.transmissions()
   chase.run_to(1h + 25s)
   expect chase.has_full_rates() and chase.tuner.measured?.delay is some(delay) and delay <= 100ms
+}
+
+// The pack's voltage, and this many other readings with that target.
+fn long_list(others: Int, fresh_ms: readings.PeriodMs) -> Readings {
+  voltage = Reading {
+    name: "pack_voltage",
+    bytes: 2,
+    importance: 10,
+    fresh_ms: 1000,
+    min_rate: 500,
+  }
+
+  List.filled_by(others + 1, i => if i == 0 {
+    voltage
+  } else {
+    Reading { name: "r{i - 1}", bytes: 2, importance: 5, fresh_ms }
+  })
+}
+
+// For half a minute, every reading stays fresh, and every ten seconds less is missing.
+fn Chase.expect_fresh_and_catching_up(edit self) {
+  for _ in 0..3 {
+    missing = @total().missing
+    for _ in 0..10 {
+      @run_to(@elapsed + 1s)
+      for i, reading in @tuner.list { expect @age(i) <= 1ms * reading.fresh_ms + 1s }
+    }
+
+    expect @total().missing < max(missing, 1)
+  }
+}
+
+test "on a radio that only carries 255 bytes, 41 readings come back after a dropout" {
+  var chase = Chase.new("10000:40s,0:30s,10000:999s", list: long_list(40, 100))
+  chase.max_request = 255
+  chase.run_to(100s)
+  chase.expect_fresh_and_catching_up()
 }
