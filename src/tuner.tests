@@ -935,3 +935,34 @@ test "on a radio that only carries 255 bytes, 41 readings come back after a drop
   chase.run_to(100s)
   chase.expect_fresh_and_catching_up()
 }
+
+test "whatever the radio's packet size, the readings come back, on any list that fits in it" {
+  // The last two lists are the longest that README.md allows.
+  (others, fresh_ms): (Int, readings.PeriodMs) =
+    each((10, 100), (50, 100), (90, 1000), (112, 62), (74, 61))
+  (dropout, max_request) = (each(0, 30), each(255, 400))
+  route = if dropout == 0 { "99000:999s" } else { "99000:30s,0:{dropout}s,99000:999s" }
+  var chase = Chase.new(route, list: long_list(others, fresh_ms))
+  chase.max_request = max_request
+  chase.run_to(90s)
+  chase.expect_fresh_and_catching_up()
+}
+
+test "so they do if a radio that carried long requests is changed for one that doesn't" {
+  var chase = Chase.new("10000:40s,0:30s,10000:999s", list: long_list(40, 100))
+  chase.run_to(each(50s, 75s))
+  chase.max_request = 255
+  chase.run_to(80s)
+  chase.expect_fresh_and_catching_up()
+}
+
+test "history is as fast on a radio that carries long requests as if they were never shortened" {
+  // Each has the samples that are then recovered in 100 seconds.
+  (others, fresh_ms, noise, unshortened): (Int, readings.PeriodMs, drive.Percent, Int) =
+    each((40, 100, 0, 21961), (40, 100, 20, 23546), (130, 1000, 0, 7455))
+
+  var chase =
+    Chase.new("10000:40s,0:30s,10000:999s", noise: noise, list: long_list(others, fresh_ms))
+  chase.run_to(100s)
+  expect chase.records.count(record => record.source is :recovered) >= unshortened * 98 / 100
+}
