@@ -70,6 +70,9 @@
   on listening at each one that it has used.
 - History is fetched for safety readings first, then by importance, and newest first, at up to 1,000
   samples a second. A sample that's larger than the allowance is asked for until it comes.
+- After eight requests of over 255 bytes in a row go unanswered, the next is kept to that size. As more
+  go unanswered that rises to four requests in five, and it ends with the first long one that's
+  answered. On a radio that carries any size, 40% noise can slow history by a few percent that way.
 - The last sample that a request wants may overrun that second's allowance.
 - A recovered sample is shown if it's newer than the value on the display.
 - A value gets its `!` a second after it passes its target. Ages are rounded up, and count time that

@@ -23,6 +23,9 @@ A wanted sample is `reading` × 2³² + `number`, written as its zigzag-coded di
 before, or from 0. The car sends them in order. While one is waiting, it saves up the `history`
 allowance for it, from one request to the next.
 
+A request may be longer than the car's frames. If those of over 255 bytes go unanswered, the van
+keeps most of them to that size, by wanting fewer samples.
+
 The car answers each request with a status. It obeys it too, unless the list isn't its own, or it
 has already obeyed a later request of that run. After 10 seconds with no request to obey, it sends
 only battery safety readings, at no more than their minimums.

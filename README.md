@@ -44,6 +44,12 @@ To see the rates that a budget of 300 B/s would give:
 
 A real car has to speak [PROTOCOL.md](PROTOCOL.md), through a radio that carries UDP.
 
+**A radio that drops packets of over 255 bytes** works with up to 113 readings, where each with a
+`fresh_ms` under 62 counts as one and a half. The tuner notices such a radio by itself, and asks for
+less history at a time: about 120 samples a second with 41 readings, and only a few near that limit.
+With a longer list, the rates alone may not fit in a request. The screen then warns that the car isn't
+answering, and only the battery readings keep coming.
+
 ## Queues
 `queued` on the top line is how much longer the car's frames are taking than they used to. While
 that's over 200 ms, the budget is cut or held, and never raised.
@@ -152,8 +158,9 @@ samples to hand over to be saved. The rules below share three gaps.
   that has to pace it.
 - Safety readings are wanted first, then the more important ones, and each reading's newest samples
   first. While the link is up, a missing sample is left out only if the request has used up its
-  allowance or has 1,000 samples, the sample is from the car's last second, or one of the last two
-  requests wanted it.
+  allowance, has 1,000 samples or is being kept short, the sample is from the car's last second, or one of the last two
+  requests wanted it. When requests are kept short, and that they then fill 255 bytes and no more,
+  are only tested.
 
 **The display**
 - A value is only ever replaced by one from a later boot, or by a later sample of the same boot. A

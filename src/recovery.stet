@@ -120,7 +120,7 @@ fn by_urgency(list: Readings) -> List<u8> {
 
 fn Recovery.most_wanted(self, uptime: Uptime, allowance: BytesPerSecond) -> List<SampleId> {
   claim keeps_to(@list, result, allowance) and is_in_order(@list, result)
-  claim @is_best_choice(result, uptime, allowance)
+  claim @is_best_choice(result, uptime, allowance, is_short: false)
 
   order = by_urgency(@list)
   var wanted = List<SampleId>(), bytes = 0
@@ -155,10 +155,16 @@ fn Recovery.most_wanted(self, uptime: Uptime, allowance: BytesPerSecond) -> List
 }
 
 // Chooses the samples for one request, which are enough to fill a second at this allowance. The
-// last may not fit in that second, but it's the allowance that sets the car's pace.
-pub fn Recovery.choose(edit self, uptime: Uptime, allowance: BytesPerSecond) -> List<SampleId> {
+// last may not fit in that second, but it's the allowance that sets the car's pace. If the
+// request only has `room` for so many bytes of them, the least urgent are left out.
+pub fn Recovery.choose(
+  edit self,
+  uptime: Uptime,
+  allowance: BytesPerSecond,
+  room: Size? = none,
+) -> List<SampleId> {
   claim keeps_to(@list, result, allowance) and is_in_order(@list, result)
-  claim (old self).is_best_choice(result, uptime, allowance)
+  claim (old self).is_best_choice(result, uptime, allowance, is_short: room is not none)
 
   // A sample is only taken to be on its way if this request or the last one wanted it, and had the
   // allowance to send it.
@@ -172,7 +178,8 @@ pub fn Recovery.choose(edit self, uptime: Uptime, allowance: BytesPerSecond) -> 
     }
   }
 
-  wanted = @most_wanted(uptime, allowance)
+  var wanted = @most_wanted(uptime, allowance)
+  if room is some(bytes) { wanted.truncate(wire.count_that_fit(wanted, bytes)) }
 
   // The car only saves up for a sample that's larger than the allowance while it's still wanted, so
   // the next request has to name that one again.

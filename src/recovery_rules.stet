@@ -71,12 +71,18 @@ pub spec fn is_in_order(list: [Reading], wanted: [SampleId]) -> Bool {
   }
 }
 
-// Only samples that are needed are wanted. One is left out only if the request is full, and has
-// nothing that's less urgent.
-pub spec fn Recovery.is_best_choice(self, wanted: [SampleId], uptime: Int, allowance: Int) -> Bool {
+// Only samples that are needed are wanted. One is left out only if the request is full or has to be
+// short, and has nothing that's less urgent.
+pub spec fn Recovery.is_best_choice(
+  self,
+  wanted: [SampleId],
+  uptime: Int,
+  allowance: Int,
+  is_short: Bool,
+) -> Bool {
   (every id in wanted { @is_needed(id, uptime) }) and every other: SampleId {
     if @is_needed(other, uptime) and not wanted.has(other) {
-      (wanted.size == 1000 or air_bytes(@list, wanted) >= allowance)
+      (is_short or wanted.size == 1000 or air_bytes(@list, wanted) >= allowance)
         and every id in wanted { not is_more_urgent(@list, other, id) }
     }
   }

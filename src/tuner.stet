@@ -9,6 +9,7 @@ import ./budget { Budget }
 import ./gaps { number_limit }
 import ./link { Boot, Link }
 import ./meter { Measurement, Meter }
+import ./packets { Packets }
 import ./plan { Focus, Plan }
 import ./readings { Reading, Readings }
 import ./recovery { Recovery, Tally }
@@ -36,6 +37,7 @@ pub type Tuner {
   pub readonly list: Readings,
   pub readonly focus: Focus,
   pub readonly link: Link,
+  packets: Packets = Packets.new(),
   meter: Meter = Meter.new(),
   pub readonly measured: Measurement? = none,
   pub readonly budget: Budget,
@@ -141,7 +143,8 @@ pub fn Tuner.next_request(edit self, now: MonotonicTime) -> Request {
   claim recovery.keeps_to(@list, result.wanted, result.plan.history)
   claim recovery.is_in_order(@list, result.wanted)
   claim if @link.state is :up and @link.boot is some(boot) {
-    (old @recovery).is_best_choice(result.wanted, boot.uptime, result.plan.history)
+    is_short = (old @packets).must_be_short()
+    (old @recovery).is_best_choice(result.wanted, boot.uptime, result.plan.history, is_short)
   } else {
     result.wanted.is_empty()
   }
@@ -155,13 +158,15 @@ pub fn Tuner.next_request(edit self, now: MonotonicTime) -> Request {
   // The link isn't being measured meanwhile, and mustn't be too full for a new boot to be heard.
   if @link.state is :repeated_boot { @change_budget((edit it) => it.drop_out()) }
 
-  wanted: List<SampleId> = if @link.state is :up and @link.boot is some(boot) {
-    @recovery.choose(boot.uptime, @plan.history)
-  } else {
-    []
+  ticket = @link.next_ticket(now)
+  var request = Request { ticket, list_id: wire.list_id(@list), plan: @plan, wanted: [] }
+  if @link.state is :up and @link.boot is some(boot) {
+    room = @packets.room(request.encode().size)
+    request.wanted = @recovery.choose(boot.uptime, @plan.history, room)
   }
 
-  Request { ticket: @link.next_ticket(now), list_id: wire.list_id(@list), plan: @plan, wanted }
+  @packets.note_request(ticket, request.encode().size)
+  request
 }
 
 fn Tuner.reconnect(edit self, change: Change, now: MonotonicTime) {
@@ -320,6 +325,7 @@ pub fn Tuner.hear(edit self, datagram: [u8], now: MonotonicTime, date: Moment) -
       @accept(boot, source, samples)
     }
     :status(status) => {
+      @packets.note_answer(status.ticket)
       @recovery.expire(status.oldest, frame.uptime)
       []
     }

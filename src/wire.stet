@@ -70,6 +70,26 @@ fn read_uptime(edit input: Cursor) -> Uptime {
 
 type Key = Int where 0 <= it < 1 << 40
 
+fn put_wanted(edit out: List<u8>, edit previous: Key, id: SampleId) {
+  key: Key = (Int(id.reading) << 32) + id.number
+  leb128.put_zigzag(edit out, key - previous)
+  previous = key
+}
+
+// The most that a wanted sample adds to a request.
+pub const max_wanted_bytes = 6
+
+// How many of these samples, from the first, add no more than `room` bytes to a request.
+pub fn count_that_fit(wanted: [SampleId], room: Size) -> Size {
+  var out = List<u8>(), previous: Key = 0
+  for at, id in wanted {
+    put_wanted(edit out, edit previous, id)
+    if out.size > room { return at }
+  }
+
+  wanted.size
+}
+
 pub fn Request.encode(self) -> List<u8> {
   var out: List<u8> = ['R']
   put_ticket(edit out, @ticket)
@@ -79,12 +99,7 @@ pub fn Request.encode(self) -> List<u8> {
   for rate in @plan.rates { leb128.put(edit out, u64(rate)) }
 
   var previous: Key = 0
-  for id in @wanted {
-    key: Key = (Int(id.reading) << 32) + id.number
-    leb128.put_zigzag(edit out, key - previous)
-    previous = key
-  }
-
+  for id in @wanted { put_wanted(edit out, edit previous, id) }
   sealed(out)
 }
 

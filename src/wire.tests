@@ -69,3 +69,12 @@ test "a frame that can't be true is ignored" {
   )
   expect decode_frame(frame_of(body).encode(), list) is none
 }
+
+test "the samples that fit in a request's room are as many as can" (request: Request, room: u8) {
+  count = count_that_fit(request.wanted, room)
+  bare = Request { ..request, wanted: [] }.encode().size
+  for size in 0..=request.wanted.size {
+    added = Request { ..request, wanted: request.wanted[..size] }.encode().size - bare
+    expect (added <= room) == (size <= count) and added <= size * max_wanted_bytes
+  }
+}
