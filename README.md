@@ -178,9 +178,12 @@ samples to hand over to be saved. The rules below share three gaps.
 - Each sample of the current boot is exactly one of received, missing and lost.
 - A sample counts as received only if it's been handed over to be saved, or was found in the history
   file for the same boot. It then stays received, whichever boots come between, and isn't handed
-  over again. A missing sample that's heard is handed over, with the same exceptions as for the
+  over again, unless the file is changed. A missing sample that's heard is handed over, with the same exceptions as for the
   display.
-- A sample of the current boot is lost only if the car has said that its log no longer has it.
+- After a change to the file, just the samples that were found in it or waiting to be saved count as
+  received, from any boot. The display stays as it was, and so does every excursion.
+- A sample of the current boot is lost only if the car has said that its log no longer has it. After
+  a change to the file, which of those that it lacks are lost and which are missing is only tested.
 - LOST also has all that wasn't received of each other boot that the tuner knows of.
 - Each such boot is counted until the next one began, or until its own last saved sample if that's
   later. It's counted for longer only if the tuner saw it end, and then until the latest that it can
@@ -192,7 +195,7 @@ samples to hand over to be saved. The rules below share three gaps.
 **Limits**
 - Each sample that's handed over to be saved is in an excursion of every limit that it breaks, and
   stays in one. So is each sample that's been read from the history file, unless it repeats an
-  earlier one. The samples' times, and that no sample is made up, are only tested.
+  earlier one, though for a file that's changed during a run that's only tested. The samples' times, and that no sample is made up, are only tested.
 - In any order of arrival, the excursions are exactly those of the 10-second rule. Each has its true
   first, last and worst sample and its count of samples, among those that have arrived.
 - Each limit with an excursion gets a line for the screen, and the report lists every excursion.

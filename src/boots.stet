@@ -32,6 +32,14 @@ pub fn Account.note_start(edit self, began: MonotonicTime) {
 
 // Takes in all that was known of the boot, apart from which samples had been received.
 fn Account.carry_over(edit self, known: Account) {
+  require @tracks.size == known.tracks.size
+  claim @tracks.size == known.tracks.size and @reached >= known.reached
+  claim every i, each in @tracks {
+    every number in 0..number_limit {
+      (each.fate(number) is :received) == ((old @tracks)[i].fate(number) is :received)
+    }
+  }
+
   for i, earlier in known.tracks { @tracks[i].give_up_before(earlier.cutoff) }
   (@reached, @start) = (max(@reached, known.reached), known.start else @start)
 }
@@ -112,6 +120,17 @@ pub spec fn fate_in(accounts: Map<u32, Account>, id: u32, reading: Int, number: 
   }
 
   :missing
+}
+
+// The same samples count as received in both.
+spec fn receive_alike(a: Map<u32, Account>, b: Map<u32, Account>) -> Bool {
+  every id: u32 {
+    every i: Int {
+      every number in 0..number_limit {
+        (fate_in(a, id, i, number) is :received) == (fate_in(b, id, i, number) is :received)
+      }
+    }
+  }
 }
 
 // All that a boot's log had dropped, and all else that it took and that never came.
@@ -267,6 +286,14 @@ pub fn Boots.switch(
 // Takes back the current boot's tracks, and from now on counts as received just what `saved` has.
 pub fn Boots.recount(edit self, take tracks: List<Track>, take saved: Past) {
   require tracks.size == @list.size
+  require every _, account in saved.accounts { account.tracks.size == @list.size }
+  require if saved.last is some(id) { saved.accounts.has(id) }
+  claim if old @current is not none { @current == old @current }
+  claim every id, was in old @accounts {
+    @accounts.get(id) is some(account) and account.reached >= was.reached
+  }
+
+  claim receive_alike(@accounts, old saved.accounts)
 
   if @current is some(id) { @accounts[id].tracks = tracks }
   for id, known in @accounts {

@@ -335,9 +335,28 @@ pub fn Tuner.hear(edit self, datagram: [u8], now: MonotonicTime, date: Moment) -
 // The history file has been changed, and now holds `saved`. It may have samples that this run never
 // heard, so `breaches` has those of its samples that break a limit.
 pub fn Tuner.recount(edit self, take saved: Past, breaches: [Observation]) {
+  claim every boot: u32 {
+    every i in 0..@list.size {
+      every number in 0..number_limit {
+        (@fate(boot, i, number) is :received)
+          == (boots.fate_in((old saved).accounts, boot, i, number) is :received)
+      }
+    }
+  }
+
+  claim every each in breaches {
+    @watch.has_checked(each.boot, each.reading, each.number, each.numbers)
+  }
+
   @boots.recount(@recovery.tracks, saved)
   @recovery = Recovery.new(@list, @boots.current_tracks())
-  for sample in breaches { @watch.check(sample) }
+  for at, sample in breaches {
+    invariant every done in breaches[..at] {
+      @watch.has_checked(done.boot, done.reading, done.number, done.numbers)
+    }
+
+    @watch.check(sample)
+  }
 }
 
 pub fn Tuner.alarms(self) -> List<Alarm> {
