@@ -1,6 +1,6 @@
 #!/bin/sh
 # Runs a report and a restart of $PROGRAM on a day's 1.5 million rows, in the slowest order: every
-# other sample, and then the rest, oldest first.
+# other sample, and then the rest, oldest first. Then it replaces the file under the tuner.
 set -eu
 
 cat > readings.csv <<'END'
@@ -27,12 +27,19 @@ test "$(tail -n 1 report)" = "cells: checked 1500000 of 1500000 samples"
 tuner=$!
 trap 'kill -KILL $tuner 2> /dev/null || true' EXIT
 
-for _ in $(seq 30); do
-  sleep 1
-  if grep -q '^EARLIER: cells below 2.800, worst 2.710 #3, count 6250, last 20:49:48$' screens; then
-    exit 0
-  fi
-done
+# wait_for PATTERN: waits up to 30 seconds for a screen to have it.
+wait_for() {
+  for _ in $(seq 300); do
+    if grep -q "$1" screens; then return; fi
+    sleep 0.1
+  done
+  echo "the tuner never showed $1"
+  exit 1
+}
 
-echo "the restarted tuner never showed the excursions"
-exit 1
+wait_for '^EARLIER: cells below 2.800, worst 2.710 #3, count 6250, last 20:49:48$'
+
+# Each of these 1,000 rows leaves a gap, and the time since the last row may be one more.
+sed 1002,2001d log/samples.csv > log/edited
+mv log/edited log/samples.csv
+wait_for '^\* cells .* Hz  *100[01] '
