@@ -16,7 +16,8 @@
    the history file.
 6. A value never looks fresher than it is.
 7. After a dropout or a reboot, the readings come back without anyone touching the tuner. After a
-   reboot that repeats a boot number, against the protocol, that waits for a new number.
+   reboot that repeats a boot number, against the protocol, that waits for a new number. A trip
+   that has become over a second longer holds them back while it looks like a queue (README.md).
 8. No sample is saved twice.
 9. No saved sample that breaks a limit goes unreported, whatever the order of arrival, and across
    restarts.
@@ -66,12 +67,12 @@
 - Three seconds of silence is a dropout, during which only the safety minimums are asked for. The
   budget then resumes at what it was, and is cut as usual if the link has come back narrow. After a
   queue of over a second, it only resumes once that's seen to be gone, or the car has rebooted.
-- In a dropout, the tuner looks every 10 seconds for a new address of the radio's or its own. It goes
-  on listening at each one that it has used.
+- In a dropout, the tuner looks every 10 seconds for a new address of the radio's or its own. It
+  goes on listening at each one that it has used.
 - History is fetched for safety readings first, then by importance, and newest first, at up to 1,000
   samples a second. A sample that's larger than the allowance is asked for until it comes.
-- After eight requests of over 255 bytes in a row go unanswered, the next is kept to that size. As more
-  go unanswered that rises to four requests in five, and it ends with the first long one that's
+- After eight requests of over 255 bytes in a row go unanswered, the next is kept to that size. As
+  more go unanswered that rises to four requests in five, and it ends with the first long one that's
   answered. On a radio that carries any size, 40% noise can slow history by a few percent that way.
 - The last sample that a request wants may overrun that second's allowance.
 - A recovered sample is shown if it's newer than the value on the display.

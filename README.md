@@ -47,8 +47,8 @@ A real car has to speak [PROTOCOL.md](PROTOCOL.md), through a radio that carries
 **A radio that drops packets of over 255 bytes** works with up to 113 readings, where each with a
 `fresh_ms` under 62 counts as one and a half. The tuner notices such a radio by itself, and asks for
 less history at a time: about 120 samples a second with 41 readings, and only a few near that limit.
-With a longer list, the rates alone may not fit in a request. The screen then warns that the car isn't
-answering, and only the battery readings keep coming.
+With a longer list, the rates alone may not fit in a request. The screen then warns that the car
+isn't answering, and only the battery readings keep coming.
 
 ## Queues
 `queued` on the top line is how much longer the car's frames are taking than they used to. While
@@ -59,8 +59,8 @@ rule. **A delay is taken for a longer trip once it has lasted 30 seconds, but if
 only once it has been steady that long,** with all the frames' trips within 200 ms of each other.
 
 So the last second of a queue can be overlooked, and so can one that's perfectly steady. And if the
-trip gets over a second longer and also varies by over 200 ms, the tuner keeps to the safety minimums
-until it's restarted or the car reboots. Either of those forgets a queue, and so does a laptop's
+trip gets over a second longer and also varies by over 200 ms, the tuner keeps to the safety
+minimums until it's restarted or the car reboots. A restart forgets a queue, and so does a laptop's
 sleep or a date that's set forward.
 
 ## Focusing on one reading
@@ -158,9 +158,9 @@ samples to hand over to be saved. The rules below share three gaps.
   that has to pace it.
 - Safety readings are wanted first, then the more important ones, and each reading's newest samples
   first. While the link is up, a missing sample is left out only if the request has used up its
-  allowance, has 1,000 samples or is being kept short, the sample is from the car's last second, or one of the last two
-  requests wanted it. When requests are kept short, and that they then fill 255 bytes and no more,
-  are only tested.
+  allowance, has 1,000 samples or is being kept short, the sample is from the car's last second, or
+  one of the last two requests wanted it. When requests are kept short, and that they then fill 255
+  bytes and no more, are only tested.
 
 **The display**
 - A value is only ever replaced by one from a later boot, or by a later sample of the same boot. A
@@ -178,8 +178,8 @@ samples to hand over to be saved. The rules below share three gaps.
 - Each sample of the current boot is exactly one of received, missing and lost.
 - A sample counts as received only if it's been handed over to be saved, or was found in the history
   file for the same boot. It then stays received, whichever boots come between, and isn't handed
-  over again, unless the file is changed. A missing sample that's heard is handed over, with the same exceptions as for the
-  display.
+  over again, unless the file is changed. A missing sample that's heard is handed over, with the
+  same exceptions as for the display.
 - After a change to the file, just the samples that were found in it or waiting to be saved count as
   received, from any boot. The display stays as it was, and so does every excursion.
 - A sample of the current boot is lost only if the car has said that its log no longer has it. After
@@ -195,7 +195,8 @@ samples to hand over to be saved. The rules below share three gaps.
 **Limits**
 - Each sample that's handed over to be saved is in an excursion of every limit that it breaks, and
   stays in one. So is each sample that's been read from the history file, unless it repeats an
-  earlier one, though for a file that's changed during a run that's only tested. The samples' times, and that no sample is made up, are only tested.
+  earlier one, though for a file that's changed during a run that's only tested. The samples' times,
+  and that no sample is made up, are only tested.
 - In any order of arrival, the excursions are exactly those of the 10-second rule. Each has its true
   first, last and worst sample and its count of samples, among those that have arrived.
 - Each limit with an excursion gets a line for the screen, and the report lists every excursion.
@@ -213,13 +214,14 @@ samples to hand over to be saved. The rules below share three gaps.
   the car has the wrong list or a repeated boot number.
 
 ## What's only tested
-The rest: measuring the link and its noise, setting the budget, the proportions between rates, the
-bytes on the air, the car's pacing, noticing a dropout, sending a request every second and keeping
-the sockets open, counting the time that the laptop slept, the screen's text, and reading and writing the
-history file and the times in it. The tests run the tuner against the simulated car through fades,
-noise, radios with no queue, repeated boot numbers, changes of car, reordering, drifting clocks,
-reboots, kills, changes of the date and disks that fail or hang, and over real sockets. It has never
-met a real car or radio.
+The rest: measuring the link, its queue and its noise, setting the budget, the proportions between
+rates, the bytes on the air, the car's pacing, noticing a dropout, sending a request every second
+and keeping the sockets open, counting the time that the laptop slept, the screen's text, and
+reading and writing the history file and the times in it. The tests run the tuner against the
+simulated car through fades, noise, one-way dropouts, radios with no queue, a long one or small
+packets, repeated boot numbers, changes of car, reordering, drifting clocks, reboots, kills, changes
+of the date or the history file, and disks that fail or hang, and over real sockets. A real change
+of the van's or the radio's address hasn't been tried, and it has never met a real car or radio.
 
 Some indexes and sums are checked at run time, and one that failed would end the program. That no
 frame can make one fail is only tested.
