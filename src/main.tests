@@ -1404,7 +1404,8 @@ fn saved_text() -> Text { read_file("log/samples.csv") else "" }
 
 // Renames a new file over the history, as an editor does.
 fn replace_history(text: Str) {
-  main_host().run_function(() => io.save("log/samples.csv", text))
+  write_file("log/edited", text)
+  main_host().run_function(() => io.rename("log/edited", "log/samples.csv"))
 }
 
 test "samples are fetched again if an older copy is renamed over the history" {
