@@ -1,11 +1,5 @@
 # Notes
 
-## Open questions
-- **Should battery readings be shown from a boot that has never answered?** If the car hears one
-  request after it boots, its answer is lost and it then hears no more, its samples reach the van
-  and aren't used. Without an answer, the tuner can't tell their age, their list, or whether they're
-  late ones from an earlier boot. So rules 3 and 6 win over rule 14.
-
 ## What must always hold
 1. The tuner never asks for more bytes per second than the current budget, history included.
 2. Battery safety readings get their minimum rates before anything else gets a share.
@@ -27,6 +21,8 @@
 13. A focus lasts through dropouts and the car's reboots, without anyone touching the tuner.
 14. Battery readings that reach the van are shown, checked and saved, even while the car can't hear
     it, and however long the dropout was. That needs one answer from the car's present boot.
+15. Samples from a boot that has never answered a request aren't used, even battery readings. Their
+    age, their list and their order among the boots can't be known.
 
 ## Other rules
 - The tuner speaks its own protocol, in PROTOCOL.md, and so does the simulated car. It has no
@@ -59,7 +55,8 @@
   and a cut that cures the loss is held for 20 seconds. Noise is loss at a rate that the link has
   been seen to carry.
 - With steady noise of up to 40% on a wide link, the readings reach their full rates within a minute
-  and keep them nine tenths of the time. At 40%, about one simulated drive in 200 falls short.
+  and keep them nine tenths of the time, on a list like the demo's. A very short list can fall short
+  of that, and at 40% so can an occasional drive with any list, more often with a focus.
 - A noisy link is probed for more, even if it's narrow. That can leave the battery readings up to a
   third older on average, after a sharp fade from the full rates, or on a narrow radio with no
   queue.
