@@ -242,6 +242,37 @@ test "on a narrow link, a focus gets what the safety minimums leave" {
         (history)                          0.0
       """,
   )
+
+  expect_plan(
+    five_readings,
+    "47 --focus cell_voltages",
+    """
+        READING          RATE  FULL RATE   B/s
+      * pack_voltage     1 Hz       2 Hz   8.0
+      * cell_temp_max  0.5 Hz       1 Hz   4.0
+        speed             off      10 Hz   0.0
+        motor_current     off      10 Hz   0.0
+        cell_voltages  1.4 Hz       2 Hz  35.0
+        (history)                          0.0
+      """,
+  )
+}
+
+test "below the safety minimums, a focus on a battery reading changes no rate" {
+  expect_plan(
+    five_readings,
+    "9 --focus cell_temp_max",
+    """
+        READING            RATE  FULL RATE  B/s
+      * pack_voltage    0.75 Hz       2 Hz  6.0
+      * cell_temp_max  0.375 Hz       1 Hz  3.0
+        speed               off      10 Hz  0.0
+        motor_current       off      10 Hz  0.0
+        cell_voltages       off       2 Hz  0.0
+        (history)                           0.0
+      WARNING: the budget can't cover the battery safety minimums
+      """,
+  )
 }
 
 test "plan refuses a focus that isn't exactly a name in the list" {
@@ -1037,8 +1068,41 @@ test "a row that's passed over doesn't lengthen its boot, or hide a later one" {
   )
 }
 
+const voltage_and_heat = """
+  pack_voltage,V,2,1,2,10,1000,1,100,151.2
+  cell_temp_max,C,2,1,1,10,500,0.5,,60
+  """
+
+test "of a sample's rows, the report takes the first that it can read" {
+  expect_report(
+    voltage_and_heat,
+    """
+      2027-01-08T10:00:00.125Z,pack_voltage,130.00,7,0,live
+      2027-01-08T10:00:00.625Z,cell_temp_max,61.25,7,1,live
+      2027-01-08T10:00:00.625Z,cell_temp_max,61,7,1,recovered
+      2027-01-08T10:00:02.125Z,cell_temp_max,59.0,7,4,live
+      junk,cell_temp_max,99.0,7,40,live
+      2027-01-08T10:00:30.125Z,pack_voltage,,7,30,live
+      """,
+    """
+      2027-01-08T10:00:00.625Z to 2027-01-08T10:00:00.625Z cell_temp_max above 60.0 for 0.500s, worst 61.0
+      pack_voltage: checked 1 of 3 samples
+      cell_temp_max: checked 2 of 5 samples
+      """,
+  )
+}
+
 test "a history with no rows has nothing to check" {
   expect_report("heat,C,2,1,1,10,500,,,60", "", "No excursions found\nheat: checked 0 of 0 samples")
+  expect_report(
+    voltage_and_heat,
+    "",
+    """
+      No excursions found
+      pack_voltage: checked 0 of 0 samples
+      cell_temp_max: checked 0 of 0 samples
+      """,
+  )
 }
 
 test "a report needs a limit, and a history file that it can read" {
@@ -1050,14 +1114,17 @@ test "a report needs a limit, and a history file that it can read" {
     }
 
     write_file("log/samples.csv/x", "")
-    write_file("other/samples.csv", samples_header)
     refused = run_command(report_arguments)
     expect refused.exit_code == 2
       and refused.stdout == ""
       and refused.stderr.contains("samples.csv")
-    expect run_command("report --readings readings.csv --history other") == CommandResult {
-      exit_code: 2,
-      stderr: "tuner: no reading in the list has a low or a high limit\n",
+
+    for rows in ["", "2027-01-08T10:00:00.125Z,pack_voltage,130.00,7,0,live\n"] {
+      write_file("other/samples.csv", "{samples_header}{rows}")
+      expect run_command("report --readings readings.csv --history other") == CommandResult {
+        exit_code: 2,
+        stderr: "tuner: no reading in the list has a low or a high limit\n",
+      }
     }
   })
 }
@@ -1383,6 +1450,34 @@ test "a list with both columns of limits may have others, in any order" {
   )
 }
 
+test "a list may end its lines with CR LF, and have a column with no heading" {
+  listed = """
+    name,unit,bytes,count,decimals,importance,fresh_ms,safety_min_hz,
+    pack_voltage,V,3,1,2,1,500,1,
+    speed,km/h,3,1,1,40,200,,
+
+    """
+
+  expect_plan(
+    listed.replace("\n", "\r\n"),
+    "100",
+    """
+        READING       RATE  FULL RATE   B/s
+      * pack_voltage  2 Hz       2 Hz  16.0
+        speed         5 Hz       5 Hz  40.0
+        (history)                      44.0
+      """,
+  )
+}
+
+test "a list with a high column and no low one is refused" {
+  with_tool(() => {
+    write_file("readings.csv", list_with("high", ["", "60", ""]))
+    refused = run_command("plan 100 --readings readings.csv")
+    expect refused.exit_code == 2 and refused.stdout == "" and refused.stderr.contains("low")
+  })
+}
+
 test "the limits in such a list are used" {
   with_tool(() => {
     cells: [Str] = ["151.2,main pack,100", "40.5,hottest cell,", ",,"]
@@ -1589,5 +1684,31 @@ test "a breach in a file that's put in the history's place gets its line, with n
     wait(5s)
     expect tuner.terminal_output().contains("EARLIER: pack_voltage below 100.00, worst 99.00")
     expect tuner.terminal_output().count("\u{7}") == 0
+  })
+}
+
+test "a restart checks only a sample's first readable row, but a changed file has all checked" {
+  rows = """
+    2027-01-08T10:00:00.125Z,pack_voltage,junk,7,0,live
+    2027-01-08T10:00:00.125Z,pack_voltage,99.00,7,0,live
+    2027-01-08T10:00:00.125Z,pack_voltage,98.00,7,0,live
+    junk,pack_voltage,97.00,7,1,live
+    2027-01-08T10:00:30.125Z,pack_voltage,130.00,7,60,live
+    2027-01-08T10:00:30.125Z,pack_voltage,99.50,7,60,live
+
+    """
+
+  with_tool(() => {
+    write_file("readings.csv", limited_list)
+    write_file("log/samples.csv", "{samples_header}{rows}")
+    tuner = start_command(run_arguments)
+    wait(3s)
+    expect limit_lines(last_screen(tuner))
+      == ["EARLIER: pack_voltage below 100.00, worst 99.00, count 1, last 10:00:00"]
+
+    replace_history("{samples_header}{rows}")
+    wait(3s)
+    expect limit_lines(last_screen(tuner))
+      == ["EARLIER: pack_voltage below 100.00, worst 98.00, count 2, last 10:00:30"]
   })
 }
