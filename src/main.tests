@@ -7,6 +7,7 @@ import server/scenarios {
 }
 import sim
 import time
+import ./helpers/screen { limit_lines, row }
 import ./wire
 
 with scenarios
@@ -353,16 +354,10 @@ fn last_screen(tuner: HostProcess) -> Text {
   tuner.stdout().trim_end().split_text("\n\n").last() else panic("a split has a last part")
 }
 
-// The words of a reading's row, from its name on.
-fn row(screen: Str, name: Str) -> List<Text> {
-  line = screen.lines().first_where(line => line.contains(name)) else panic("no row for {name}")
-  line[2..].words().map(word => copy word)
-}
-
 fn is_fresh_and_complete(screen: Str) -> Bool {
   screen.starts_with("LINK UP") and ["pack_voltage", "speed", "cell_voltages"].all(name => {
-    words = row(screen, name)
-    not words[3].ends_with("!") and words[6..8] == ["-", "-"]
+    shown = row(screen, name)
+    shown.is_fresh() and shown.rate != "off" and shown.has_no_gaps()
   })
 }
 
@@ -379,12 +374,12 @@ test "the tuner finds a car that starts later, and rides out a dropout" {
     partition([host("car")])
     wait(25s)
     expect last_screen(tuner).contains("NO CONTACT")
-    expect row(last_screen(tuner), "speed")[3].ends_with("s!")
+    expect row(last_screen(tuner), "speed").age.ends_with("s!")
 
     heal_network()
     wait(30s)
     expect is_fresh_and_complete(last_screen(tuner))
-    expect row(last_screen(tuner), "speed")[8] == "-"
+    expect row(last_screen(tuner), "speed").lost == "-"
 
     tuner.signal(:int)
     expect tuner.wait_for_exit(2s) == 130
@@ -401,8 +396,8 @@ test "a car that's switched off and on gets its rates back" {
     _ = start_car("1000:999s")
     wait(5s)
     screen = last_screen(tuner)
-    expect screen.contains("the car rebooted") and row(screen, "speed")[4..6] == ["2", "Hz"]
-    expect row(screen, "speed")[8] != "-" and not row(screen, "speed")[3].ends_with("!")
+    expect screen.contains("the car rebooted") and row(screen, "speed").rate == "2 Hz"
+    expect row(screen, "speed").lost != "-" and row(screen, "speed").is_fresh()
   })
 }
 
@@ -413,9 +408,9 @@ test "a focus is on every screen, lasts through a dropout and a reboot, and isn'
     tuner = start_command("{run_arguments} --focus cell_voltages")
     for event in ["connected", "reconnected", "the car rebooted"] {
       wait(38s)
-      screen = last_screen(tuner).replace("Focus: cell_voltages\n", "")
-      expect screen.contains("ago: {event}") and row(screen, "cell_voltages")[4..6] == ["2", "Hz"]
-      expect row(screen, "motor_current")[4] != "10"
+      screen = last_screen(tuner)
+      expect screen.contains("ago: {event}") and row(screen, "cell_voltages").rate == "2 Hz"
+      expect row(screen, "motor_current").rate != "10 Hz"
     }
 
     tuner.signal(:int)
@@ -425,7 +420,8 @@ test "a focus is on every screen, lasts through a dropout and a reboot, and isn'
 
     next = start_command(run_arguments)
     wait(30s)
-    expect not next.stdout().contains("Focus") and row(last_screen(next), "cell_voltages")[4] != "2"
+    expect not next.stdout().contains("Focus")
+      and row(last_screen(next), "cell_voltages").rate != "2 Hz"
   })
 }
 
@@ -452,7 +448,7 @@ test "time that the laptop spent asleep counts toward a value's age" {
     wait(1s)
     move_clock(10m)
     wait(2s)
-    expect row(last_screen(tuner), "speed")[3] == "11m!"
+    expect row(last_screen(tuner), "speed").age == "11m!"
   })
 }
 
@@ -465,7 +461,7 @@ test "a date that's set back doesn't make a value look fresher" {
     wait(1s)
     move_clock(-10m)
     wait(20s)
-    expect row(last_screen(tuner), "speed")[3] == "22s!"
+    expect row(last_screen(tuner), "speed").age == "22s!"
   })
 }
 
@@ -584,7 +580,7 @@ test "a full disk doesn't stop the display, and nothing is missing once it has r
     set_disk_fault(:full)
     wait(15s)
     expect last_screen(tuner).contains("can't save history")
-    expect not row(last_screen(tuner), "speed")[3].ends_with("!")
+    expect row(last_screen(tuner), "speed").is_fresh()
     set_disk_fault(:ok)
     wait(3s)
     expect not last_screen(tuner).contains("WARNING")
@@ -714,25 +710,13 @@ test "going to another car and back saves nothing twice, and fetches what was mi
   })
 }
 
-// A time on the screen, which may have been rounded up to a minute.
-fn read_length(word: Str) -> Duration {
-  if word == "-" { return 0s }
-  if word.strip_suffix("m") is some(minutes) { return 1m * (minutes.to_int() else panic("{word}")) }
-  100ms * ((word.trim_suffix("s").to_float() else panic("{word}")) * 10.0).round()
-    .to_int_clamped(0, 1200)
-}
-
-fn voltage_lost(screen: Str) -> Duration {
-  read_length(row(screen, "pack_voltage").last() else panic("a row has words"))
-}
-
 test "what a reboot wiped is still shown as lost after the tuner is restarted" {
   (stop_at, start_at) = each((40s, 48s), (60s, 60s))
   with_tool(() => {
     _ = start_car("3000:20s,0:25s,reboot,3000:60s")
     _ = follow("car", stop_at)
     wait(start_at - stop_at)
-    expect 24s <= voltage_lost(follow("car", 80s - start_at)) <= 28s
+    expect 24s <= row(follow("car", 80s - start_at), "pack_voltage").time_lost() <= 28s
   })
 }
 
@@ -792,7 +776,7 @@ test "whichever boots the runs meet, nothing is saved twice, and what's lacking 
     screen = make_visits(visits)
     expect is_fresh_and_complete(screen)
     expect_whole_history(28)
-    (shown, lacking) = (voltage_lost(screen), voltage_lacking())
+    (shown, lacking) = (row(screen, "pack_voltage").time_lost(), voltage_lacking())
     expect lacking - 2s <= shown <= (lacking + 2s).round_up(if shown < 2m { 1s } else { 1m })
   })
 }
@@ -811,7 +795,7 @@ test "whenever the tuner is restarted, in contact or not, all that isn't saved s
     wait(100ms)
     for seconds in 1..=15 by 2 {
       wait(1s)
-      shown = row(last_screen(tuner), "pack_voltage").last_items(2).map(word => read_length(word))
+      shown = row(last_screen(tuner), "pack_voltage")
       (elapsed, saved_then) = (stop_at + pause + 1s * seconds, voltage_saved())
 
       // What had come by then is in the file a second later. The screen doesn't count the last
@@ -819,7 +803,7 @@ test "whenever the tuner is restarted, in contact or not, all that isn't saved s
       // three boots has a sample at 0 s.
       wait(1s)
       expect elapsed - voltage_saved() - 4s
-        <= shown[0] + shown[1]
+        <= shown.time_missing() + shown.time_lost()
         <= elapsed + 1.5s - saved_then + 2s
     }
   })
@@ -844,7 +828,7 @@ test "a boot lasts through a night, or years, and at least until its own last sa
     saved = rows.map(((boot, age, number)) => speed_row(now + 250ms, boot, age, number)).join("")
     write_file("log/samples.csv", "time,reading,value,boot,number,source\n{saved}")
     _ = start_car("1000:999s")
-    expect row(follow("car", 10s), "speed")[8] == lost
+    expect row(follow("car", 10s), "speed").lost == lost
   })
 }
 
@@ -1137,10 +1121,6 @@ const limited_list = """
   cell_voltages,V,2,10,3,2,1000,,,
   """
 
-fn limit_lines(screen: Str) -> List<Text> {
-  screen.lines().filter(line => line.contains(", worst ")).map(line => copy line)
-}
-
 test "an excursion in a dropout is shown, reported, and still shown by a restarted tuner" {
   with_tool(() => {
     write_file("readings.csv", limited_list)
@@ -1373,7 +1353,7 @@ fn expect_battery_is_heard(one_way: Seconds, both_ways: Seconds) {
   wait(2s)
   for _ in 0..25 {
     screen = last_screen(tuner)
-    expect screen.starts_with("LINK UP") and not row(screen, "pack_voltage")[3].ends_with("!")
+    expect screen.starts_with("LINK UP") and row(screen, "pack_voltage").is_fresh()
     wait(1s)
   }
 
@@ -1511,7 +1491,8 @@ test "samples are fetched again if an older copy is renamed over the history" {
     wait(28s)
     replace_history(older)
     wait(17s)
-    expect row(last_screen(tuner), "pack_voltage")[6..] == ["-", "-", "-"]
+    shown = row(last_screen(tuner), "pack_voltage")
+    expect shown.rate != "off" and shown.has_no_gaps() and shown.lost == "-"
     numbers = saved_numbers("pack_voltage")
     expect numbers == List.filled_by(numbers.size, i => i) and numbers.size >= 320
   })
@@ -1570,8 +1551,8 @@ fn voltage_in_file() -> Duration {
 
 // The screen's MISSING and LOST are what the file lacks of this long a drive.
 fn expect_gaps_are_shown(tuner: HostProcess, elapsed: Duration) {
-  shown = row(last_screen(tuner), "pack_voltage").last_items(2).map(word => read_length(word))
-  expect (shown[0] + shown[1] - (elapsed - 1s - voltage_in_file())).abs() <= 2s
+  shown = row(last_screen(tuner), "pack_voltage")
+  expect (shown.time_missing() + shown.time_lost() - (elapsed - 1s - voltage_in_file())).abs() <= 2s
 }
 
 test "whatever is done to the history file, what it lacks is shown and fetched, once" (
@@ -1587,7 +1568,8 @@ test "whatever is done to the history file, what it lacks is shown and fetched, 
     elapsed = 30s + 100ms * tamperings.sum(each => each.pause)
     if not is_in_contact { expect_gaps_are_shown(tuner, elapsed) }
     wait(100s - elapsed)
-    expect is_fresh_and_complete(last_screen(tuner)) and voltage_lost(last_screen(tuner)) == 0s
+    expect is_fresh_and_complete(last_screen(tuner))
+      and row(last_screen(tuner), "pack_voltage").time_lost() == 0s
     expect_whole_history(98)
   })
 }
@@ -1616,7 +1598,8 @@ test "what it lacks is lost if the car has rebooted, or its log doesn't go back 
         and time.time_of_day(taken_at).second < 15
     })
 
-    expect (voltage_lost(last_screen(tuner)) - (15s - 500ms * early)).abs() <= 1.5s
+    expect (row(last_screen(tuner), "pack_voltage").time_lost() - (15s - 500ms * early)).abs()
+      <= 1.5s
   })
 }
 
@@ -1650,7 +1633,7 @@ test "the gaps follow a file that's cut short while the disk is full" {
     wait(7s)
     main_host().edit_disk(disk => disk.write_file("log/samples.csv", samples_header[..9]))
     wait(5s)
-    expect 25s <= read_length(row(last_screen(tuner), "pack_voltage")[7]) <= 28s
+    expect 25s <= row(last_screen(tuner), "pack_voltage").time_missing() <= 28s
     set_disk_fault(:ok)
     wait(30s)
     expect is_fresh_and_complete(last_screen(tuner)) and voltage_in_file() >= 58s

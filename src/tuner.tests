@@ -3,6 +3,7 @@ import random
 import ./car
 import ./display
 import ./drive { Conditions, Drive, Route }
+import ./helpers/screen { row }
 
 const demo_text: Str = embed "../demo/readings.csv"
 
@@ -532,8 +533,8 @@ test "a repeated number is warned of until a new one is heard, however long the 
   }
 
   // None of it can be fetched now, so it isn't MISSING.
-  voltage = chase.screen().lines().first_where(line => line.contains("pack_voltage"))
-  expect voltage?.words().list().last_items(3) is some(["-", "-", lost]) and lost != "-"
+  voltage = row(chase.screen(), "pack_voltage")
+  expect voltage.has_no_gaps() and voltage.lost != "-"
 
   chase.run_to(back_at + 70s)
   chase.fixed_boot = 8
