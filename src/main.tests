@@ -1,5 +1,4 @@
 // These tests run the real main on simulated machines.
-import io
 import server/scenarios {
   CommandResult, DiskFault, HostProcess, checkpoint, heal_network, host, move_clock, partition,
   main_host, read_file, remove_file, run_command, set_disk_fault, start_command, udp_connect_to,
@@ -7,6 +6,9 @@ import server/scenarios {
 }
 import sim
 import time
+import ./helpers/samples_file {
+  SavedRow, numbers_of, replace_history, samples_header, saved_rows, saved_text, whole_rows,
+}
 import ./helpers/screen { limit_lines, row }
 import ./wire
 
@@ -533,24 +535,13 @@ test "a terminal is redrawn in place" {
   })
 }
 
-fn saved_rows() -> List<List<Text>> {
-  saved = read_file("log/samples.csv") else panic("there's no history")
-  expect saved.starts_with("time,reading,value,boot,number,source\n")
-  saved.lines()[1..].map(line => line.split(',').map(cell => copy cell))
-}
-
-// A crash may have cut a row short, or left zeros in it.
-fn is_whole(cells: [Text]) -> Bool {
-  cells.last() is some("live" | "recovered") and not cells.any(cell => cell.contains("\0"))
-}
-
 // No sample is saved twice, and none is missing from the car's last boot for at least this long.
 fn expect_whole_history(seconds: Int) {
-  whole = saved_rows().filter(cells => is_whole(cells))
-  expect Set.of(whole.map(cells => (cells[1], cells[3], cells[4]))).size == whole.size
-  rows = whole.filter(cells => cells[3] == whole[whole.size - 1][3])
+  rows = saved_rows()
+  expect Set.of(rows.map(each => (each.reading, each.boot, each.number))).size == rows.size
+  of_last_boot = rows.filter(each => each.boot == rows.last()?.boot)
   for (name, per_second) in [("pack_voltage", 2), ("speed", 2), ("cell_voltages", 1)] {
-    numbers = rows.filter(cells => cells[1] == name).filter_map(cells => cells[4].to_int()).sorted()
+    numbers = numbers_of(name, of_last_boot)
     expect numbers == List.filled_by(numbers.size, i => i) and numbers.size >= seconds * per_second
   }
 }
@@ -565,10 +556,10 @@ test "every sample is saved once, with the time when it was taken" {
     expect tuner.wait_for_exit(2s) == 143
     expect_whole_history(50)
 
-    missed = saved_rows().first_where(cells => cells[1] == "speed" and cells[4] == "30")
-    [date, _, value, _, _, source] = (missed else [])[..] else panic("a row has six cells")
-    expect value == "83.4" and source == "recovered"
-    expect time.parse(date) is some(taken_at) and (taken_at - (booted + 15s)).abs() < 200ms
+    missed = saved_rows().first_where(each => each.reading == "speed" and each.number == 30)
+      else panic("it wasn't saved")
+    expect missed.value == "83.4" and missed.source == "recovered"
+    expect time.parse(missed.time) is some(taken_at) and (taken_at - (booted + 15s)).abs() < 200ms
   })
 }
 
@@ -621,10 +612,7 @@ test "a disk that stops answering is warned of, and so are the rows that it neve
 }
 
 // How long the car has been up, by the newest speed that's in the file.
-fn saved_until() -> Duration {
-  speeds = saved_rows().filter(cells => is_whole(cells) and cells[1] == "speed")
-  500ms * (speeds.filter_map(cells => cells[4].to_int()).max() else 0)
-}
+fn saved_until() -> Duration { 500ms * (numbers_of("speed", saved_rows()).last() else 0) }
 
 test "whatever the disk does, the history keeps up or the crew is told" {
   fault: DiskFault = each(:full, :error, :stalled("log"), :slow(each(100ms, 2s, 4s, 8s, 1h)))
@@ -666,8 +654,7 @@ test "a tuner that's restarted fetches only what its history lacks" {
     wait(10s)
 
     // The last row is torn inside its number.
-    saved = read_file("log/samples.csv") else panic("there's no history")
-    torn = saved.cut_last(',').0
+    torn = saved_text().cut_last(',').0
     write_file("log/samples.csv", torn[..torn.size - 1])
 
     _ = start_command(run_arguments)
@@ -686,7 +673,7 @@ test "a history from an earlier boot hides nothing of this one" {
     _ = start_car("1000:999s")
     _ = start_command(run_arguments)
     wait(15s)
-    expect saved_rows().count(cells => cells[1] == "speed" and cells[4] == "3") == 2
+    expect numbers_of("speed", saved_rows()).count(number => number == 3) == 2
   })
 }
 
@@ -750,20 +737,21 @@ fn make_visits(visits: [Visit]) -> Text {
 // lasts until the next began, and at least until its own last sample.
 fn voltage_lacking() -> Duration {
   rows = saved_rows()
+  expect rows.size == saved_text().lines().size - 1  // Nothing has crashed, so all are whole.
   var starts = Map<Text, Moment>(), ends = Map<Text, Moment>()
-  for cells in rows {
-    taken_at = time.parse(cells[0]) else panic("a row has a time")
-    period = if cells[1] == "cell_voltages" { 1s } else { 500ms }
-    starts[cells[3]] = taken_at - period * (cells[4].to_int() else panic("a row has a number"))
-    ends[cells[3]] = max(ends.get(cells[3]) else taken_at, taken_at)
+  for each in rows {
+    taken_at = time.parse(each.time) else panic("a row has a time")
+    period = if each.reading == "cell_voltages" { 1s } else { 500ms }
+    starts[each.boot] = taken_at - period * each.number
+    ends[each.boot] = max(ends.get(each.boot) else taken_at, taken_at)
   }
 
   var lacking = 0s
   for boot, start in starts {
-    if boot == rows[rows.size - 1][3] { continue }
+    if boot == rows.last()?.boot { continue }
     next = starts.values().filter(other => other > start).min() else start
-    saved = rows.count(cells => cells[3] == boot and cells[1] == "pack_voltage")
-    lacking += 500ms * ((max(next, ends[boot]) - start) / 500ms + 1 - saved)
+    kept = rows.count(each => each.boot == boot and each.reading == "pack_voltage")
+    lacking += 500ms * ((max(next, ends[boot]) - start) / 500ms + 1 - kept)
   }
 
   lacking
@@ -781,9 +769,8 @@ test "whichever boots the runs meet, nothing is saved twice, and what's lacking 
   })
 }
 
-fn voltage_saved() -> Duration {
-  500ms * saved_rows().count(cells => cells[1] == "pack_voltage")
-}
+// How much of the drive these rows have the pack's voltage for.
+fn voltage_in(rows: [SavedRow]) -> Duration { 500ms * numbers_of("pack_voltage", rows).size }
 
 test "whenever the tuner is restarted, in contact or not, all that isn't saved shows as a gap" {
   (stop_at, pause) = (1s * each(5, 14, 24, 38), 1s * each(0, 12))
@@ -796,13 +783,13 @@ test "whenever the tuner is restarted, in contact or not, all that isn't saved s
     for seconds in 1..=15 by 2 {
       wait(1s)
       shown = row(last_screen(tuner), "pack_voltage")
-      (elapsed, saved_then) = (stop_at + pause + 1s * seconds, voltage_saved())
+      (elapsed, saved_then) = (stop_at + pause + 1s * seconds, voltage_in(saved_rows()))
 
       // What had come by then is in the file a second later. The screen doesn't count the last
       // second, and takes three more to notice a dropout. It rounds both times up, and each of the
       // three boots has a sample at 0 s.
       wait(1s)
-      expect elapsed - voltage_saved() - 4s
+      expect elapsed - voltage_in(saved_rows()) - 4s
         <= shown.time_missing() + shown.time_lost()
         <= elapsed + 1.5s - saved_then + 2s
     }
@@ -826,7 +813,7 @@ test "a boot lasts through a night, or years, and at least until its own last sa
   with_tool(() => {
     now = Moment.from_ms(checkpoint().at)
     saved = rows.map(((boot, age, number)) => speed_row(now + 250ms, boot, age, number)).join("")
-    write_file("log/samples.csv", "time,reading,value,boot,number,source\n{saved}")
+    write_file("log/samples.csv", "{samples_header}{saved}")
     _ = start_car("1000:999s")
     expect row(follow("car", 10s), "speed").lost == lost
   })
@@ -874,8 +861,8 @@ test "a row that a power cut left zeros in is fetched again" {
     wait(15s)
     first.signal(:kill)
     wait(1s)
-    saved = read_file("log/samples.csv") else panic("there's no history")
-    write_file("log/samples.csv", saved.replace(":00:05", "\0\0\0\0\0\0"))
+    expect not saved_rows().is_empty()
+    write_file("log/samples.csv", saved_text().replace(":00:05", "\0\0\0\0\0\0"))
     _ = start_command(run_arguments)
     wait(20s)
     expect_whole_history(30)
@@ -883,23 +870,19 @@ test "a row that a power cut left zeros in is fetched again" {
 }
 
 test "a whole row whose time or value can't be read isn't fetched again" {
-  cell = each(0, 2)
+  is_time = each(true, false)
   with_tool(() => {
     _ = start_car("1000:999s")
     _ = follow("car", 15s)
     var rows = saved_rows()
-    rows[0][cell] = "junk"
-    write_file(
-      "log/samples.csv",
-      samples_header + rows.map(cells => "{cells.join(",")}\n").join(""),
-    )
+    if is_time { rows[0].time = "junk" } else { rows[0].value = "junk" }
+    write_file("log/samples.csv", samples_header + rows.map(each => each.line()).join(""))
     expect is_fresh_and_complete(follow("car", 20s))
     expect_whole_history(30)
   })
 }
 
 const limits_header = "name,unit,bytes,count,decimals,importance,fresh_ms,safety_min_hz,low,high\n"
-const samples_header = "time,reading,value,boot,number,source\n"
 const report_arguments = "report --readings limited.csv --history log"
 
 fn expect_report(listed: Str, saved: Str, report: Str) {
@@ -1312,12 +1295,6 @@ fn start_demo(route: Str = "3000:999s") -> HostProcess {
   start_command(run_arguments)
 }
 
-// The numbers of the reading's samples that are in the file, in order.
-fn saved_numbers(name: Str) -> List<Int> {
-  rows = saved_rows().filter(cells => is_whole(cells) and cells[1] == name)
-  rows.filter_map(cells => cells[4].to_int()).sorted()
-}
-
 // The car's frames reach the van again, but no request reaches the car.
 fn heal_one_way() {
   heal_network()
@@ -1334,7 +1311,7 @@ test "battery readings are heard after a dropout of 12 seconds, though the car c
     wait(68s)
     screen = last_screen(tuner)
     expect screen.starts_with("LINK UP") and screen.contains("above 40.5, worst 40.7, count 3")
-    expect saved_numbers("pack_voltage").count(number => number >= 32 * 5) >= 66
+    expect numbers_of("pack_voltage", saved_rows()).count(number => number >= 32 * 5) >= 66
   })
 }
 
@@ -1358,7 +1335,7 @@ fn expect_battery_is_heard(one_way: Seconds, both_ways: Seconds) {
   }
 
   came_back = 6 + one_way + both_ways
-  expect saved_numbers("pack_voltage").count(number => number >= came_back * 2) >= 25
+  expect numbers_of("pack_voltage", saved_rows()).count(number => number >= came_back * 2) >= 25
 }
 
 test "whenever the car stops hearing the van, its battery readings are shown as soon as they come" (
@@ -1475,14 +1452,6 @@ test "the limits in such a list are used" {
   })
 }
 
-fn saved_text() -> Text { read_file("log/samples.csv") else "" }
-
-// Renames a new file over the history, as an editor does.
-fn replace_history(text: Str) {
-  write_file("log/edited", text)
-  main_host().run_function(() => io.rename("log/edited", "log/samples.csv"))
-}
-
 test "samples are fetched again if an older copy is renamed over the history" {
   with_tool(() => {
     tuner = start_demo()
@@ -1493,7 +1462,7 @@ test "samples are fetched again if an older copy is renamed over the history" {
     wait(17s)
     shown = row(last_screen(tuner), "pack_voltage")
     expect shown.rate != "off" and shown.has_no_gaps() and shown.lost == "-"
-    numbers = saved_numbers("pack_voltage")
+    numbers = numbers_of("pack_voltage", saved_rows())
     expect numbers == List.filled_by(numbers.size, i => i) and numbers.size >= 320
   })
 }
@@ -1544,15 +1513,12 @@ fn tamper(tamperings: [Tampering]) {
   }
 }
 
-fn voltage_in_file() -> Duration {
-  rows = saved_text().lines().map(line => line.split(',').map(cell => copy cell))
-  500ms * rows.count(cells => is_whole(cells) and cells[1] == "pack_voltage")
-}
-
 // The screen's MISSING and LOST are what the file lacks of this long a drive.
 fn expect_gaps_are_shown(tuner: HostProcess, elapsed: Duration) {
   shown = row(last_screen(tuner), "pack_voltage")
-  expect (shown.time_missing() + shown.time_lost() - (elapsed - 1s - voltage_in_file())).abs() <= 2s
+  expect (
+    shown.time_missing() + shown.time_lost() - (elapsed - 1s - voltage_in(whole_rows(saved_text())))
+  ).abs() <= 2s
 }
 
 test "whatever is done to the history file, what it lacks is shown and fetched, once" (
@@ -1590,15 +1556,11 @@ test "what it lacks is lost if the car has rebooted, or its log doesn't go back 
     expect_gaps_are_shown(tuner, 35s + 100ms * tamperings.sum(each => each.pause))
 
     // Either way, the car no longer has the first 15 seconds.
-    rows = saved_text().lines().map(line => line.split(',').map(cell => copy cell))
-    early = rows.count(cells => {
-      is_whole(cells)
-        and cells[1] == "pack_voltage"
-        and time.parse(cells[0]) is some(taken_at)
-        and time.time_of_day(taken_at).second < 15
+    early = whole_rows(saved_text()).filter(each => {
+      time.parse(each.time) is some(taken_at) and time.time_of_day(taken_at).second < 15
     })
 
-    expect (row(last_screen(tuner), "pack_voltage").time_lost() - (15s - 500ms * early)).abs()
+    expect (row(last_screen(tuner), "pack_voltage").time_lost() - (15s - voltage_in(early))).abs()
       <= 1.5s
   })
 }
@@ -1636,7 +1598,7 @@ test "the gaps follow a file that's cut short while the disk is full" {
     expect 25s <= row(last_screen(tuner), "pack_voltage").time_missing() <= 28s
     set_disk_fault(:ok)
     wait(30s)
-    expect is_fresh_and_complete(last_screen(tuner)) and voltage_in_file() >= 58s
+    expect is_fresh_and_complete(last_screen(tuner)) and voltage_in(whole_rows(saved_text())) >= 58s
   })
 }
 
