@@ -1,31 +1,33 @@
 // These tests run the real main on simulated machines.
-import server/scenarios {
-  CommandResult, DiskFault, HostProcess, checkpoint, heal_network, host, move_clock, partition,
-  main_host, read_file, remove_file, run_command, set_disk_fault, start_command, udp_connect_to,
-  wait, write_bytes, write_file,
-}
 import sim
 import time
+import server/scenarios {
+  CommandResult, DiskFault, HostProcess, checkpoint, heal_network, host, main_host, move_clock,
+  partition, read_file, remove_file, run_command, set_disk_fault, start_command, udp_connect_to,
+  wait, write_bytes, write_file,
+}
+import ./helpers/machines {
+  default_list, expect_plan, expect_whole_history, five_readings, follow, four_readings,
+  is_fresh_and_complete, last_screen, limited_list, limits_header, run_arguments, start_car,
+  start_demo, voltage_in,
+}
 import ./helpers/samples_file {
-  SavedRow, numbers_of, replace_history, samples_header, saved_rows, saved_text, whole_rows,
+  numbers_of, replace_history, samples_header, saved_rows, saved_text, whole_rows,
 }
 import ./helpers/screen { limit_lines, row }
 import ./wire
 
 with scenarios
 
-const list = """
-  name,unit,bytes,count,decimals,importance,fresh_ms,safety_min_hz
-  pack_voltage,V,2,1,2,10,500,1
-  speed,km/h,2,1,1,8,500,
-  cell_voltages,V,2,10,3,2,1000,
-  """
-
-fn with_tool(scene: fn()) {
+// Runs a scene on a simulated machine that has this program installed.
+pub fn with_tool(scene: fn()) {
   scenarios.run(
     main,
     autostart: false,
-    files: [("readings.csv", list), ("bad.csv", list.replace("speed", "pack_voltage"))],
+    files: [
+      ("readings.csv", default_list),
+      ("bad.csv", default_list.replace("speed", "pack_voltage")),
+    ],
     scene,
   )
 }
@@ -123,24 +125,6 @@ test "plan shares out each budget, from below the minimums to above the full rat
 
         """,
     }
-  })
-}
-
-const four_readings = """
-  name,unit,bytes,count,decimals,importance,fresh_ms,safety_min_hz
-  pack_voltage,V,3,1,2,1,500,1
-  cell_temp_max,C,3,1,1,1,1000,0.5
-  speed,km/h,3,1,1,40,100,
-  motor_current,A,3,1,1,10,100,
-  """
-
-const five_readings = "{four_readings}\ncell_voltages,V,2,10,3,1,500,"
-
-fn expect_plan(listed: Str, arguments: Str, printed: Str) {
-  with_tool(() => {
-    write_file("listed.csv", listed)
-    expect run_command("plan {arguments} --readings listed.csv")
-      == CommandResult { exit_code: 0, stdout: "{printed}\n" }
   })
 }
 
@@ -331,7 +315,7 @@ test "the simulated car answers a request over UDP" {
     _ = start_command("car --readings readings.csv --listen 127.0.0.1:7411 --route 1000:9s")
     wait(1s)
     udp_connect_to("van", 7411)
-    parsed = readings.parse(list)
+    parsed = readings.parse(default_list)
     ticket = wire.Ticket { run: 1, number: 1 }
     request = wire.Request {
       ticket,
@@ -342,24 +326,6 @@ test "the simulated car answers a request over UDP" {
 
     reply = wire.decode_frame(write_bytes("van", request.encode(), 1s).bytes(), parsed)
     expect reply?.body is some(:status(status)) and status.ticket == ticket
-  })
-}
-
-fn start_car(route: Str, name: Str = "car", listed: Str = list) -> HostProcess {
-  host(name).write_file("readings.csv", listed)
-  host(name).start_command("car --readings readings.csv --listen 0.0.0.0:7411 --route {route}")
-}
-
-const run_arguments = "run --readings readings.csv --car car:7411 --history log"
-
-fn last_screen(tuner: HostProcess) -> Text {
-  tuner.stdout().trim_end().split_text("\n\n").last() else panic("a split has a last part")
-}
-
-fn is_fresh_and_complete(screen: Str) -> Bool {
-  screen.starts_with("LINK UP") and ["pack_voltage", "speed", "cell_voltages"].all(name => {
-    shown = row(screen, name)
-    shown.is_fresh() and shown.rate != "off" and shown.has_no_gaps()
   })
 }
 
@@ -497,7 +463,7 @@ test "however the date moves, a clear link shows no queue, and its readings stay
 
 test "a car with the wrong list is refused, and is found once it has the right one" {
   with_tool(() => {
-    host("car").write_file("other.csv", list.replace("speed", "slope"))
+    host("car").write_file("other.csv", default_list.replace("speed", "slope"))
     wrong =
       host("car").start_command("car --readings other.csv --listen 0.0.0.0:7411 --route 1000:99s")
     tuner = start_command(run_arguments)
@@ -533,17 +499,6 @@ test "a terminal is redrawn in place" {
     wait(5s)
     expect tuner.terminal_output().contains("\u{1b}[HLINK UP")
   })
-}
-
-// No sample is saved twice, and none is missing from the car's last boot for at least this long.
-fn expect_whole_history(seconds: Int) {
-  rows = saved_rows()
-  expect Set.of(rows.map(each => (each.reading, each.boot, each.number))).size == rows.size
-  of_last_boot = rows.filter(each => each.boot == rows.last()?.boot)
-  for (name, per_second) in [("pack_voltage", 2), ("speed", 2), ("cell_voltages", 1)] {
-    numbers = numbers_of(name, of_last_boot)
-    expect numbers == List.filled_by(numbers.size, i => i) and numbers.size >= seconds * per_second
-  }
 }
 
 test "every sample is saved once, with the time when it was taken" {
@@ -677,15 +632,6 @@ test "a history from an earlier boot hides nothing of this one" {
   })
 }
 
-// Runs a tuner against the car on this host, and returns its last screen.
-fn follow(name: Str, length: Duration) -> Text {
-  tuner = start_command("run --readings readings.csv --car {name}:7411 --history log")
-  wait(length)
-  tuner.signal(:term)
-  expect tuner.wait_for_exit(2s) == 143
-  last_screen(tuner)
-}
-
 test "going to another car and back saves nothing twice, and fetches what was missed" {
   with_tool(() => {
     _ = start_car("1000:999s")
@@ -768,9 +714,6 @@ test "whichever boots the runs meet, nothing is saved twice, and what's lacking 
     expect lacking - 2s <= shown <= (lacking + 2s).round_up(if shown < 2m { 1s } else { 1m })
   })
 }
-
-// How much of the drive these rows have the pack's voltage for.
-fn voltage_in(rows: [SavedRow]) -> Duration { 500ms * numbers_of("pack_voltage", rows).size }
 
 test "whenever the tuner is restarted, in contact or not, all that isn't saved shows as a gap" {
   (stop_at, pause) = (1s * each(5, 14, 24, 38), 1s * each(0, 12))
@@ -882,7 +825,6 @@ test "a whole row whose time or value can't be read isn't fetched again" {
   })
 }
 
-const limits_header = "name,unit,bytes,count,decimals,importance,fresh_ms,safety_min_hz,low,high\n"
 const report_arguments = "report --readings limited.csv --history log"
 
 fn expect_report(listed: Str, saved: Str, report: Str) {
@@ -1096,14 +1038,6 @@ test "a report needs a limit, and a history file that it can read" {
   })
 }
 
-// The simulated speed is above 83.4 from 16 s to 20.5 s after a boot, and again every 40 s.
-const limited_list = """
-  name,unit,bytes,count,decimals,importance,fresh_ms,safety_min_hz,low,high
-  pack_voltage,V,2,1,2,10,500,1,100,
-  speed,km/h,2,1,1,8,500,,,83.4
-  cell_voltages,V,2,10,3,2,1000,,,
-  """
-
 test "an excursion in a dropout is shown, reported, and still shown by a restarted tuner" {
   with_tool(() => {
     write_file("readings.csv", limited_list)
@@ -1284,15 +1218,6 @@ test "for rows in any order, the report and a restarted tuner's lines match a pl
     expect read_file("log/samples.csv") == saved
     expect limit_lines(follow("car", 2s)) == plain_lines(limits)
   })
-}
-
-const demo_list: Str = embed "../demo/readings.csv"
-
-// Starts the tuner and a car, both with the demo's list.
-fn start_demo(route: Str = "3000:999s") -> HostProcess {
-  write_file("readings.csv", demo_list)
-  _ = start_car(route, listed: demo_list)
-  start_command(run_arguments)
 }
 
 // The car's frames reach the van again, but no request reaches the car.
