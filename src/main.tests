@@ -33,16 +33,17 @@ pub fn with_tool(scene: fn()) {
 }
 
 test "plan prints the rates for a budget" {
-  with_tool(() => {
-    expect run_command("plan 100 --readings readings.csv").stdout == """
+  expect_plan(
+    default_list,
+    "100",
+    """
         READING        RATE  FULL RATE   B/s
       * pack_voltage   2 Hz       2 Hz  14.0
         speed          2 Hz       2 Hz  14.0
         cell_voltages  1 Hz       1 Hz  25.0
         (history)                       47.0
-
-      """
-  })
+      """,
+  )
 }
 
 test "plan warns when the safety minimums don't fit" {
@@ -54,78 +55,73 @@ test "plan warns when the safety minimums don't fit" {
 }
 
 test "plan shares out each budget, from below the minimums to above the full rates" {
-  with_tool(() => {
-    write_file(
-      "three.csv",
-      """
-        name,unit,bytes,count,decimals,importance,fresh_ms,safety_min_hz
-        pack_voltage,V,3,1,2,1,500,1
-        cell_temp_max,C,3,1,1,1,1000,0.5
-        speed,km/h,3,1,1,100,100,
-        """,
-    )
+  three_readings = """
+    name,unit,bytes,count,decimals,importance,fresh_ms,safety_min_hz
+    pack_voltage,V,3,1,2,1,500,1
+    cell_temp_max,C,3,1,1,1,1000,0.5
+    speed,km/h,3,1,1,100,100,
+    """
 
-    expect run_command("plan 6 --readings three.csv") == CommandResult {
-      exit_code: 0,
-      stdout: """
-          READING           RATE  FULL RATE  B/s
-        * pack_voltage    0.5 Hz       2 Hz  4.0
-        * cell_temp_max  0.25 Hz       1 Hz  2.0
-          speed              off      10 Hz  0.0
-          (history)                          0.0
-        WARNING: the budget can't cover the battery safety minimums
+  expect_plan(
+    three_readings,
+    "6",
+    """
+        READING           RATE  FULL RATE  B/s
+      * pack_voltage    0.5 Hz       2 Hz  4.0
+      * cell_temp_max  0.25 Hz       1 Hz  2.0
+        speed              off      10 Hz  0.0
+        (history)                          0.0
+      WARNING: the budget can't cover the battery safety minimums
+      """,
+  )
 
-        """,
-    }
+  expect_plan(
+    three_readings,
+    "12",
+    """
+        READING          RATE  FULL RATE  B/s
+      * pack_voltage     1 Hz       2 Hz  8.0
+      * cell_temp_max  0.5 Hz       1 Hz  4.0
+        speed             off      10 Hz  0.0
+        (history)                         0.0
+      """,
+  )
 
-    expect run_command("plan 12 --readings three.csv") == CommandResult {
-      exit_code: 0,
-      stdout: """
-          READING          RATE  FULL RATE  B/s
-        * pack_voltage     1 Hz       2 Hz  8.0
-        * cell_temp_max  0.5 Hz       1 Hz  4.0
-          speed             off      10 Hz  0.0
-          (history)                         0.0
+  expect_plan(
+    three_readings,
+    "32",
+    """
+        READING          RATE  FULL RATE   B/s
+      * pack_voltage     1 Hz       2 Hz   8.0
+      * cell_temp_max  0.5 Hz       1 Hz   4.0
+        speed          2.5 Hz      10 Hz  20.0
+        (history)                          0.0
+      """,
+  )
 
-        """,
-    }
+  expect_plan(
+    three_readings,
+    "104",
+    """
+        READING         RATE  FULL RATE   B/s
+      * pack_voltage    2 Hz       2 Hz  16.0
+      * cell_temp_max   1 Hz       1 Hz   8.0
+        speed          10 Hz      10 Hz  80.0
+        (history)                         0.0
+      """,
+  )
 
-    expect run_command("plan 32 --readings three.csv") == CommandResult {
-      exit_code: 0,
-      stdout: """
-          READING          RATE  FULL RATE   B/s
-        * pack_voltage     1 Hz       2 Hz   8.0
-        * cell_temp_max  0.5 Hz       1 Hz   4.0
-          speed          2.5 Hz      10 Hz  20.0
-          (history)                          0.0
-
-        """,
-    }
-
-    expect run_command("plan 104 --readings three.csv") == CommandResult {
-      exit_code: 0,
-      stdout: """
-          READING         RATE  FULL RATE   B/s
-        * pack_voltage    2 Hz       2 Hz  16.0
-        * cell_temp_max   1 Hz       1 Hz   8.0
-          speed          10 Hz      10 Hz  80.0
-          (history)                         0.0
-
-        """,
-    }
-
-    expect run_command("plan 3000 --readings three.csv") == CommandResult {
-      exit_code: 0,
-      stdout: """
-          READING         RATE  FULL RATE     B/s
-        * pack_voltage    2 Hz       2 Hz    16.0
-        * cell_temp_max   1 Hz       1 Hz     8.0
-          speed          10 Hz      10 Hz    80.0
-          (history)                        2896.0
-
-        """,
-    }
-  })
+  expect_plan(
+    three_readings,
+    "3000",
+    """
+        READING         RATE  FULL RATE     B/s
+      * pack_voltage    2 Hz       2 Hz    16.0
+      * cell_temp_max   1 Hz       1 Hz     8.0
+        speed          10 Hz      10 Hz    80.0
+        (history)                        2896.0
+      """,
+  )
 }
 
 test "plan gives a focused reading its full rate, and the others share the rest" {
@@ -282,26 +278,26 @@ test "a list that can't be used is refused" {
 }
 
 test "limits change no rate, and one with too many places is refused" {
+  limited = """
+    name,unit,bytes,count,decimals,importance,fresh_ms,safety_min_hz,low,high
+    pack_voltage,V,3,1,2,1,500,1,100,151.2
+    cell_temp_max,C,3,1,1,1,1000,0.5,-10,60
+    speed,km/h,3,1,1,100,100,,,110
+    """
+
+  expect_plan(
+    limited,
+    "12",
+    """
+        READING          RATE  FULL RATE  B/s
+      * pack_voltage     1 Hz       2 Hz  8.0
+      * cell_temp_max  0.5 Hz       1 Hz  4.0
+        speed             off      10 Hz  0.0
+        (history)                         0.0
+      """,
+  )
+
   with_tool(() => {
-    limited = """
-      name,unit,bytes,count,decimals,importance,fresh_ms,safety_min_hz,low,high
-      pack_voltage,V,3,1,2,1,500,1,100,151.2
-      cell_temp_max,C,3,1,1,1,1000,0.5,-10,60
-      speed,km/h,3,1,1,100,100,,,110
-      """
-    write_file("limited.csv", limited)
-    expect run_command("plan 12 --readings limited.csv") == CommandResult {
-      exit_code: 0,
-      stdout: """
-          READING          RATE  FULL RATE  B/s
-        * pack_voltage     1 Hz       2 Hz  8.0
-        * cell_temp_max  0.5 Hz       1 Hz  4.0
-          speed             off      10 Hz  0.0
-          (history)                         0.0
-
-        """,
-    }
-
     write_file("limited.csv", limited.replace("-10,60", ",60.05"))
     expect run_command("plan 300 --readings limited.csv") == CommandResult {
       exit_code: 2,
