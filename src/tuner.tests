@@ -12,6 +12,12 @@ fn demo_list() -> Readings {
   readings.parse(demo_text) catch e { panic("{e.message}") }
 }
 
+// The place in the demo's list of the safety reading that most tests follow.
+const pack_voltage = 0
+
+// The place of its largest reading. That one's full rate is 2 Hz, which costs 154 B/s.
+const cell_voltages = 10
+
 // How many microseconds too long each of the car's seconds is. PROTOCOL.md sets the limits.
 type Drift = Int where -1000 <= it <= 1000
 
@@ -142,15 +148,22 @@ fn Chase.age(self, reading: Size) -> Duration {
 
 fn Chase.changes(self) -> List<Change> { @tuner.events.map(event => event.change) }
 
-// Runs on, and returns the average budget and the greatest age of the pack's voltage.
-fn Chase.watch_to(edit self, end: Duration) -> (Int, Duration) {
+fn Chase.has_repeated_records(self) -> Bool {
+  Set.of(@records.map(record => (record.boot, record.sample.id))).size < @records.size
+}
+
+data Stretch { mean_budget: Int, worst_voltage_age: Duration }
+
+// Runs on, and sums up that stretch of the drive.
+fn Chase.watch_to(edit self, end: Duration) -> Stretch {
   var total = 0, steps = 0, oldest = 0s
   while @elapsed < end {
     @step()
-    (total, steps, oldest) = (total + @tuner.budget.current, steps + 1, max(oldest, @age(0)))
+    (total, steps) = (total + @tuner.budget.current, steps + 1)
+    oldest = max(oldest, @age(pack_voltage))
   }
 
-  (total / steps, oldest)
+  Stretch { mean_budget: total / steps, worst_voltage_age: oldest }
 }
 
 test "on a good link every reading soon meets its target, with the car's own value" {
@@ -168,8 +181,8 @@ test "the budget follows the link down a hill and up again" {
   chase.run_to(30s)
 
   // Frames' own fields take about 170 B/s.
-  (average, oldest) = chase.watch_to(80s)
-  expect 150 < average < 280 and oldest < 1.5s
+  fade = chase.watch_to(80s)
+  expect 150 < fade.mean_budget < 280 and fade.worst_voltage_age < 1.5s
   chase.run_to(95s)
   expect chase.tuner.plan.rates == plan.full_rates(chase.tuner.list)
 }
@@ -177,7 +190,7 @@ test "the budget follows the link down a hill and up again" {
 test "safety readings stay fresh on a link that can carry little else" {
   var chase = Chase.new("3000:20s,120:999s")
   chase.run_to(60s)
-  expect chase.watch_to(200s).1 < 3s
+  expect chase.watch_to(200s).worst_voltage_age < 3s
 }
 
 // The car takes a sample of each at the same moment, once a second.
@@ -207,7 +220,7 @@ test "readings that are alike get like shares of the link, wherever they are in 
 test "random loss doesn't make the budget collapse" {
   var chase = Chase.new("3000:999s", noise: 10)
   chase.run_to(20s)
-  expect chase.watch_to(120s).0 > 476
+  expect chase.watch_to(120s).mean_budget > 476
 }
 
 test "a wide link that loses a third of its packets at random still gets the full rates" {
@@ -242,7 +255,7 @@ test "a wide link gives full rates and fetches gaps, at any steady noise up to 4
   chase.expect_full_service()
 }
 
-test "a wide link does that too if the noise begins later" {
+test "a wide link gives full rates and fetches gaps, even if the noise begins later" {
   var chase = Chase.new("3000:999s")
   chase.run_to(60s)
   rng = random.new(u64(each(0..4)))
@@ -263,7 +276,7 @@ test "an overfull link cuts the budget, with or without a queue, and with or wit
   }
 
   chase.run_to(90s)
-  expect chase.watch_to(210s).0 < capacity
+  expect chase.watch_to(210s).mean_budget < capacity
 }
 
 // The mean age of the safety readings over three minutes, in several drives.
@@ -307,10 +320,11 @@ test "putting up with noise doesn't make the safety readings older on a narrow o
 test "values age through a dropout, and come back after it" {
   var chase = Chase.new("3000:20s,0:30s,3000:99s")
   chase.run_to(49s)
-  expect chase.tuner.link.state is :down and chase.age(0) >= 29s
+  expect chase.tuner.link.state is :down and chase.age(pack_voltage) >= 29s
   expect chase.tuner.plan == Plan { rates: plan.min_rates(chase.tuner.list), history: 0 }
   chase.run_to(52s)
-  expect chase.age(0) < 1s and chase.changes() == [:connected, :dropped_out, :reconnected]
+  expect chase.age(pack_voltage) < 1s
+    and chase.changes() == [:connected, :dropped_out, :reconnected]
 }
 
 // No age is less than the true one, or more than `slack` above it.
@@ -335,7 +349,7 @@ test "a car whose clock drifts doesn't make values look fresher, even if it stop
     chase.check_ages(210ms)
   }
 
-  expect chase.age(0) < 1.5s
+  expect chase.age(pack_voltage) < 1.5s
 }
 
 test "battery readings are used after a dropout of any length, whatever the car's clock has done" {
@@ -380,7 +394,7 @@ test "a rebooted car gets its rates back" {
   expect chase.drive.car.plan.rates.all(rate => rate == 0)
   chase.run_to(21.5s)
   expect chase.drive.car.plan.rates == chosen and chase.changes().last() == :rebooted
-  expect chase.age(0) < 1s and chase.tuner.board.values[0]?.boot == 2
+  expect chase.age(pack_voltage) < 1s and chase.tuner.board.values[pack_voltage]?.boot == 2
 }
 
 fn Chase.total(self) -> Tally {
@@ -396,7 +410,7 @@ fn Chase.total(self) -> Tally {
 fn Chase.voltage_numbers(self) -> List<u32> {
   @records
     .map(record => record.sample.id)
-    .filter(id => id.reading == 0)
+    .filter(id => id.reading == pack_voltage)
     .map(id => id.number)
     .sorted()
 }
@@ -404,9 +418,9 @@ fn Chase.voltage_numbers(self) -> List<u32> {
 test "what a fade and a dropout missed is fetched, once, and never shown in place of newer values" {
   var chase = Chase.new("3000:20s,300:10s,0:20s,3000:999s", noise: each(0, 5))
   chase.run_to(49s)
-  expect chase.tuner.tally(0, chase.now()).missing >= 18 * 5
+  expect chase.tuner.tally(pack_voltage, chase.now()).missing >= 18 * 5
   chase.run_to(53s)
-  expect chase.watch_to(100s).1 < 1.5s
+  expect chase.watch_to(100s).worst_voltage_age < 1.5s
   expect chase.voltage_numbers()[..450] == List.filled_by(450, i => u32(i))
   expect chase.total().missing < 20 and chase.total().lost == 0
 }
@@ -480,7 +494,7 @@ test "history that the car no longer has is counted as lost" {
     Chase.new("3000:20s,0:60s,3000:999s", log_length: 30s),
   )
   chase.run_to(120s)
-  tally = chase.tuner.tally(0, chase.now())
+  tally = chase.tuner.tally(pack_voltage, chase.now())
   expect tally.missing == 0 and 30 * 5 <= tally.lost <= 35 * 5
   expect 599 <= chase.voltage_numbers().size + tally.lost <= 602
 }
@@ -497,8 +511,7 @@ test "a tuner that keeps running passes on no sample twice, as two cars take tur
   }
 
   chase.run_to(100s)
-  ids = chase.records.map(record => (record.boot, record.sample.id))
-  expect Set.of(ids).size == ids.size
+  expect not chase.has_repeated_records()
   expect chase.total().missing == 0
 
   // All that's lost is what the other car never sent, up to when it was last heard.
@@ -529,7 +542,7 @@ test "a repeated number is warned of until a new one is heard, however long the 
   for seconds in 5..70 {
     chase.run_to(back_at + 1s * seconds)
     expect chase.screen().starts_with(repeat_warning) and chase.records.size == saved
-    expect chase.age(0) >= chase.elapsed - 1s * lasted
+    expect chase.age(pack_voltage) >= chase.elapsed - 1s * lasted
   }
 
   // None of it can be fetched now, so it isn't MISSING.
@@ -539,11 +552,11 @@ test "a repeated number is warned of until a new one is heard, however long the 
   chase.run_to(back_at + 70s)
   chase.fixed_boot = 8
   chase.run_to(back_at + 75s)
-  expect chase.screen().starts_with("LINK UP") and chase.age(0) < 1.5s
-  expect chase.tuner.tally(0, chase.now()).lost >= (unheard + 70) * 5
+  expect chase.screen().starts_with("LINK UP") and chase.age(pack_voltage) < 1.5s
+  expect chase.tuner.tally(pack_voltage, chase.now()).lost >= (unheard + 70) * 5
 }
 
-test "so is the number of a boot before the last, if its uptime has gone back" {
+test "the number of a boot before the last is warned of, if its uptime has gone back" {
   var chase = Chase.new("3000:20s,reboot")
   for (boot, end) in [(7, 19.9s), (8, 39.9s), (7, 45s)] {
     expect not chase.screen().contains(repeat_warning)
@@ -572,10 +585,13 @@ fn Mischief.arrivals(edit self, now: Duration) -> List<Flight> {
   arrived
 }
 
+// Like `step`, but the datagrams cross this network, and each request is checked as it leaves.
 fn Chase.step_through(edit self, edit network: Mischief) {
   (elapsed, now) = (@elapsed, @now())
   if elapsed.ms() % request_interval.ms() == 0 {
-    network.send(@tuner.next_request(now).encode(), true, elapsed)
+    request = @tuner.next_request(now).encode()
+    check_request(request, @tuner.list, @tuner.budget.current)
+    network.send(request, true, elapsed)
   }
 
   for datagram in @transmissions() { network.send(datagram, false, elapsed) }
@@ -603,7 +619,7 @@ test "late, repeated and reordered frames never look like a repeated boot number
   }
 }
 
-test "nor do they end the warning of one" (seed: u64) {
+test "late, repeated and reordered frames never end the warning of a repeated number" (seed: u64) {
   var chase = Chase { ..Chase.new("3000:15s,reboot,3000:999s", seed: seed), fixed_boot: 7 }
   var network = Mischief { rng: random.new(seed) }, saved: Size? = none
   while chase.elapsed < 60s {
@@ -654,37 +670,14 @@ test "the rules hold on a network that loses, repeats and reorders, through rebo
 ) {
   route = "3000:14s,reboot,150:6s,0:4s,3000:8s,reboot,3000:2s,reboot"
   var chase = Chase.new(route, seed: seed, drift: drift)
-  var network = Mischief { rng: random.new(seed) }, seen = Set<(u32, SampleId)>()
+  var network = Mischief { rng: random.new(seed) }
   var boot_times = Map<u32, Duration>(), boot_ids = Map<Int, u32>()
   var newest = List.filled(chase.tuner.list.size, -1s)
   list = demo_list()
-  for tenth in 0..500 {
-    chase.elapsed = 100ms * tenth
-    (elapsed, now) = (chase.elapsed, chase.now())
-    if tenth % 10 == 0 {
-      datagram = chase.tuner.next_request(now).encode()
-      check_request(datagram, list, chase.tuner.budget.current)
-      network.send(datagram, true, elapsed)
-    }
-
-    for datagram in chase.drive.advance(chase.drive_time()) {
-      network.send(datagram, false, elapsed)
-    }
-
+  while chase.elapsed < 50s {
+    chase.step_through(edit network)
     boot_times[chase.drive.car.boot] = chase.drive.booted_at
-    for flight in network.arrivals(elapsed) {
-      if flight.to_car {
-        _ = chase.drive.hear(flight.datagram, chase.drive_time())
-        continue
-      }
-
-      for record in chase.tuner.hear(flight.datagram, now, chase.date()) {
-        expect seen.add((record.boot, record.sample.id))
-        chase.records.push(record)
-      }
-
-      if chase.tuner.link.boot is some(boot) { boot_ids[boot.order] = boot.id }
-    }
+    if chase.tuner.link.boot is some(boot) { boot_ids[boot.order] = boot.id }
 
     // By the simulation's own clock, no value goes back in time or looks fresher than it is.
     for i, shown in chase.tuner.board.values {
@@ -695,7 +688,7 @@ test "the rules hold on a network that loses, repeats and reorders, through rebo
     }
   }
 
-  expect newest[0] > 34s
+  expect newest[pack_voltage] > 34s and not chase.has_repeated_records()
 
   // All that's unrecorded from one boot's start to the next one's is shown as lost.
   for i in 0..list.size {
@@ -729,9 +722,6 @@ test "limits change no request, and needn't match the car's list" {
   expect limited.tuner.alarms().size == 1
 }
 
-// This is the demo's largest reading. Its full rate is 2 Hz, which costs 154 B/s.
-const cell_voltages = 10
-
 test "every request keeps the focus and the minimums, through fades, dropouts and reboots" (
   seed: u64,
 ) {
@@ -761,7 +751,7 @@ test "on a link that can't carry everything, a focused reading's samples all arr
 test "safety readings stay fresh on a link that's too narrow for the focus" {
   var chase = Chase.new("3000:20s,120:999s", focus: each(0..=cell_voltages))
   chase.run_to(60s)
-  expect chase.watch_to(200s).1 < 3s
+  expect chase.watch_to(200s).worst_voltage_age < 3s
 }
 
 test "the focus's line comes before the warning that the minimums don't fit" {
@@ -795,7 +785,8 @@ fn Chase.count_full_spells(edit self, off: Int, on: Int) -> Int {
 test "a wide link that drops out for 4 seconds in every 9 keeps its full rates, and its history" {
   var chase = patchy_chase(4, 5)
   expect chase.count_full_spells(4, 5) >= 27
-  expect chase.age(cell_voltages) < 1s and chase.tuner.tally(0, chase.now()).missing < 5 * 5
+  expect chase.age(cell_voltages) < 1s
+    and chase.tuner.tally(pack_voltage, chase.now()).missing < 5 * 5
 }
 
 test "however often a wide link drops out, nine in ten of its good spells have the full rates" {
@@ -815,7 +806,7 @@ test "a link that comes back narrow gets its cut, even if it goes on dropping ou
   expect chase.tuner.budget.current < capacity
 
   // It overshoots now and then, to probe for more.
-  expect chase.watch_to(200s).0 < capacity * 2 / 3
+  expect chase.watch_to(200s).mean_budget < capacity * 2 / 3
 }
 
 // Runs on, and returns the median age of the pack's voltage.
@@ -823,7 +814,7 @@ fn Chase.median_age_to(edit self, end: Duration) -> Duration {
   var ages = List<Duration>()
   while @elapsed < end {
     @step()
-    ages.push(@age(0))
+    ages.push(@age(pack_voltage))
   }
 
   ages.sorted()[ages.size / 2]
@@ -834,7 +825,7 @@ test "a queue of 2,048 bytes on a link of 100 B/s is still shown after 50 second
   chase.run_to(20s)
   chase.backlog = Backlog { capacity: 100 }
   chase.run_to(70s)
-  expect chase.age(0) > 5s and chase.tuner.measured?.delay is some(delay) and delay > 5s
+  expect chase.age(pack_voltage) > 5s and chase.tuner.measured?.delay is some(delay) and delay > 5s
   expect chase.tuner.budget.current <= 21
   chase.run_to(180s)
   expect chase.median_age_to(240s) < 3s
@@ -852,7 +843,7 @@ test "while a long queue lasts it's shown, and the budget isn't raised past the 
     before = chase.tuner.budget.current
     chase.step()
     radio = chase.backlog else panic("it was just set")
-    if radio.wait() < 4s or chase.age(0) < 5s { continue }
+    if radio.wait() < 4s or chase.age(pack_voltage) < 5s { continue }
     expect chase.tuner.budget.current <= max(before, 21)
     if chase.tuner.measured is some(measured) { expect measured.delay > 1s }
   }
@@ -949,7 +940,7 @@ test "whatever the radio's packet size, the readings come back, on any list that
   chase.expect_fresh_and_catching_up()
 }
 
-test "so they do if a radio that carried long requests is changed for one that doesn't" {
+test "the readings come back if a radio that carried long requests is changed for a smaller one" {
   var chase = Chase.new("10000:40s,0:30s,10000:999s", list: long_list(40, 100))
   chase.run_to(each(50s, 75s))
   chase.max_request = 255
