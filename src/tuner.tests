@@ -1,170 +1,12 @@
-// These tests put a tuner and a simulated drive in a closed loop, with no sockets between them.
+// The tuner's main rules, against a simulated drive. More such tests are in src/chases, by topic.
 import random
 import ./car
-import ./display
-import ./drive { Conditions, Drive, Route }
+import ./drive
+import ./helpers/chase { Chase, Drift, cell_voltages, check_request, demo_list, pack_voltage }
+import ./helpers/radios { Backlog, Bottleneck, Mischief }
 import ./helpers/screen { row }
 
-const demo_text: Str = embed "../demo/readings.csv"
-
-// Its safety minimums cost 21 B/s, and its full rates 476 B/s.
-fn demo_list() -> Readings {
-  readings.parse(demo_text) catch e { panic("{e.message}") }
-}
-
-// The place in the demo's list of the safety reading that most tests follow.
-const pack_voltage = 0
-
-// The place of its largest reading. That one's full rate is 2 Hz, which costs 154 B/s.
-const cell_voltages = 10
-
-// How many microseconds too long each of the car's seconds is. PROTOCOL.md sets the limits.
-type Drift = Int where -1000 <= it <= 1000
-
-// A radio with no queue. It drops what it has no room for, and then `noise` percent of the rest.
-type Bottleneck { capacity: Int, noise: Int, rng: random.Rng, room: Int = 255 }
-
-// Returns those of one tick's datagrams that get through.
-fn Bottleneck.pass(edit self, take datagrams: List<List<u8>>) -> List<List<u8>> {
-  @room = min(@room + @capacity / 10, max(@capacity / 10, 255))
-  var passed = List<List<u8>>()
-  for datagram in take datagrams {
-    if datagram.size > @room { continue }
-    @room -= datagram.size
-    if @rng.below(100) >= @noise { passed.push(datagram) }
-  }
-
-  passed
-}
-
-// A radio with a long queue, which it keeps while it can't send. Each frame then takes `trip`.
-type Backlog {
-  capacity: Int,
-  buffer: Int = 2048,
-  trip: Duration = 0s,
-  queue: Deque<List<u8>> = Deque(),
-  airtime: Int = 0,  // in tenths of a byte
-  flights: Deque<(Duration, List<u8>)> = Deque(),
-}
-
-fn Backlog.queued_bytes(self) -> Int { @queue.map(datagram => datagram.size).sum() }
-
-// How long a frame would have to wait now.
-fn Backlog.wait(self) -> Duration { 1s * @queued_bytes() / @capacity }
-
-// Takes one tick's datagrams, and returns those that arrive in it.
-fn Backlog.pass(edit self, take datagrams: List<List<u8>>, now: Duration) -> List<List<u8>> {
-  for datagram in take datagrams {
-    if @queued_bytes() + datagram.size <= @buffer { @queue.push_back(datagram) }
-  }
-
-  @airtime += @capacity
-  while @queue.first() is some(next) and next.size * 10 <= @airtime {
-    @airtime -= next.size * 10
-    @flights.push_back((now + @trip, @queue.pop_front() else panic("it has a first")))
-  }
-
-  if @queue.is_empty() { @airtime = 0 }
-  var arrived = List<List<u8>>()
-  while @flights.first() is some((arrives, _)) and arrives <= now {
-    arrived.push((@flights.pop_front() else panic("it has a first")).1)
-  }
-
-  arrived
-}
-
-type Chase {
-  tuner: Tuner,
-  drive: Drive,
-  start: MonotonicTime,
-  drift: Drift,
-  elapsed: Duration = 0s,
-  records: List<Record> = [],
-  bottleneck: Bottleneck? = none,
-  backlog: Backlog? = none,
-  max_request: Int = wire.max_datagram_bytes,  // The radio drops any that's longer.
-  fixed_boot: u32? = none,                     // The car gives this number to every boot.
-}
-
-fn Chase.new(
-  route: Str,
-  noise: drive.Percent = 0,
-  log_length: Duration = 1h,
-  seed: u64 = 1,
-  drift: Drift = 0,
-  list: Readings = demo_list(),
-  focus: Focus = none,
-) -> Chase {
-  start = Clock.monotonic()
-  conditions = Conditions { route: Route.read(route) else panic("a bad route"), noise, log_length }
-  state = Tuner.new(list, 1, start, focus: focus)
-  Chase { tuner: state, drive: Drive.new(list, conditions, seed), start, drift }
-}
-
-fn Chase.now(self) -> MonotonicTime { @start + @elapsed }
-
-fn Chase.date(self) -> Moment { Moment.epoch() + @elapsed }
-
-// The drive runs on the car's clock.
-fn Chase.drive_time(self) -> Duration { @elapsed * 1_000_000 / (1_000_000 + @drift) }
-
-fn Chase.van_time(self, drive_time: Duration) -> MonotonicTime {
-  @start + drive_time * (1_000_000 + @drift) / 1_000_000
-}
-
-fn Chase.transmissions(edit self) -> List<List<u8>> {
-  datagrams = @drive.advance(@drive_time())
-  boot = @fixed_boot else return datagrams
-  datagrams.map(datagram => {
-    frame = wire.decode_frame(datagram, @tuner.list) else panic("the car's frames are valid")
-    Frame { ..frame, boot }.encode()
-  })
-}
-
-fn Chase.listen(edit self) {
-  @elapsed += car.tick
-  var datagrams = @transmissions()
-  if edit @bottleneck is some(radio) { datagrams = radio.pass(datagrams) }
-  if edit @backlog is some(radio) { datagrams = radio.pass(datagrams, @elapsed) }
-  for datagram in datagrams { @records.append(@tuner.hear(datagram, @now(), @date())) }
-}
-
-fn Chase.step(edit self) {
-  if @elapsed.ms() % request_interval.ms() == 0 {
-    datagram = @tuner.next_request(@now()).encode()
-    if datagram.size <= @max_request { _ = @drive.hear(datagram, @drive_time()) }
-  }
-
-  @listen()
-}
-
-fn Chase.run_to(edit self, end: Duration) {
-  while @elapsed < end { @step() }
-}
-
-fn Chase.age(self, reading: Size) -> Duration {
-  @now() - (@tuner.board.values[reading]?.taken_at else @start)
-}
-
 fn Chase.changes(self) -> List<Change> { @tuner.events.map(event => event.change) }
-
-fn Chase.has_repeated_records(self) -> Bool {
-  Set.of(@records.map(record => (record.boot, record.sample.id))).size < @records.size
-}
-
-data Stretch { mean_budget: Int, worst_voltage_age: Duration }
-
-// Runs on, and sums up that stretch of the drive.
-fn Chase.watch_to(edit self, end: Duration) -> Stretch {
-  var total = 0, steps = 0, oldest = 0s
-  while @elapsed < end {
-    @step()
-    (total, steps) = (total + @tuner.budget.current, steps + 1)
-    oldest = max(oldest, @age(pack_voltage))
-  }
-
-  Stretch { mean_budget: total / steps, worst_voltage_age: oldest }
-}
 
 test "on a good link every reading soon meets its target, with the car's own value" {
   var chase = Chase.new("3000:99s")
@@ -229,8 +71,6 @@ test "a wide link that loses a third of its packets at random still gets the ful
   expect chase.tuner.plan.rates == plan.full_rates(chase.tuner.list)
   expect chase.records.size > 5000
 }
-
-fn Chase.has_full_rates(self) -> Bool { @drive.car.plan.rates == plan.full_rates(@tuner.list) }
 
 // The car gets to its full rates within a minute, and keeps them for nine tenths of the next two.
 // Noise takes thousands of samples in that time, so most have to be fetched for so few to be
@@ -397,15 +237,6 @@ test "a rebooted car gets its rates back" {
   expect chase.age(pack_voltage) < 1s and chase.tuner.board.values[pack_voltage]?.boot == 2
 }
 
-fn Chase.total(self) -> Tally {
-  tallies = List.filled_by(@tuner.list.size, i => @tuner.tally(i, @now()))
-  Tally {
-    gaps: tallies.sum(each => each.gaps),
-    missing: tallies.sum(each => each.missing),
-    lost: tallies.sum(each => each.lost),
-  }
-}
-
 // The numbers of the pack voltage's samples, which are taken five times a second.
 fn Chase.voltage_numbers(self) -> List<u32> {
   @records
@@ -441,17 +272,6 @@ test "a link with nothing to spare fetches no history" {
   chase.records = []
   chase.run_to(90s)
   expect chase.records.all(record => record.source is :live) and chase.total().missing > 1000
-}
-
-// Counts the samples that one boot took before this uptime, and that the tuner never passed on.
-fn Chase.unrecorded(self, boot: u32, reading: Size, uptime: Duration) -> Int {
-  period = 1ms * @tuner.list[reading].fresh_ms
-  recorded = @records.count(record => {
-    id = record.sample.id
-    record.boot == boot and id.reading == reading and period * id.number < uptime
-  })
-
-  max(uptime, 0s).round_up(period) / period - recorded
 }
 
 test "every sample of every reading is recorded, missing or lost, and lost only if it's gone" {
@@ -524,8 +344,6 @@ test "a tuner that keeps running passes on no sample twice, as two cars take tur
 const repeat_warning =
   "WARNING: the car rebooted without a new boot number, so its samples aren't used\n"
 
-fn Chase.screen(self) -> Text { display.live_screen(@tuner, @now()) }
-
 test "a car that reboots and keeps its boot number is warned of" {
   var chase = Chase { ..Chase.new("3000:40s,reboot,3000:999s"), fixed_boot: 7 }
   chase.run_to(45s)
@@ -565,45 +383,6 @@ test "the number of a boot before the last is warned of, if its uptime has gone 
   }
 
   expect chase.screen().starts_with(repeat_warning)
-}
-
-data Flight { arrives: Duration, to_car: Bool, datagram: List<u8> }
-
-// A network that loses, repeats and reorders datagrams, and holds some of them for many seconds.
-type Mischief { rng: random.Rng, flights: List<Flight> = [] }
-
-fn Mischief.send(edit self, datagram: [u8], to_car: Bool, now: Duration) {
-  for _ in 0..[0, 1, 1, 1, 1, 1, 1, 2][@rng.below(8)] {
-    delay = if @rng.below(6) == 0 { 100ms * @rng.below(120) } else { 0s }
-    @flights.push(Flight { arrives: now + delay, to_car, datagram })
-  }
-}
-
-fn Mischief.arrivals(edit self, now: Duration) -> List<Flight> {
-  arrived = @flights.filter(flight => flight.arrives <= now)
-  @flights.retain(flight => flight.arrives > now)
-  arrived
-}
-
-// Like `step`, but the datagrams cross this network, and each request is checked as it leaves.
-fn Chase.step_through(edit self, edit network: Mischief) {
-  (elapsed, now) = (@elapsed, @now())
-  if elapsed.ms() % request_interval.ms() == 0 {
-    request = @tuner.next_request(now).encode()
-    check_request(request, @tuner.list, @tuner.budget.current)
-    network.send(request, true, elapsed)
-  }
-
-  for datagram in @transmissions() { network.send(datagram, false, elapsed) }
-  for flight in network.arrivals(elapsed) {
-    if flight.to_car {
-      _ = @drive.hear(flight.datagram, @drive_time())
-    } else {
-      @records.append(@tuner.hear(flight.datagram, now, @date()))
-    }
-  }
-
-  @elapsed += car.tick
 }
 
 test "late, repeated and reordered frames never look like a repeated boot number" (
@@ -648,20 +427,6 @@ test "the history's times follow a clock that drifts for longer than one answer 
   var chase = Chase.new("3000:999s", drift: each(-1000, 1000))
   chase.run_to(300s)
   chase.check_record_times()
-}
-
-// This works from the bytes on the air, and in floats, to share nothing with the planner.
-fn check_request(datagram: [u8], list: Readings, budget: Int) {
-  request = wire.decode_request(datagram) else panic("the tuner's requests are valid")
-  var total = F64(request.plan.history), has_shortfall = false, has_other = total > 0.0
-  for i, rate in request.plan.rates {
-    total += F64(rate) / 1000.0 * F64(5 + list[i].bytes * list[i].count)
-    if rate < list[i].min_rate { has_shortfall = true }
-    if rate > list[i].min_rate { has_other = true }
-  }
-
-  expect total <= F64(budget) + 1e-9 and not (has_shortfall and has_other)
-  expect request.wanted.is_empty() or request.plan.history > 0
 }
 
 test "the rules hold on a network that loses, repeats and reorders, through reboots" (
