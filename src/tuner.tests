@@ -1,9 +1,8 @@
 // The tuner's main rules, against a simulated drive. More such tests are in src/chases, by topic.
 import random
 import ./car
-import ./drive
 import ./helpers/chase { Chase, Drift, cell_voltages, check_request, demo_list, pack_voltage }
-import ./helpers/radios { Backlog, Mischief }
+import ./helpers/radios { Mischief }
 import ./helpers/screen { row }
 
 fn Chase.changes(self) -> List<Change> { @tuner.events.map(event => event.change) }
@@ -384,154 +383,4 @@ test "the focus's line comes before the warning that the minimums don't fit" {
   var chase = Chase.new("3000:20s,40:999s", focus: cell_voltages)
   while chase.tuner.budget.current >= 21 and chase.elapsed < 200s { chase.step() }
   expect chase.screen().contains("for history\nFocus: cell_voltages\nWARNING: the budget can't")
-}
-
-// Runs on, and returns the median age of the pack's voltage.
-fn Chase.median_age_to(edit self, end: Duration) -> Duration {
-  var ages = List<Duration>()
-  while @elapsed < end {
-    @step()
-    ages.push(@age(pack_voltage))
-  }
-
-  ages.sorted()[ages.size / 2]
-}
-
-test "a queue of 2,048 bytes on a link of 100 B/s is still shown after 50 seconds, and drains" {
-  var chase = Chase.new("3000:999s")
-  chase.run_to(20s)
-  chase.backlog = Backlog { capacity: 100 }
-  chase.run_to(70s)
-  expect chase.age(pack_voltage) > 5s and chase.tuner.measured?.delay is some(delay) and delay > 5s
-  expect chase.tuner.budget.current <= 21
-  chase.run_to(180s)
-  expect chase.median_age_to(240s) < 3s
-}
-
-test "while a long queue lasts it's shown, and the budget isn't raised past the safety minimums" {
-  (capacity, buffer) = (each(50, 70, 85, 100, 150), each(1024, 2048, 4096))
-
-  // The link may fade in a dropout, or drop out while the queue drains.
-  var chase = Chase.new(each("3000:999s", "3000:20s,0:4s,3000:999s", "3000:60s,0:5s,3000:999s"))
-  chase.run_to(20s)
-  chase.backlog = Backlog { capacity, buffer }
-  chase.run_to(35s)
-  while chase.elapsed < 180s {
-    before = chase.tuner.budget.current
-    chase.step()
-    radio = chase.backlog else panic("it was just set")
-    if radio.wait() < 4s or chase.age(pack_voltage) < 5s { continue }
-    expect chase.tuner.budget.current <= max(before, 21)
-    if chase.tuner.measured is some(measured) { expect measured.delay > 1s }
-  }
-
-  if capacity >= 100 { expect chase.median_age_to(240s) < 3s }
-}
-
-test "a lasting rise of 280 ms costs no more than if every delay were forgotten in 30 seconds" {
-  // Each has the ticks that it then spends at the full rates, in six drives.
-  (route, noise, forgetful_ticks): (Str, drive.Percent, Int) = each(
-    ("3000:999s", 0, 5055),
-    ("3000:999s", 10, 3665),
-    ("3000:999s", 30, 3035),
-    ("3000:40s,0:5s,3000:999s", 10, 7035),
-  )
-
-  var ticks = 0
-  for seed in 0..6 {
-    var chase = Chase.new(route, noise: noise, seed: u64(seed))
-    chase.run_to(40s + 700ms * seed)
-    chase.backlog = Backlog { capacity: 100_000, trip: 280ms }
-    while chase.elapsed < 160s {
-      chase.step()
-      if chase.has_full_rates() { ticks += 1 }
-    }
-  }
-
-  expect ticks >= forgetful_ticks
-}
-
-test "the readings come back if the trip gets seconds longer for good, in a dropout or not" {
-  var chase = Chase.new(each("3000:999s", "3000:40s,0:15s,3000:999s"), noise: each(0, 20))
-  chase.run_to(42s)
-  chase.backlog = Backlog { capacity: 100_000, trip: each(1.5s, 5s) }
-  chase.run_to(180s)
-  expect chase.has_full_rates() and chase.tuner.measured?.delay is some(delay) and delay <= 100ms
-}
-
-test "a slow clock doesn't look like a queue after a long dropout" {
-  var chase = Chase.new("3000:99999s", drift: 1000)
-  chase.run_to(20s)
-  chase.elapsed += 1h
-  _ = chase.transmissions()
-  chase.run_to(1h + 25s)
-  expect chase.has_full_rates() and chase.tuner.measured?.delay is some(delay) and delay <= 100ms
-}
-
-// The pack's voltage, and this many other readings with that target.
-fn long_list(others: Int, fresh_ms: readings.PeriodMs) -> Readings {
-  voltage = Reading {
-    name: "pack_voltage",
-    bytes: 2,
-    importance: 10,
-    fresh_ms: 1000,
-    min_rate: 500,
-  }
-
-  List.filled_by(others + 1, i => if i == 0 {
-    voltage
-  } else {
-    Reading { name: "r{i - 1}", bytes: 2, importance: 5, fresh_ms }
-  })
-}
-
-// For half a minute, every reading stays fresh, and every ten seconds less is missing.
-fn Chase.expect_fresh_and_catching_up(edit self) {
-  for _ in 0..3 {
-    missing = @total().missing
-    for _ in 0..10 {
-      @run_to(@elapsed + 1s)
-      for i, reading in @tuner.list { expect @age(i) <= 1ms * reading.fresh_ms + 1s }
-    }
-
-    expect @total().missing < max(missing, 1)
-  }
-}
-
-test "on a radio that only carries 255 bytes, 41 readings come back after a dropout" {
-  var chase = Chase.new("10000:40s,0:30s,10000:999s", list: long_list(40, 100))
-  chase.max_request = 255
-  chase.run_to(100s)
-  chase.expect_fresh_and_catching_up()
-}
-
-test "whatever the radio's packet size, the readings come back, on any list that fits in it" {
-  // The last two lists are the longest that README.md allows.
-  (others, fresh_ms): (Int, readings.PeriodMs) =
-    each((10, 100), (50, 100), (90, 1000), (112, 62), (74, 61))
-  (dropout, max_request) = (each(0, 30), each(255, 400))
-  route = if dropout == 0 { "99000:999s" } else { "99000:30s,0:{dropout}s,99000:999s" }
-  var chase = Chase.new(route, list: long_list(others, fresh_ms))
-  chase.max_request = max_request
-  chase.run_to(90s)
-  chase.expect_fresh_and_catching_up()
-}
-
-test "the readings come back if a radio that carried long requests is changed for a smaller one" {
-  var chase = Chase.new("10000:40s,0:30s,10000:999s", list: long_list(40, 100))
-  chase.run_to(each(50s, 75s))
-  chase.max_request = 255
-  chase.run_to(80s)
-  chase.expect_fresh_and_catching_up()
-}
-
-test "history is as fast on a radio that carries long requests as if they were never shortened" {
-  // Each has the samples that are then recovered in 100 seconds.
-  (others, fresh_ms, noise, unshortened): (Int, readings.PeriodMs, drive.Percent, Int) =
-    each((40, 100, 0, 21961), (40, 100, 20, 23546), (130, 1000, 0, 7455))
-
-  var chase =
-    Chase.new("10000:40s,0:30s,10000:999s", noise: noise, list: long_list(others, fresh_ms))
-  chase.run_to(100s)
-  expect chase.records.count(record => record.source is :recovered) >= unshortened * 98 / 100
 }
