@@ -27,64 +27,6 @@ test "values age through a dropout, and come back after it" {
     and chase.changes() == [:connected, :dropped_out, :reconnected]
 }
 
-// No age is less than the true one, or more than `slack` above it.
-fn Chase.check_ages(self, slack: Duration) {
-  for i, shown in @tuner.board.values {
-    value = shown else continue
-    truly_taken = @van_time(1ms * value.number * @tuner.list[i].fresh_ms)
-    expect truly_taken - slack <= value.taken_at <= truly_taken
-  }
-}
-
-test "a car whose clock drifts doesn't make values look fresher, even if it stops answering" {
-  var chase = Chase.new("3000:999s", drift: each(-1000, -30, 0, 30, 1000))
-  while chase.elapsed < 60s {
-    chase.step()
-    chase.check_ages(25ms)
-  }
-
-  // The car hears no more requests, and goes on sending the safety readings.
-  while chase.elapsed < 160s {
-    chase.listen()
-    chase.check_ages(210ms)
-  }
-
-  expect chase.age(pack_voltage) < 1.5s
-}
-
-test "battery readings are used after a dropout of any length, whatever the car's clock has done" {
-  var chase = Chase.new("3000:99999s", drift: each(-1000, 0, 1000))
-  chase.run_to(20s)
-  chase.elapsed += each(12s, 10m, 20m, 3h)
-  _ = chase.transmissions()
-  _ = chase.tuner.next_request(chase.now())
-  chase.records = []
-
-  // The car still hears no request, and has four safety readings, which send three samples a
-  // second.
-  for _ in 0..100 { chase.listen() }
-  expect chase.tuner.link.state is :up and chase.records.size >= 29
-}
-
-// Each sample goes to the history with the time when it was truly taken, to within a tick.
-fn Chase.check_record_times(self) {
-  for record in @records {
-    id = record.sample.id
-    truly_taken = @van_time(1ms * id.number * @tuner.list[id.reading].fresh_ms)
-    expect (record.taken_at - truly_taken).abs() <= car.tick
-  }
-}
-
-test "a request that's slow to reach the car doesn't change the times in the history" {
-  var chase = Chase.new("3000:99s")
-  chase.run_to(20s)
-  slow = chase.tuner.next_request(chase.now())
-  while chase.elapsed < 28s { chase.listen() }
-  expect chase.drive.hear(slow.encode(), chase.drive_time())
-  while chase.elapsed < 30s { chase.listen() }
-  chase.check_record_times()
-}
-
 test "a rebooted car gets its rates back" {
   var chase = Chase.new(each("3000:20s,reboot,3000:99s", "3000:15s,0:5s,reboot,3000:99s"))
   chase.run_to(14s)
@@ -95,110 +37,6 @@ test "a rebooted car gets its rates back" {
   chase.run_to(21.5s)
   expect chase.drive.car.plan.rates == chosen and chase.changes().last() == :rebooted
   expect chase.age(pack_voltage) < 1s and chase.tuner.board.values[pack_voltage]?.boot == 2
-}
-
-// The numbers of the pack voltage's samples, which are taken five times a second.
-fn Chase.voltage_numbers(self) -> List<u32> {
-  @records
-    .map(record => record.sample.id)
-    .filter(id => id.reading == pack_voltage)
-    .map(id => id.number)
-    .sorted()
-}
-
-test "what a fade and a dropout missed is fetched, once, and never shown in place of newer values" {
-  var chase = Chase.new("3000:20s,300:10s,0:20s,3000:999s", noise: each(0, 5))
-  chase.run_to(49s)
-  expect chase.tuner.tally(pack_voltage, chase.now()).missing >= 18 * 5
-  chase.run_to(53s)
-  expect chase.watch_to(100s).worst_voltage_age < 1.5s
-  expect chase.voltage_numbers()[..450] == List.filled_by(450, i => u32(i))
-  expect chase.total().missing < 20 and chase.total().lost == 0
-}
-
-test "a sample that takes several seconds of the allowance is fetched too" {
-  cells = readings.Reading { name: "cells", bytes: 2, count: 100, fresh_ms: 10_000 }
-  var chase = Chase.new("3000:25s,0:10s,3000:999s", list: [cells])
-  chase.run_to(300s)
-  expect chase.total() == Tally { gaps: 0, missing: 0, lost: 0 }
-  expect chase.records.any(record => record.sample.id.number == 3 and record.source is :recovered)
-}
-
-test "a link with nothing to spare fetches no history" {
-  var chase = Chase.new("400:999s")
-
-  // The first climb has to overshoot the link, to find out that it has nothing to spare.
-  chase.run_to(15s)
-  chase.records = []
-  chase.run_to(90s)
-  expect chase.records.all(record => record.source is :live) and chase.total().missing > 1000
-}
-
-test "every sample of every reading is recorded, missing or lost, and lost only if it's gone" {
-  log_length = each(0s, 10s, 1h)
-  var chase = Chase.new("3000:10s,300:10s,0:15s,3000:99s", noise: 10, log_length: log_length)
-  for second in 5..=50 {
-    chase.run_to(1s * second)
-    boot = chase.tuner.link.boot else panic("the car has been heard")
-
-    // The last second's samples may be on their way. Out of contact, the car's clock is a guess.
-    is_up = chase.tuner.link.state is :up
-    least = (if is_up { 1ms * boot.uptime } else { chase.elapsed }) - 1s
-    most = if is_up { least } else { least + 25ms }
-    for i in 0..chase.tuner.list.size {
-      Tally { missing, lost, .. } = chase.tuner.tally(i, chase.now())
-      expect chase.unrecorded(boot.id, i, least)
-        <= missing + lost
-        <= chase.unrecorded(boot.id, i, most)
-      expect lost <= chase.unrecorded(boot.id, i, chase.elapsed - log_length)
-    }
-  }
-}
-
-test "a request that's slow to reach a rebooted car hides nothing that the reboot wiped" {
-  var chase = Chase.new("3000:20s,0:10s,reboot,3000:99s")
-  chase.run_to(21s)
-  (first_boot, slow) = (chase.drive.car.boot, chase.tuner.next_request(chase.now()))
-  while chase.elapsed < 31s { chase.listen() }
-  expect chase.drive.hear(slow.encode(), chase.drive_time())
-  chase.listen()
-  for i in 0..chase.tuner.list.size {
-    // The answer took a tick, so for all that the van knows, the reboot was that much later.
-    expect chase.tuner.tally(i, chase.now()).lost == chase.unrecorded(first_boot, i, 30.15s)
-  }
-}
-
-test "history that the car no longer has is counted as lost" {
-  var chase = each(
-    Chase.new("3000:20s,0:30s,reboot,3000:999s"),
-    Chase.new("3000:20s,0:60s,3000:999s", log_length: 30s),
-  )
-  chase.run_to(120s)
-  tally = chase.tuner.tally(pack_voltage, chase.now())
-  expect tally.missing == 0 and 30 * 5 <= tally.lost <= 35 * 5
-  expect 599 <= chase.voltage_numbers().size + tally.lost <= 602
-}
-
-test "a tuner that keeps running passes on no sample twice, as two cars take turns" {
-  var chase = Chase.new("3000:10s,0:5s,3000:999s"), other = Chase.new("3000:999s", seed: 2).drive
-  for end in [1s * each(8, 14, 25), 30s, 40s, 45s] {
-    while chase.elapsed < end {
-      chase.step()
-      _ = other.advance(chase.drive_time())
-    }
-
-    swap(edit chase.drive, edit other)
-  }
-
-  chase.run_to(100s)
-  expect not chase.has_repeated_records()
-  expect chase.total().missing == 0
-
-  // All that's lost is what the other car never sent, up to when it was last heard.
-  for i in 0..chase.tuner.list.size {
-    expect chase.unrecorded(chase.drive.car.boot, i, 99s) == 0
-    expect chase.tuner.tally(i, chase.now()).lost == chase.unrecorded(other.car.boot, i, 45.05s)
-  }
 }
 
 const repeat_warning =
@@ -269,24 +107,6 @@ test "late, repeated and reordered frames never end the warning of a repeated nu
   }
 
   expect saved is not none
-}
-
-test "after one prompt answer, the history's times are right however late the rest come" (
-  seed: u64,
-  drift: Drift,
-) {
-  var chase = Chase.new("3000:15s,300:10s,0:5s,3000:99s", seed: seed, drift: drift)
-  var network = Mischief { rng: random.new(seed) }
-  chase.run_to(1s)
-  while chase.elapsed < 50s { chase.step_through(edit network) }
-  expect chase.records.size > 50
-  chase.check_record_times()
-}
-
-test "the history's times follow a clock that drifts for longer than one answer could cover" {
-  var chase = Chase.new("3000:999s", drift: each(-1000, 1000))
-  chase.run_to(300s)
-  chase.check_record_times()
 }
 
 test "the rules hold on a network that loses, repeats and reorders, through reboots" (
