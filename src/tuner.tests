@@ -1,9 +1,8 @@
 // The tuner's main rules, against a simulated drive. More such tests are in src/chases, by topic.
 import random
 import ./car
-import ./helpers/chase { Chase, Drift, cell_voltages, check_request, demo_list, pack_voltage }
+import ./helpers/chase { Chase, Drift, demo_list, pack_voltage }
 import ./helpers/radios { Mischief }
-import ./helpers/screen { row }
 
 fn Chase.changes(self) -> List<Change> { @tuner.events.map(event => event.change) }
 
@@ -37,76 +36,6 @@ test "a rebooted car gets its rates back" {
   chase.run_to(21.5s)
   expect chase.drive.car.plan.rates == chosen and chase.changes().last() == :rebooted
   expect chase.age(pack_voltage) < 1s and chase.tuner.board.values[pack_voltage]?.boot == 2
-}
-
-const repeat_warning =
-  "WARNING: the car rebooted without a new boot number, so its samples aren't used\n"
-
-test "a car that reboots and keeps its boot number is warned of" {
-  var chase = Chase { ..Chase.new("3000:40s,reboot,3000:999s"), fixed_boot: 7 }
-  chase.run_to(45s)
-  expect chase.screen().starts_with(repeat_warning) and not chase.screen().contains("LINK UP")
-}
-
-test "a repeated number is warned of until a new one is heard, however long the car was unheard" {
-  (lasted, unheard) = (each(3, 40), each(0, 2, 60))
-  dropout = if unheard == 0 { "" } else { "0:{unheard}s," }
-  var chase = Chase.new("3000:{lasted}s,reboot,{dropout}3000:70s,reboot,3000:999s")
-  chase.fixed_boot = 7
-  chase.run_to(1s * lasted)
-  (saved, back_at) = (chase.records.size, 1s * (lasted + unheard))
-  for seconds in 5..70 {
-    chase.run_to(back_at + 1s * seconds)
-    expect chase.screen().starts_with(repeat_warning) and chase.records.size == saved
-    expect chase.age(pack_voltage) >= chase.elapsed - 1s * lasted
-  }
-
-  // None of it can be fetched now, so it isn't MISSING.
-  voltage = row(chase.screen(), "pack_voltage")
-  expect voltage.has_no_gaps() and voltage.lost != "-"
-
-  chase.run_to(back_at + 70s)
-  chase.fixed_boot = 8
-  chase.run_to(back_at + 75s)
-  expect chase.screen().starts_with("LINK UP") and chase.age(pack_voltage) < 1.5s
-  expect chase.tuner.tally(pack_voltage, chase.now()).lost >= (unheard + 70) * 5
-}
-
-test "the number of a boot before the last is warned of, if its uptime has gone back" {
-  var chase = Chase.new("3000:20s,reboot")
-  for (boot, end) in [(7, 19.9s), (8, 39.9s), (7, 45s)] {
-    expect not chase.screen().contains(repeat_warning)
-    chase.fixed_boot = u32(boot)
-    chase.run_to(end)
-  }
-
-  expect chase.screen().starts_with(repeat_warning)
-}
-
-test "late, repeated and reordered frames never look like a repeated boot number" (
-  seed: u64,
-  drift: Drift,
-) {
-  route = "3000:15s,150:15s,0:20s,3000:10s,reboot,3000:3s,reboot"
-  var chase = Chase.new(route, seed: seed, drift: drift)
-  var network = Mischief { rng: random.new(seed) }
-  while chase.elapsed < 80s {
-    chase.step_through(edit network)
-    expect not chase.screen().contains(repeat_warning)
-  }
-}
-
-test "late, repeated and reordered frames never end the warning of a repeated number" (seed: u64) {
-  var chase = Chase { ..Chase.new("3000:15s,reboot,3000:999s", seed: seed), fixed_boot: 7 }
-  var network = Mischief { rng: random.new(seed) }, saved: Size? = none
-  while chase.elapsed < 60s {
-    chase.step_through(edit network)
-    is_warned = chase.screen().starts_with(repeat_warning)
-    if is_warned and saved is none { saved = chase.records.size }
-    if saved is some(size) { expect is_warned and chase.records.size == size }
-  }
-
-  expect saved is not none
 }
 
 test "the rules hold on a network that loses, repeats and reorders, through reboots" (
@@ -165,42 +94,4 @@ test "limits change no request, and needn't match the car's list" {
   }
 
   expect limited.tuner.alarms().size == 1
-}
-
-test "every request keeps the focus and the minimums, through fades, dropouts and reboots" (
-  seed: u64,
-) {
-  route = "3000:14s,reboot,400:10s,100:6s,0:4s,3000:8s,reboot"
-  var chase = Chase.new(route, seed: seed, focus: cell_voltages)
-  var network = Mischief { rng: random.new(seed) }
-  while chase.elapsed < 60s {
-    for _ in 0..10 { chase.step_through(edit network) }
-    request = chase.tuner.next_request(chase.now())
-    budget = chase.tuner.budget.current
-    check_request(request.encode(), chase.tuner.list, budget)
-    expect request.plan.rates[cell_voltages] == ((budget - 21) * 1000 / 77).clamp(0, 2000)
-  }
-}
-
-test "on a link that can't carry everything, a focused reading's samples all arrive live" {
-  var chase = Chase.new("500:999s", focus: cell_voltages)
-  chase.run_to(125s)
-  arrived = chase.records.count(record => {
-    id = record.sample.id
-    record.source is :live and id.reading == cell_voltages and 60 <= id.number < 240
-  })
-
-  expect arrived == 180 and not chase.has_full_rates()
-}
-
-test "safety readings stay fresh on a link that's too narrow for the focus" {
-  var chase = Chase.new("3000:20s,120:999s", focus: each(0..=cell_voltages))
-  chase.run_to(60s)
-  expect chase.watch_to(200s).worst_voltage_age < 3s
-}
-
-test "the focus's line comes before the warning that the minimums don't fit" {
-  var chase = Chase.new("3000:20s,40:999s", focus: cell_voltages)
-  while chase.tuner.budget.current >= 21 and chase.elapsed < 200s { chase.step() }
-  expect chase.screen().contains("for history\nFocus: cell_voltages\nWARNING: the budget can't")
 }
