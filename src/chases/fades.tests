@@ -149,7 +149,10 @@ test "an overfull link cuts the budget, with or without a queue, and with or wit
 }
 
 test "putting up with noise doesn't make the safety readings older on a narrow or fading link" {
-  // Each has the age that it gives if all loss of over 35% is taken for overflow.
+  // Each row has the age that it gives if all loss of over 35% is taken for overflow. To measure
+  // that again, set `clear_noise` in budget.stet to 100, and run
+  // `stet eval src/chases/fades.tests 'mean_safety_age("120:999s", 0, none)'` with its values.
+  // The budget's other rules have changed since these were taken, so they come out within 5%.
   (route, noise, bottleneck, cautious_age): (Str, drive.Percent, Int?, Duration) = each(
     ("120:999s", 0, none, 1171ms),
     ("120:999s", 20, none, 1406ms),

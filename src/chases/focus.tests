@@ -14,6 +14,8 @@ test "every request keeps the focus and the minimums, through fades, dropouts an
     request = chase.tuner.next_request(chase.now())
     budget = chase.tuner.budget.current
     check_request(request.encode(), chase.tuner.list, budget)
+
+    // The safety minimums cost 21 B/s, and a sample of the cells' voltages is 77 bytes.
     expect request.plan.rates[cell_voltages] == ((budget - 21) * 1000 / 77).clamp(0, 2000)
   }
 }

@@ -14,6 +14,22 @@ fn Chase.median_age_to(edit self, end: Duration) -> Duration {
   ages.sorted()[ages.size / 2]
 }
 
+// The ticks that six drives spend at the full rates, after their trips get 280 ms longer.
+fn ticks_at_full_rates(route: Str, noise: drive.Percent) -> Int {
+  var ticks = 0
+  for seed in 0..6 {
+    var chase = Chase.new(route, noise: noise, seed: u64(seed))
+    chase.run_to(40s + 700ms * seed)
+    chase.backlog = Backlog { capacity: 100_000, trip: 280ms }
+    while chase.elapsed < 160s {
+      chase.step()
+      if chase.has_full_rates() { ticks += 1 }
+    }
+  }
+
+  ticks
+}
+
 test "a queue of 2,048 bytes on a link of 100 B/s is still shown after 50 seconds, and drains" {
   var chase = Chase.new("3000:999s")
   chase.run_to(20s)
@@ -46,7 +62,8 @@ test "while a long queue lasts it's shown, and the budget isn't raised past the 
 }
 
 test "a lasting rise of 280 ms costs no more than if every delay were forgotten in 30 seconds" {
-  // Each has the ticks that it then spends at the full rates, in six drives.
+  // To measure these figures again, take the `if` about `long_delay` out of Meter.close_window, and
+  // run `stet eval src/chases/queues.tests 'ticks_at_full_rates("3000:999s", 0)'` for each row.
   (route, noise, forgetful_ticks): (Str, drive.Percent, Int) = each(
     ("3000:999s", 0, 5055),
     ("3000:999s", 10, 3665),
@@ -54,18 +71,7 @@ test "a lasting rise of 280 ms costs no more than if every delay were forgotten 
     ("3000:40s,0:5s,3000:999s", 10, 7035),
   )
 
-  var ticks = 0
-  for seed in 0..6 {
-    var chase = Chase.new(route, noise: noise, seed: u64(seed))
-    chase.run_to(40s + 700ms * seed)
-    chase.backlog = Backlog { capacity: 100_000, trip: 280ms }
-    while chase.elapsed < 160s {
-      chase.step()
-      if chase.has_full_rates() { ticks += 1 }
-    }
-  }
-
-  expect ticks >= forgetful_ticks
+  expect ticks_at_full_rates(route, noise) >= forgetful_ticks
 }
 
 test "the readings come back if the trip gets seconds longer for good, in a dropout or not" {

@@ -33,6 +33,14 @@ fn Chase.expect_fresh_and_catching_up(edit self) {
   }
 }
 
+// How many samples have been recovered 30 seconds after a dropout, on a radio with no size limit.
+fn samples_recovered(others: Int, fresh_ms: readings.PeriodMs, noise: drive.Percent) -> Int {
+  list = long_list(others, fresh_ms)
+  var chase = Chase.new("10000:40s,0:30s,10000:999s", noise: noise, list: list)
+  chase.run_to(100s)
+  chase.records.count(record => record.source is :recovered)
+}
+
 test "on a radio that only carries 255 bytes, 41 readings come back after a dropout" {
   var chase = Chase.new("10000:40s,0:30s,10000:999s", list: long_list(40, 100))
   chase.max_request = 255
@@ -61,12 +69,10 @@ test "the readings come back if a radio that carried long requests is changed fo
 }
 
 test "history is as fast on a radio that carries long requests as if they were never shortened" {
-  // Each has the samples that are then recovered in 100 seconds.
+  // To measure the last figure of each again, set `max_pause` in packets.stet to 0, and run
+  // `stet eval src/chases/small_packets.tests 'samples_recovered(40, 100, 0)'` with its values.
   (others, fresh_ms, noise, unshortened): (Int, readings.PeriodMs, drive.Percent, Int) =
     each((40, 100, 0, 21961), (40, 100, 20, 23546), (130, 1000, 0, 7455))
 
-  var chase =
-    Chase.new("10000:40s,0:30s,10000:999s", noise: noise, list: long_list(others, fresh_ms))
-  chase.run_to(100s)
-  expect chase.records.count(record => record.source is :recovered) >= unshortened * 98 / 100
+  expect samples_recovered(others, fresh_ms, noise) >= unshortened * 98 / 100
 }
