@@ -3,8 +3,9 @@
 // The only way to learn that a link has swelled is to ask for more, so the budget climbs until the
 // radio starts to queue, and then drops below what got through. A radio with no queue just loses
 // more, as a noisy one does, so loss is judged by how far it exceeds the link's noise.
-import ./meter { Measurement, Percent, long_delay }
+import ./meter { Measurement, long_delay }
 import ./noise { Noise }
+import ./percent { Percent }
 import ./plan { BytesPerSecond }
 
 // With less than this, there would be nothing to measure.

@@ -1,6 +1,7 @@
 // A simulated drive: the car, and a radio whose capacity follows the hills of a route.
 import random
 import ./car { Car }
+import ./percent { Percent }
 import ./plan { BytesPerSecond }
 import ./readings { Readings }
 import ./wire { Uptime }
@@ -8,7 +9,6 @@ import ./wire { Uptime }
 // Like a real radio, it queues this much and then drops packets.
 const radio_buffer_bytes = 1024
 
-pub type Percent = Int where 0 <= it <= 100
 pub type Leg = stretch(capacity: BytesPerSecond, seconds: Int) | reboot
 
 // A route repeats forever.

@@ -6,10 +6,11 @@ import ./wire { Frame, Status, Ticket, Uptime }
 const max_silence = 3s
 
 // A slow radio can hold an answer in its queue for many requests.
-const max_awaited = 60
+pub const max_awaited = 60
 
-// How far the car's clock may get ahead of ours between two statuses.
-const max_drift = 1s
+// An uptime has to be this much further out than drift can explain, before a frame is taken to be
+// from the future, or an answer to be from a boot with a repeated number.
+const uptime_slack = 1s
 
 pub type State = searching | up | down | wrong_list | repeated_boot
 
@@ -130,7 +131,7 @@ fn Link.least_uptime(self, now: MonotonicTime) -> Int {
 
   boot = @boot else return 0
   passed = now - max(@answered_at, @jumped_at)
-  max(boot.uptime, boot.sync.uptime / 2 + (passed - passed / 1000 - max_drift).ms())
+  max(boot.uptime, boot.sync.uptime / 2 + (passed - sync.drift_in(passed) - uptime_slack).ms())
 }
 
 pub fn Link.next_ticket(edit self, now: MonotonicTime) -> Ticket {
@@ -226,9 +227,9 @@ fn Link.hear_other(edit self, frame: Frame, now: MonotonicTime) -> Verdict {
   edit boot = @boot else return :ignored
   latest_start = now - Duration.from_ms(frame.uptime)
 
-  // In a long dropout, a clock that keeps time can gain much more than `max_drift`.
-  is_from_future = latest_start < boot.began - max_drift
-    and frame.uptime > boot.sync.latest_uptime(now) + max_drift.ms()
+  // In a long dropout, a clock that keeps time can gain much more than `uptime_slack`.
+  is_from_future = latest_start < boot.began - uptime_slack
+    and frame.uptime > boot.sync.latest_uptime(now) + uptime_slack.ms()
   if @state is :wrong_list | :repeated_boot or boot.id != frame.boot or is_from_future {
     return :ignored
   }

@@ -8,6 +8,7 @@ import system
 import ./display
 import ./drive
 import ./history { History }
+import ./percent { Percent }
 import ./plan { BytesPerSecond, Focus }
 import ./readings { Readings }
 import ./simulator
@@ -41,10 +42,10 @@ data ReportOptions {
 }
 
 data CarOptions {
-  listen: net.Address,       // where the van can reach it
-  route: drive.Route,        // the radio's bytes per second, as in 2000:20s,300:10s,0:5s,reboot
-  noise: drive.Percent = 0,  // the percentage of packets that are lost at random
-  log: LogLength = 1h,       // how far back the car's log goes
+  listen: net.Address,  // where the van can reach it
+  route: drive.Route,   // the radio's bytes per second, as in 2000:20s,300:10s,0:5s,reboot
+  noise: Percent = 0,   // the percentage of packets that are lost at random
+  log: LogLength = 1h,  // how far back the car's log goes
 }
 
 type LogLength = Duration where it >= 0s

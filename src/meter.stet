@@ -1,4 +1,6 @@
 // Measures what gets through the link, from the frames of one boot of the car.
+import ./percent { Percent }
+import ./sync
 import ./wire { Uptime }
 
 const window = 1s
@@ -14,8 +16,6 @@ pub const long_delay = 1s
 // A queue grows or drains, and holds some frames longer than others. So windows are only steady if
 // all their trips are within this much of each other.
 const max_wobble = 200ms
-
-pub type Percent = Int where 0 <= it <= 100
 
 pub data Measurement {
   offered: Size,    // the bytes of samples that the car sent per second
@@ -50,10 +50,11 @@ pub type Meter {
 pub fn Meter.new() -> Meter { Meter {} }
 
 // Starts afresh after a dropout, except that a long queue is still known for one. The car's clock
-// may have lost 0.1% of that time.
+// may have drifted meanwhile.
 pub fn Meter.resume(edit self, now: MonotonicTime) {
   last = @open else return
-  self = Meter { baseline: @baseline.map(baseline => baseline + (now - last.opened_at) / 1000) }
+  drift = sync.drift_in(now - last.opened_at)
+  self = Meter { baseline: @baseline.map(baseline => baseline + drift) }
 }
 
 fn SteadyRun.add(edit self, trips: Trips) {

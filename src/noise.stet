@@ -2,7 +2,8 @@
 //
 // A second's loss only counts as noise if the link had room for all that the car sent in it. That's
 // known once a later second has got as much through.
-import ./meter { Measurement, Percent }
+import ./meter { Measurement }
+import ./percent { Percent }
 
 // The estimate averages about this many seconds, or this few once it's in doubt.
 const max_weight = 15

@@ -1,5 +1,6 @@
 // Finds out whether the radio carries long requests. Any radio carries a packet the size of the
 // car's frames, but a request that wants a lot of history is longer.
+import ./link
 import ./wire { Ticket }
 
 const short_bytes = 255
@@ -11,9 +12,6 @@ const max_unanswered = 8
 // A long request is still tried after this many short ones, in case it was noise or the radio has
 // been changed.
 const max_pause = 4
-
-// A slow radio can hold an answer in its queue for many requests.
-const max_remembered = 60
 
 pub type Packets {
   long_tickets: Deque<Ticket> = Deque(),
@@ -39,7 +37,7 @@ pub fn Packets.note_request(edit self, ticket: Ticket, bytes: Size) {
   }
 
   @long_tickets.push_back(ticket)
-  if @long_tickets.size > max_remembered { _ = @long_tickets.pop_front() }
+  if @long_tickets.size > link.max_awaited { _ = @long_tickets.pop_front() }
 
   // The pause grows by steps, so that a run of bad luck costs little.
   @unanswered += 1

@@ -7,6 +7,9 @@ const drift_per_ms = 1us
 // An uptime is rounded to a millisecond, at each end of the time between two of them.
 const rounding = 2ms
 
+// The most that the car's clock gains or loses in this long.
+pub fn drift_in(length: Duration) -> Duration { length / (1ms / drift_per_ms) }
+
 // The car's clock showed `uptime` when it answered a request that had left at `asked_at`.
 pub data Sync { asked_at: MonotonicTime, uptime: Uptime }
 
@@ -86,3 +89,5 @@ test "the further a sample is from the answer, the more its time is in doubt" {
   expect sync.earliest(3_601_000) == now + 997ms
   expect sync.earliest(0) == now - 1h - 3602ms
 }
+
+expect drift_in(1000s) == 1s

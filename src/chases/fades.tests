@@ -1,8 +1,8 @@
 // How the budget follows a link that fades, is noisy or keeps dropping out.
 import random
-import ../drive
 import ../helpers/chase { Chase, cell_voltages, pack_voltage }
 import ../helpers/radios { Bottleneck }
+import ../percent { Percent }
 import ../plan
 import ../readings { Reading, Readings }
 
@@ -29,7 +29,7 @@ fn Chase.expect_full_service(edit self) {
 }
 
 // The mean age of the safety readings over three minutes, in several drives.
-fn mean_safety_age(route: Str, noise: drive.Percent, bottleneck: Int?) -> Duration {
+fn mean_safety_age(route: Str, noise: Percent, bottleneck: Int?) -> Duration {
   var total = 0s, count = 0
   for seed in 0..12 {
     var chase = Chase.new(route, noise: noise, seed: u64(seed))
@@ -48,7 +48,7 @@ fn mean_safety_age(route: Str, noise: drive.Percent, bottleneck: Int?) -> Durati
 }
 
 // After 40 good seconds, the link is off and on by turns.
-fn patchy_chase(off: Int, on: Int, capacity: Int = 3000, noise: drive.Percent = 0) -> Chase {
+fn patchy_chase(off: Int, on: Int, capacity: Int = 3000, noise: Percent = 0) -> Chase {
   Chase.new("{capacity}:40s{",0:{off}s,{capacity}:{on}s".repeat(30)}", noise: noise)
 }
 
@@ -153,7 +153,7 @@ test "putting up with noise doesn't make the safety readings older on a narrow o
   // that again, set `clear_noise` in budget.stet to 100, and run
   // `stet eval src/chases/fades.tests 'mean_safety_age("120:999s", 0, none)'` with its values.
   // The budget's other rules have changed since these were taken, so they come out within 5%.
-  (route, noise, bottleneck, cautious_age): (Str, drive.Percent, Int?, Duration) = each(
+  (route, noise, bottleneck, cautious_age): (Str, Percent, Int?, Duration) = each(
     ("120:999s", 0, none, 1171ms),
     ("120:999s", 20, none, 1406ms),
     ("200:999s", 40, none, 1843ms),
@@ -182,7 +182,7 @@ test "however often a wide link drops out, nine in ten of its good spells have t
 
   // It takes two requests to restore the rates, so the shortest spells have none to spare for
   // noise.
-  (on, noise): (Int, drive.Percent) = each((2, 0), (3, 0), (5, 0), (5, 10), (8, 10))
+  (on, noise): (Int, Percent) = each((2, 0), (3, 0), (5, 0), (5, 10), (8, 10))
   var chase = patchy_chase(off, on, each(1500, 3000), noise)
   expect chase.count_full_spells(off, on) >= 27
 }

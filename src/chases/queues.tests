@@ -1,7 +1,7 @@
 // Telling a queue in the radio from a trip that has become longer.
-import ../drive
 import ../helpers/chase { Chase, pack_voltage }
 import ../helpers/radios { Backlog }
+import ../percent { Percent }
 
 // Runs on, and returns the median age of the pack's voltage.
 fn Chase.median_age_to(edit self, end: Duration) -> Duration {
@@ -15,7 +15,7 @@ fn Chase.median_age_to(edit self, end: Duration) -> Duration {
 }
 
 // The ticks that six drives spend at the full rates, after their trips get 280 ms longer.
-fn ticks_at_full_rates(route: Str, noise: drive.Percent) -> Int {
+fn ticks_at_full_rates(route: Str, noise: Percent) -> Int {
   var ticks = 0
   for seed in 0..6 {
     var chase = Chase.new(route, noise: noise, seed: u64(seed))
@@ -64,7 +64,7 @@ test "while a long queue lasts it's shown, and the budget isn't raised past the 
 test "a lasting rise of 280 ms costs no more than if every delay were forgotten in 30 seconds" {
   // To measure these figures again, take the `if` about `long_delay` out of Meter.close_window, and
   // run `stet eval src/chases/queues.tests 'ticks_at_full_rates("3000:999s", 0)'` for each row.
-  (route, noise, forgetful_ticks): (Str, drive.Percent, Int) = each(
+  (route, noise, forgetful_ticks): (Str, Percent, Int) = each(
     ("3000:999s", 0, 5055),
     ("3000:999s", 10, 3665),
     ("3000:999s", 30, 3035),

@@ -1,6 +1,6 @@
 // Radios that drop long requests.
-import ../drive
 import ../helpers/chase { Chase }
+import ../percent { Percent }
 import ../readings { Reading, Readings }
 
 // The pack's voltage, and this many other readings with that target.
@@ -34,7 +34,7 @@ fn Chase.expect_fresh_and_catching_up(edit self) {
 }
 
 // How many samples have been recovered 30 seconds after a dropout, on a radio with no size limit.
-fn samples_recovered(others: Int, fresh_ms: readings.PeriodMs, noise: drive.Percent) -> Int {
+fn samples_recovered(others: Int, fresh_ms: readings.PeriodMs, noise: Percent) -> Int {
   list = long_list(others, fresh_ms)
   var chase = Chase.new("10000:40s,0:30s,10000:999s", noise: noise, list: list)
   chase.run_to(100s)
@@ -71,7 +71,7 @@ test "the readings come back if a radio that carried long requests is changed fo
 test "history is as fast on a radio that carries long requests as if they were never shortened" {
   // To measure the last figure of each again, set `max_pause` in packets.stet to 0, and run
   // `stet eval src/chases/small_packets.tests 'samples_recovered(40, 100, 0)'` with its values.
-  (others, fresh_ms, noise, unshortened): (Int, readings.PeriodMs, drive.Percent, Int) =
+  (others, fresh_ms, noise, unshortened): (Int, readings.PeriodMs, Percent, Int) =
     each((40, 100, 0, 21961), (40, 100, 20, 23546), (130, 1000, 0, 7455))
 
   expect samples_recovered(others, fresh_ms, noise) >= unshortened * 98 / 100

@@ -2,6 +2,7 @@
 import ../car
 import ../display
 import ../drive { Conditions, Drive, Route }
+import ../percent { Percent }
 import ../plan { Focus }
 import ../readings { Readings }
 import ../recovery { Tally }
@@ -40,7 +41,7 @@ pub data Chase {
 
 pub fn Chase.new(
   route: Str,
-  noise: drive.Percent = 0,
+  noise: Percent = 0,
   log_length: Duration = 1h,
   seed: u64 = 1,
   drift: Drift = 0,

@@ -13,10 +13,9 @@ import ../helpers/samples_file {
 }
 import ../helpers/screen { limit_lines, row }
 import ../main { with_tool }
+import ../percent { Percent }
 
 with scenarios
-
-type Percent = Int where 0 <= it <= 100
 
 // `undo` puts back what the file had before the last change, which may be more than it has now.
 type Change =

@@ -1,0 +1,1 @@
+pub type Percent = Int where 0 <= it <= 100
