@@ -23,7 +23,7 @@ pub fn Account.new(list: Readings) -> Account {
 }
 
 pub fn Account.note_sample(edit self, reading: Reading, number: u32) {
-  @reached = max(@reached, Int(number) * reading.fresh_ms)
+  @reached = max(@reached, reading.uptime_of(number))
 }
 
 pub fn Account.note_start(edit self, began: MonotonicTime) {

@@ -14,7 +14,7 @@ const lease_ms = 10_000
 // Each sample earns its rate times its period, and is sent if that makes up this much.
 const credit_per_sample = 1_000_000
 
-type Channel { next_number: Int = 0, credit: Int = credit_per_sample - 1 }
+type Channel { next_number: u32 = 0, credit: Int = credit_per_sample - 1 }
 
 pub type Car {
   list: Readings,
@@ -58,7 +58,7 @@ fn typical_value(name: Str) -> F64 {
 
 // The value depends only on the sample's time, so the simulated log takes no memory.
 pub fn value_of(reading: Reading, number: u32) -> List<u8> {
-  seconds = F64(Int(number) * reading.fresh_ms) / 1000.0
+  seconds = F64(reading.uptime_of(number)) / 1000.0
   largest = (1 << (8 * reading.bytes - 1)) - 1
   var value = List<u8>()
   for index in 0..reading.count {
@@ -98,8 +98,8 @@ fn Car.take_live_samples(edit self, uptime: Uptime) -> List<Sample> {
   var samples = List<Sample>()
   for i, reading in @list {
     edit channel = @channels[i]
-    while channel.next_number * reading.fresh_ms <= uptime {
-      number = u32(channel.next_number)
+    while reading.uptime_of(channel.next_number) <= uptime {
+      number = channel.next_number
       channel.next_number += 1
       channel.credit += min(@plan.rates[i] * reading.fresh_ms, credit_per_sample)
       if channel.credit >= credit_per_sample {
@@ -121,7 +121,7 @@ fn Car.take_live_samples(edit self, uptime: Uptime) -> List<Sample> {
 
 fn Car.has_logged(self, id: SampleId, uptime: Uptime) -> Bool {
   @list.get(id.reading) is some(reading)
-    and @oldest_logged(uptime) <= Int(id.number) * reading.fresh_ms <= uptime
+    and @oldest_logged(uptime) <= reading.uptime_of(id.number) <= uptime
 }
 
 fn Car.take_wanted_samples(edit self, uptime: Uptime) -> List<Sample> {

@@ -57,7 +57,7 @@ fn each_sample(take input: io.Reader, list: Readings, handle: fn(SavedSample)) {
 
 // When the sample's boot began. `now` and `date` are one moment by the two clocks.
 fn SavedSample.began(self, list: Readings, now: MonotonicTime, date: Moment) -> MonotonicTime? {
-  uptime = Duration.from_ms(Int(@number) * list[@reading].fresh_ms)
+  uptime = Duration.from_ms(list[@reading].uptime_of(@number))
   now - (date - try @taken_at) - uptime
 }
 

@@ -83,6 +83,9 @@ pub fn Reading.has_limit(self) -> Bool { @low is not none or @high is not none }
 // The rate at which every sample is sent, so that the freshness target is met.
 pub fn Reading.full_rate(self) -> Rate { rate_for_period(@fresh_ms) }
 
+// The car's uptime, in milliseconds, when it takes the sample with this number.
+pub fn Reading.uptime_of(self, number: u32) -> Size { Int(number) * @fresh_ms }
+
 // What one sample costs on the air, in bytes.
 pub fn Reading.size(self) -> Int {
   claim label_bytes < result <= label_bytes + max_value_bytes

@@ -17,6 +17,11 @@ test "a reading's size includes its label, and its full rate misses no sample" {
   expect cells.size() == 77 and cells.full_rate() == 334
 }
 
+test "a sample is taken its number of targets after the boot" {
+  slow = Reading { name: "slow", bytes: 1, fresh_ms: 1_000_000 }
+  expect slow.uptime_of(0) == 0 and slow.uptime_of(u32.max_value()) == 4_294_967_295_000_000
+}
+
 test "a value is signed big-endian numbers" {
   amps = Reading { name: "amps", bytes: 2, count: 3, decimals: 2, fresh_ms: 100 }
   expect amps.numbers([0x7f, 0xff, 0xff, 0xfb, 0x80, 0]).map(number => amps.number_text(number))

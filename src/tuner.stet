@@ -260,7 +260,7 @@ fn Tuner.accept(edit self, boot: Boot, source: Source, samples: [Sample]) -> Lis
     }
 
     SampleId { reading, number } = sample.id
-    uptime = Uptime(Int(number) * @list[reading].fresh_ms)
+    uptime = Uptime(@list[reading].uptime_of(number))
     taken_at = boot.began + Duration.from_ms(uptime)
 
     // The history gets the likeliest time, and the display the earliest, so that ages err on the
@@ -291,7 +291,7 @@ fn Tuner.check_limits(edit self, boot: u32, began: Moment, samples: [Sample]) {
     SampleId { reading, number } = sample.id
     listed = @list[reading]
     if not listed.has_limit() { continue }
-    taken_at = began + Duration.from_ms(Int(number) * listed.fresh_ms)
+    taken_at = began + Duration.from_ms(listed.uptime_of(number))
     numbers = listed.numbers(sample.value)
     @watch.check(Observation { boot, reading, number, taken_at, numbers })
   }

@@ -163,7 +163,7 @@ fn read_samples(edit input: Cursor, list: Readings, uptime: Uptime) -> List<Samp
     reading = list.get(id.reading) else fail Malformed {}
 
     // A sample from the future would keep every true one off the display.
-    if Int(id.number) * reading.fresh_ms > uptime { fail Malformed {} }
+    if reading.uptime_of(id.number) > uptime { fail Malformed {} }
     samples.push(Sample { id, value: input.bytes(reading.bytes * reading.count) })
   }
 
