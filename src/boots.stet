@@ -9,8 +9,8 @@ import ./wire { Uptime }
 // clock has drifted or the date has been set, so each serves for its own end of the boot.
 pub data Start { first: MonotonicTime, latest: MonotonicTime }
 
-// `tracks` has one for each reading. The boot got to the uptime `reached`, for all that's known of
-// it alone, and `lasted` takes it on to when the next one began.
+// All that's known of one boot, with a track for each reading. The boot got to the uptime
+// `reached`, going by it alone, and `lasted` takes it on to when the next one began.
 pub data Account { tracks: List<Track>, reached: Size = 0, lasted: Size = 0, start: Start? = none }
 
 pub fn Account.new(list: Readings) -> Account {

@@ -6,7 +6,6 @@ import ./board { Value }
 import ./excursions { Breach }
 import ./plan { BytesPerSecond, Focus }
 import ./readings { Rate, Reading, Readings, Side }
-import ./recovery { Tally }
 import ./review { Finding, Review }
 import ./tuner { Tuner }
 
@@ -118,12 +117,7 @@ fn reading_row(state: Tuner, i: Size, now: MonotonicTime) -> List<Text> {
     ("-", "-!")
   }
 
-  var tally = state.tally(i, now)
-  if state.link.state is :repeated_boot {
-    // The reboot wiped the log, and nothing is fetched from the new one.
-    tally = Tally { gaps: 0, missing: 0, lost: tally.lost + tally.missing }
-  }
-
+  tally = state.tally_to_show(i, now)
   [
     name_text(reading),
     value,
@@ -167,8 +161,6 @@ fn alarm_lines(state: Tuner) -> Text {
   if all.size > max_alarm_lines { "{lines}and {all.size - max_alarm_lines} more\n" } else { lines }
 }
 
-const max_unanswered = 10s
-
 const repeated_boot_warning =
   "WARNING: the car rebooted without a new boot number, so its samples aren't used\n"
 
@@ -182,7 +174,7 @@ pub fn live_screen(state: Tuner, now: MonotonicTime, warnings: Str = "") -> Text
   screen += "Budget {budget} B/s: {live} for live values, {state.plan.history} for history\n"
   if state.focus is some(i) { screen += "Focus: {list[i].name}\n" }
   screen += shortfall_warning(list, budget)
-  if state.link.state is :up and now - state.link.answered_at > max_unanswered {
+  if state.link.is_one_way(now) {
     screen += "WARNING: the car isn't answering requests, so its rates may differ from these\n"
   }
 

@@ -5,6 +5,9 @@ import ./wire { Frame, Status, Ticket, Uptime }
 // The car answers a request every second, so this much silence is a dropout.
 const max_silence = 3s
 
+// If its frames keep coming but no answer has for this long, the car probably can't hear the van.
+const max_answer_wait = 10s
+
 // A slow radio can hold an answer in its queue for many requests.
 pub const max_awaited = 60
 
@@ -40,7 +43,7 @@ pub type Link {
   pub readonly state: State = :searching,
   pub readonly boot: Boot? = none,
   pub readonly heard_at: MonotonicTime,
-  pub readonly answered_at: MonotonicTime,
+  answered_at: MonotonicTime,
   jumped_at: MonotonicTime = MonotonicTime.distant_past(),
 
   // The last uptime that was heard from each earlier boot.
@@ -154,6 +157,10 @@ pub fn Link.notice_silence(edit self, now: MonotonicTime) -> Bool {
   if @state is not :up or now - @heard_at < max_silence { return false }
   @state = :down
   true
+}
+
+pub fn Link.is_one_way(self, now: MonotonicTime) -> Bool {
+  @state is :up and now - @answered_at > max_answer_wait
 }
 
 // Returns the ticket's request, unless it isn't ours or a later one has been answered.

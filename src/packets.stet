@@ -7,7 +7,7 @@ const short_bytes = 255
 
 // Noise seldom takes this many in a row, and the car only gives up on the van after ten
 // seconds.
-const max_unanswered = 8
+const max_long_unanswered = 8
 
 // A long request is still tried after this many short ones, in case it was noise or the radio has
 // been changed.
@@ -41,7 +41,7 @@ pub fn Packets.note_request(edit self, ticket: Ticket, bytes: Size) {
 
   // The pause grows by steps, so that a run of bad luck costs little.
   @unanswered += 1
-  @pause = (@unanswered + 1 - max_unanswered).clamp(0, max_pause)
+  @pause = (@unanswered + 1 - max_long_unanswered).clamp(0, max_pause)
 }
 
 pub fn Packets.note_answer(edit self, ticket: Ticket) {

@@ -1,4 +1,4 @@
-// Keeps account of the current boot's history, and chooses which missed samples to ask for.
+// Keeps track of the current boot's history, and chooses which missed samples to ask for.
 part recovery_rules
 
 import ./gaps { Number, number_limit }
@@ -60,12 +60,12 @@ pub fn Recovery.tally(self, reading: Size, uptime: Uptime, lost_earlier: Int = 0
   require reading < @list.size
   claim result.is_true_of(@tracks[reading], @list[reading], uptime, lost_earlier)
 
-  account = @tracks[reading]
+  track = @tracks[reading]
   taken = taken_before(@list[reading], settled(uptime))
   Tally {
-    gaps: account.gaps.runs(taken),
-    missing: account.missing(taken),
-    lost: lost_earlier + account.lost,
+    gaps: track.gaps.runs(taken),
+    missing: track.missing(taken),
+    lost: lost_earlier + track.lost,
   }
 }
 

@@ -13,15 +13,15 @@ spec fn has_expired(before: Track, after: Track, reading: Reading, uptime: Int) 
 // The counts are exact, but for the last second's samples, which may be on their way.
 pub spec fn Tally.is_true_of(
   self,
-  account: Track,
+  track: Track,
   reading: Reading,
   uptime: Int,
   lost_earlier: Int,
 ) -> Bool {
   due = max(0, uptime - 1000).ceil_div(reading.fresh_ms)
-  @gaps == account.gaps.runs_before(due)
-    and @missing == account.count(:missing, due)
-    and @lost == lost_earlier + account.count(:lost, number_limit)
+  @gaps == track.gaps.runs_before(due)
+    and @missing == track.count(:missing, due)
+    and @lost == lost_earlier + track.count(:lost, number_limit)
 }
 
 // The sample is missing, and has had a second to arrive.

@@ -1,4 +1,4 @@
-// The account of one reading's samples from one boot, in which each is received, missing or lost.
+// One reading's samples from one boot, each of which is received, missing or lost.
 import ./gaps { Gaps, Number, number_limit }
 
 pub type Fate = received | missing | lost
@@ -80,10 +80,10 @@ pub fn Track.lost_if_over(self, taken: Int) -> Int {
 }
 
 // Moving the cutoff up to `oldest` loses as many samples as the gaps have before it.
-proof fn losses_add_up(account: Track, oldest: Number, taken: Number) {
+proof fn losses_add_up(track: Track, oldest: Number, taken: Number) {
   claim range_list(0, taken)
-      .count(number => account.fate_by(max(account.cutoff, oldest), number) == :lost)
-    == account.count(:lost, taken) + account.gaps.lacked_before(min(oldest, taken))
+      .count(number => track.fate_by(max(track.cutoff, oldest), number) == :lost)
+    == track.count(:lost, taken) + track.gaps.lacked_before(min(oldest, taken))
 
-  if taken > 0 { losses_add_up(account, oldest, taken - 1) }
+  if taken > 0 { losses_add_up(track, oldest, taken - 1) }
 }

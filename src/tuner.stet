@@ -67,8 +67,8 @@ pub type Tuner {
   }
   claim every method { watch.keeps_all(old @watch, @watch) }
   claim every method { @list == old @list and @focus == old @focus }
-  // Only hearing a frame changes the display or the boot. The accounts also follow the history
-  // file.
+  // Only hearing a frame changes the display or the boot. What's known of the samples also
+  // follows the history file.
   claim every method except [hear, make_contact, accept] {
     @board == old @board and @link.boot == old @link.boot
   }
@@ -389,4 +389,21 @@ pub fn Tuner.tally(self, reading: Size, now: MonotonicTime) -> Tally {
   }
 
   @recovery.tally(reading, uptime, @boots.lost[reading])
+}
+
+// While the car is repeating a boot number, nothing that's missing can be fetched. The reboot wiped
+// its log, and its new samples aren't used.
+pub fn Tuner.tally_to_show(self, reading: Size, now: MonotonicTime) -> Tally {
+  require reading < @list.size
+  spec counted = @tally(reading, now)
+  claim result.missing + result.lost == counted.missing + counted.lost
+  claim if @link.state is :repeated_boot {
+    result.gaps == 0 and result.missing == 0
+  } else {
+    result == counted
+  }
+
+  tally = @tally(reading, now)
+  if @link.state is not :repeated_boot { return tally }
+  Tally { gaps: 0, missing: 0, lost: tally.lost + tally.missing }
 }

@@ -1,4 +1,5 @@
-// The terms of the tuner's claims. Each compares the tuner before and after it hears a frame.
+// The terms of the tuner's claims. Those with a `before` and an `after` compare the tuner on either
+// side of a call, and the rest describe one value, frame or state.
 part of tuner
 
 // No clock that keeps time could have shown this uptime before the value's time.
@@ -71,8 +72,8 @@ pub spec fn reconnects(before: Tuner, after: Tuner, frame: Frame, now: Monotonic
 
 // What the tuner knows of one sample, from any boot.
 pub spec fn Tuner.fate(self, boot: u32, reading: Int, number: Int) -> Fate {
-  if @boots.current == boot and @recovery.tracks.get(reading) is some(account) {
-    return account.fate(number)
+  if @boots.current == boot and @recovery.tracks.get(reading) is some(track) {
+    return track.fate(number)
   }
 
   boots.fate_in(@boots.accounts, boot, reading, number)
@@ -143,9 +144,9 @@ spec fn are_news(before: Tuner, after: Tuner, records: [Record]) -> Bool {
 
 // Every other sample's fate is as it was.
 spec fn changes_only(before: Tuner, after: Tuner, records: [Record]) -> Bool {
-  every i, account in after.recovery.tracks {
+  every i, track in after.recovery.tracks {
     before.recovery.tracks.get(i) is some(was) and every number in 0..number_limit {
-      account.fate(number) == was.fate(number) or has_record(records, i, number)
+      track.fate(number) == was.fate(number) or has_record(records, i, number)
     }
   }
 }
