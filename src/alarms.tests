@@ -1,5 +1,6 @@
 // These tests give a tuner samples, and read the lines on its screen.
 import ./display
+import ./instant { Instant }
 import ./readings { Reading }
 import ./tuner { Tuner }
 import ./wire { Body, Frame, Sample, SampleId, Status }
@@ -22,7 +23,8 @@ fn Bench.new(oldest: wire.Uptime = 0) -> Bench {
 }
 
 fn Bench.hear(edit self, take body: Body) {
-  _ = @tuner.hear(Frame { boot: @boot, uptime: 100_000, sent: 0, body }.encode(), @now, @date)
+  frame = Frame { boot: @boot, uptime: 100_000, sent: 0, body }
+  _ = @tuner.hear(frame.encode(), Instant { time: @now, date: @date })
 }
 
 fn Bench.answer(edit self, oldest: wire.Uptime = 0) {

@@ -1,3 +1,4 @@
+import ./instant { Instant }
 import ./wire { Body, Frame, Sample, SampleId, Status, Uptime }
 
 const list: Readings = [
@@ -7,14 +8,17 @@ const list: Readings = [
 
 fn frame(take body: Body) -> List<u8> { Frame { boot: 7, uptime: 10_000, sent: 0, body }.encode() }
 
+// Nothing on these screens depends on the date.
+fn at(time: MonotonicTime) -> Instant { Instant { time, date: Clock.now() } }
+
 // The car has been up for 10 s, and has sent one sample of each reading.
 fn connected(now: MonotonicTime, list_id: u32 = wire.list_id(list)) -> Tuner {
   var state = Tuner.new(list, 1, now)
   ticket = state.next_request(now).ticket
-  _ = state.hear(frame(:status(Status { ticket, list_id, oldest: 1000 })), now, Clock.now())
+  _ = state.hear(frame(:status(Status { ticket, list_id, oldest: 1000 })), at(now))
   cells = Sample { id: SampleId { reading: 0, number: 3 }, value: [37, 35, 41] }
   heat = Sample { id: SampleId { reading: 1, number: 19 }, value: [0xfe] }
-  _ = state.hear(frame(:samples(:live, [cells, heat])), now, Clock.now())
+  _ = state.hear(frame(:samples(:live, [cells, heat])), at(now))
   state
 }
 
@@ -60,8 +64,7 @@ test "a repeated boot number is warned of above the rest, and its gaps are lost"
 
   _ = state.hear(
     Frame { boot: 7, uptime: 300, sent: 0, body: :status(status) }.encode(),
-    now + 1s,
-    Clock.now(),
+    at(now + 1s),
   )
   expect live_screen(state, now + 1s, "WARNING: can't save history\n").lines()[..6] == [
     "WARNING: the car rebooted without a new boot number, so its samples aren't used",
@@ -144,9 +147,9 @@ test "whatever a faulty car says, the screen is drawn, and a reboot brings the r
       :answer(sender, has_other_list, oldest) => {
         list_id = if has_other_list { 0 } else { wire.list_id(list) }
         status = Status { ticket, list_id, oldest: min(oldest, sender.uptime) }
-        _ = state.hear(sender.frame(:status(status)), now, Clock.now())
+        _ = state.hear(sender.frame(:status(status)), at(now))
       }
-      :heat(sender, age_ms, value) => _ = state.hear(sender.heat(age_ms, value), now, Clock.now())
+      :heat(sender, age_ms, value) => _ = state.hear(sender.heat(age_ms, value), at(now))
     }
 
     _ = live_screen(state, now)
@@ -155,7 +158,7 @@ test "whatever a faulty car says, the screen is drawn, and a reboot brings the r
   status = Status { ticket: state.next_request(now).ticket, list_id: wire.list_id(list), oldest: 0 }
   heat = Sample { id: SampleId { reading: 1, number: 0 }, value: [21] }
   for body in [Body.status(status), Body.samples(:live, [heat])] {
-    _ = state.hear(Frame { boot: 9, uptime: 0, sent: 0, body }.encode(), now, Clock.now())
+    _ = state.hear(Frame { boot: 9, uptime: 0, sent: 0, body }.encode(), at(now))
   }
 
   expect reading_row(state, 1, now)[1..3] == ["21 C", "0.1s "]

@@ -4,6 +4,7 @@ import error
 import io
 import time
 import ./boots { Account, Past }
+import ./instant { Instant }
 import ./readings { Readings, Side }
 import ./review { Review }
 import ./tuner { Record }
@@ -55,10 +56,10 @@ fn each_sample(take input: io.Reader, list: Readings, handle: fn(SavedSample)) {
   })
 }
 
-// When the sample's boot began. `now` and `date` are one moment by the two clocks.
-fn SavedSample.began(self, list: Readings, now: MonotonicTime, date: Moment) -> MonotonicTime? {
+// When the sample's boot began.
+fn SavedSample.began(self, list: Readings, now: Instant) -> MonotonicTime? {
   uptime = Duration.from_ms(list[@reading].uptime_of(@number))
-  now - (date - try @taken_at) - uptime
+  now.time_of(try @taken_at) - uptime
 }
 
 // Returns none if the time or the value can't be read.
@@ -69,37 +70,31 @@ fn SavedSample.observation(self, list: Readings) -> Observation? {
   Observation { boot: @boot, reading: @reading, number: @number, taken_at: try @taken_at, numbers }
 }
 
-fn SavedSample.add_to(self, edit found: Review, now: MonotonicTime, date: Moment) {
+fn SavedSample.add_to(self, edit found: Review, now: Instant) {
   sample = @observation(found.list) else return
-  if @began(found.list, now, date) is some(began) { found.add(sample, began) }
+  if @began(found.list, now) is some(began) { found.add(sample, began) }
 }
 
 fn samples_file(folder: Path) -> Path { "{folder}/samples.csv" }
 
 // This takes no lock, so a tuner may be adding to the file.
-pub fn read_review(folder: Path, list: Readings, now: MonotonicTime, date: Moment) -> Review {
+pub fn read_review(folder: Path, list: Readings, now: Instant) -> Review {
   var found = Review.new(list)
-  each_sample(io.reader(samples_file(folder)), list, saved => saved.add_to(edit found, now, date))
+  each_sample(io.reader(samples_file(folder)), list, saved => saved.add_to(edit found, now))
   found
 }
 
 // Finds what the file has from each boot, so that it isn't fetched again, and passes each sample of
 // a reading with a limit to `check`. A row that a crash damaged is passed over, which leaves its
-// sample to be fetched. `now` and `date` are one moment by the two clocks.
-fn read_accounts(
-  file: Path,
-  list: Readings,
-  now: MonotonicTime,
-  date: Moment,
-  check: fn(SavedSample),
-) -> Past {
+// sample to be fetched.
+fn read_accounts(file: Path, list: Readings, now: Instant, check: fn(SavedSample)) -> Past {
   input = io.reader(file) catch io.Error { reason: :missing, .. } { return Past {} }
   var past = Past {}, received = Map<(u32, Size), List<u32>>()
   each_sample(input, list, saved => {
     edit account = past.accounts.get_or_insert_by(saved.boot, () => Account.new(list))
     account.note_sample(list[saved.reading], saved.number)
     received.get_or_insert((saved.boot, saved.reading), []).push(saved.number)
-    if saved.began(list, now, date) is some(began) { account.note_start(began) }
+    if saved.began(list, now) is some(began) { account.note_start(began) }
     past.last = saved.boot
     if list[saved.reading].has_limit() { check(saved) }
   })
@@ -117,9 +112,9 @@ fn read_accounts(
 // limit.
 pub data Contents { past: Past, breaches: List<Observation> }
 
-fn read_contents(file: Path, list: Readings, now: MonotonicTime, date: Moment) -> Contents {
+fn read_contents(file: Path, list: Readings, now: Instant) -> Contents {
   var breaches = List<Observation>()
-  past = read_accounts(file, list, now, date, saved => {
+  past = read_accounts(file, list, now, saved => {
     sample = saved.observation(list) else return
     reading = list[sample.reading]
     if Side.all.any(side => watch.worst_position(reading, side, sample.numbers) is not none) {
@@ -164,15 +159,10 @@ pub fn History.open(folder: Path) -> History {
 }
 
 // Finds what earlier runs saved, and which limits it broke.
-pub fn History.read_past(
-  edit self,
-  list: Readings,
-  now: MonotonicTime,
-  date: Moment,
-) -> (Past, Watch) {
+pub fn History.read_past(edit self, list: Readings, now: Instant) -> (Past, Watch) {
   @known = look_at(@file)
   var found = Review.new(list)
-  past = read_accounts(@file, list, now, date, saved => saved.add_to(edit found, now, date))
+  past = read_accounts(@file, list, now, saved => saved.add_to(edit found, now))
   (past, found.watch)
 }
 
@@ -192,14 +182,13 @@ pub fn History.add(edit self, rows: Str) { @unsaved.add(rows) }
 pub fn History.notice_change(
   edit self,
   list: Readings,
-  now: MonotonicTime,
-  date: Moment,
+  now: Instant,
   recount: fn(take Contents, Str) -> Text,
 ) {
   file = @file
   found = on_disk(() => look_at(file))
   if found?.stat == @known?.stat { return }
-  contents = on_disk(() => read_contents(file, list, now, date))
+  contents = on_disk(() => read_contents(file, list, now))
   (@unsaved, @known) = (recount(contents, @unsaved), found)
 }
 

@@ -8,6 +8,7 @@ import system
 import ./display
 import ./drive
 import ./history { History }
+import ./instant { Instant }
 import ./percent { Percent }
 import ./plan { BytesPerSecond, Focus }
 import ./readings { Readings }
@@ -115,12 +116,7 @@ fn print_report(list: Readings, options: ReportOptions) -> u8 {
     return complain(2, "no reading in the list has a low or a high limit")
   }
 
-  found = history.read_review(
-    options.history.path(),
-    list,
-    Clock.monotonic(),
-    Clock.now(),
-  ) catch e {
+  found = history.read_review(options.history.path(), list, Instant.now()) catch e {
     return complain(2, "{e}")
   }
 

@@ -7,6 +7,7 @@ import ./board { Board, Value }
 import ./boots { Boots, Past }
 import ./budget { Budget }
 import ./gaps { number_limit }
+import ./instant { Instant }
 import ./link { Boot, Link }
 import ./meter { Measurement, Meter }
 import ./packets { Packets }
@@ -297,9 +298,8 @@ fn Tuner.check_limits(edit self, boot: u32, began: Moment, samples: [Sample]) {
   }
 }
 
-// Takes in a datagram from the radio, and returns the samples in it that are new. `now` and `date`
-// are one moment by the two clocks.
-pub fn Tuner.hear(edit self, datagram: [u8], now: MonotonicTime, date: Moment) -> List<Record> {
+// Takes in a datagram from the radio, and returns the samples in it that are new.
+pub fn Tuner.hear(edit self, datagram: [u8], now: Instant) -> List<Record> {
   spec heard = wire.decode_frame(datagram, old @list)
   claim if heard is none { identical(self, old self) and result.is_empty() }
   claim every record in result { is_checked(@watch, record.boot, record.sample) }
@@ -309,19 +309,19 @@ pub fn Tuner.hear(edit self, datagram: [u8], now: MonotonicTime, date: Moment) -
   }
 
   claim if heard is some(frame) { shows_only_what_came(old self, self, frame) }
-  claim if heard is some(frame) { shows_the_newest(old self, self, frame, now) }
-  claim if heard is some(frame) { reconnects(old self, self, frame, now) }
+  claim if heard is some(frame) { shows_the_newest(old self, self, frame, now.time) }
+  claim if heard is some(frame) { reconnects(old self, self, frame, now.time) }
   claim if heard is some(frame) { hides_no_gap(old self, self, frame, result) }
   claim if heard is some(frame) { records_only_news(old self, self, frame, result) }
-  claim if heard is some(frame) { closes_gaps(old self, self, frame, now) }
-  claim if heard is some(frame) { keeps_losses(old self, self, frame, now) }
+  claim if heard is some(frame) { closes_gaps(old self, self, frame, now.time) }
+  claim if heard is some(frame) { keeps_losses(old self, self, frame, now.time) }
 
   frame = wire.decode_frame(datagram, @list) else return []
-  boot = @make_contact(frame, now) else return []
-  @measure(frame, now)
+  boot = @make_contact(frame, now.time) else return []
+  @measure(frame, now.time)
   match frame.body {
     :samples(source, samples) => {
-      @check_limits(boot.id, date - (now - boot.began), samples)
+      @check_limits(boot.id, now.date_of(boot.began), samples)
       @accept(boot, source, samples)
     }
     :status(status) => {

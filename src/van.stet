@@ -9,6 +9,7 @@ import sockets
 import tasks
 import ./display
 import ./history { Contents, History }
+import ./instant { Instant }
 import ./plan { Focus }
 import ./readings { Readings }
 import ./tuner { Tuner }
@@ -45,41 +46,41 @@ type Station {
 
 // The monotonic clock stops while a laptop sleeps, which would make old values look fresh. So this
 // adds any time by which the date has jumped ahead of it.
-type WakingClock { last_tick: MonotonicTime, last_date: Moment, slept: Duration = 0s }
+type WakingClock { last: Instant, slept: Duration = 0s }
 
-fn WakingClock.now(edit self) -> MonotonicTime {
-  (tick, date) = (Clock.monotonic(), Clock.now())
-  jump = (date - @last_date) - (tick - @last_tick)
+fn WakingClock.now(edit self) -> Instant {
+  system = Instant.now()
+  jump = system.date - @last.date_of(system.time)
   if jump > 1s { @slept += jump }
-  (@last_tick, @last_date) = (tick, date)
-  tick + @slept
+  @last = system
+  Instant { ..system, time: system.time + @slept }
 }
 
 fn Station.new(list: Readings, focus: Focus, edit saved: History) -> Station {
-  var clock = WakingClock { last_tick: Clock.monotonic(), last_date: Clock.now() }
-  (past, watched) = saved.read_past(list, clock.last_tick, clock.last_date)
-  state = Tuner.new(list, u32(Random.below(1 << 32)), clock.now(), past, watched, focus)
+  var clock = WakingClock { last: Instant.now() }
+  (past, watched) = saved.read_past(list, clock.last)
+  state = Tuner.new(list, u32(Random.below(1 << 32)), clock.now().time, past, watched, focus)
   Station { announced: state.watch.started, tuner: state, clock }
 }
 
-fn Station.now(edit self) -> MonotonicTime {
+fn Station.now(edit self) -> Instant {
   slept = @clock.slept
   now = @clock.now()
-  if @clock.slept > slept { @tuner.note_jump(now) }
+  if @clock.slept > slept { @tuner.note_jump(now.time) }
   now
 }
 
 fn Station.next_request(edit self) -> List<u8> {
   claim last Tuner.next_request returned request and result == request.encode()
 
-  @tuner.next_request(@now()).encode()
+  @tuner.next_request(@now().time).encode()
 }
 
 fn Station.hear(edit self, datagram: [u8]) {
-  (now, date) = (@now(), Clock.now())
+  now = @now()
   @radio_problem = none
-  for record in @tuner.hear(datagram, now, date) {
-    @new_rows += history.row(@tuner.list, record, date - (now - record.taken_at))
+  for record in @tuner.hear(datagram, now) {
+    @new_rows += history.row(@tuner.list, record, now.date_of(record.taken_at))
   }
 }
 
@@ -103,7 +104,7 @@ fn Station.end_save(edit self, take problem: Text?) {
   (@saving_since, @disk_problem) = (none, problem)
 }
 
-fn Station.silence(edit self) -> Duration { @now() - @tuner.link.heard_at }
+fn Station.silence(edit self) -> Duration { @now().time - @tuner.link.heard_at }
 
 fn Station.set_radio_problem(edit self, take problem: Text?) { @radio_problem = problem }
 
@@ -117,7 +118,7 @@ fn Station.screen(edit self) -> Text {
   }
 
   now = @now()
-  display.live_screen(@tuner, now, warnings)
+  display.live_screen(@tuner, now.time, warnings)
 }
 
 // Returns true if a new excursion has arrived since the last call.
@@ -223,7 +224,7 @@ fn keep_showing() {
 }
 
 fn save(list: Readings, edit saved: History) {
-  saved.notice_change(list, Van.now(), Clock.now(), (take contents, unsaved) => {
+  saved.notice_change(list, Van.now(), (take contents, unsaved) => {
     Van.recount(contents, unsaved)
   })
 

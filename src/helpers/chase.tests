@@ -2,6 +2,7 @@
 import ../car
 import ../display
 import ../drive { Conditions, Drive, Route }
+import ../instant { Instant }
 import ../percent { Percent }
 import ../plan { Focus }
 import ../readings { Readings }
@@ -56,7 +57,9 @@ pub fn Chase.new(
 
 pub fn Chase.now(self) -> MonotonicTime { @start + @elapsed }
 
-fn Chase.date(self) -> Moment { Moment.epoch() + @elapsed }
+fn Chase.hear(edit self, datagram: [u8]) {
+  @records.append(@tuner.hear(datagram, Instant { time: @now(), date: Moment.epoch() + @elapsed }))
+}
 
 // The drive runs on the car's clock.
 pub fn Chase.drive_time(self) -> Duration { @elapsed * 1_000_000 / (1_000_000 + @drift) }
@@ -79,7 +82,7 @@ pub fn Chase.listen(edit self) {
   var datagrams = @transmissions()
   if edit @bottleneck is some(radio) { datagrams = radio.pass(datagrams) }
   if edit @backlog is some(radio) { datagrams = radio.pass(datagrams, @elapsed) }
-  for datagram in datagrams { @records.append(@tuner.hear(datagram, @now(), @date())) }
+  for datagram in datagrams { @hear(datagram) }
 }
 
 pub fn Chase.step(edit self) {
@@ -123,7 +126,7 @@ pub fn Chase.step_through(edit self, edit network: Mischief) {
     if flight.to_car {
       _ = @drive.hear(flight.datagram, @drive_time())
     } else {
-      @records.append(@tuner.hear(flight.datagram, now, @date()))
+      @hear(flight.datagram)
     }
   }
 
