@@ -9,6 +9,7 @@ import sockets
 import tasks
 import ./display
 import ./history { Contents, History }
+import ./history/rows
 import ./instant { Instant }
 import ./plan { Focus }
 import ./readings { Readings }
@@ -80,7 +81,7 @@ fn Station.hear(edit self, datagram: [u8]) {
   now = @now()
   @radio_problem = none
   for record in @tuner.hear(datagram, now) {
-    @new_rows += history.row(@tuner.list, record, now.date_of(record.taken_at))
+    @new_rows += rows.write(@tuner.list, record, now.date_of(record.taken_at))
   }
 }
 
