@@ -1,83 +1,30 @@
-// The history folder, whose samples.csv has a row for each sample, in the order that they arrived.
+// The history folder. A running tuner keeps it locked, adds to its samples.csv, and notices if
+// anyone else changes that file.
 import cores
 import error
 import io
-import ./boots { Account, Past }
-import ./history/rows { Row }
+import ./history/contents { Contents }
+import ./history/rows
 import ./history/writing { Known, look_at }
 import ./instant { Instant }
-import ./readings { Readings, Side }
+import ./readings { Readings }
 import ./review { Review }
-import ./watch { Observation, Watch }
 
 pub const stall_message = "the disk isn't answering"
 
-fn add_row(edit found: Review, row: Row, now: Instant) {
-  sample = row.observation(found.list) else return
-  if row.began(found.list, now) is some(began) { found.add(sample, began) }
-}
-
 fn samples_file(folder: Path) -> Path { "{folder}/samples.csv" }
 
-// This takes no lock, so a tuner may be adding to the file.
+// Reads the file for a report. That's about what can be checked, so unlike a tuner it passes over a
+// row whose time or value can't be read. It takes no lock, so a tuner may be adding to the file.
 pub fn read_review(folder: Path, list: Readings, now: Instant) -> Review {
   var found = Review.new(list)
-  rows.each_row(io.reader(samples_file(folder)), list, saved => add_row(edit found, saved, now))
-  found
-}
-
-// Finds what the file has from each boot, so that it isn't fetched again, and passes each sample of
-// a reading with a limit to `check`. A row that a crash damaged is passed over, which leaves its
-// sample to be fetched.
-fn read_accounts(file: Path, list: Readings, now: Instant, check: fn(Row)) -> Past {
-  input = io.reader(file) catch io.Error { reason: :missing, .. } { return Past {} }
-  var past = Past {}, received = Map<(u32, Size), List<u32>>()
-  rows.each_row(input, list, saved => {
-    edit account = past.accounts.get_or_insert_by(saved.boot, () => Account.new(list))
-    account.note_sample(list[saved.reading], saved.number)
-    received.get_or_insert((saved.boot, saved.reading), []).push(saved.number)
-    if saved.began(list, now) is some(began) { account.note_start(began) }
-    past.last = saved.boot
-    if list[saved.reading].has_limit() { check(saved) }
-  })
-
-  // A track is only quick to take samples that are near its end.
-  for (boot, reading), numbers in received {
-    edit track = past.accounts[boot].tracks[reading]
-    for number in numbers.sorted() { _ = track.receive(number) }
-  }
-
-  past
-}
-
-// What the file holds after someone else has changed it. `breaches` has the samples that break a
-// limit.
-pub data Contents { past: Past, breaches: List<Observation> }
-
-fn read_contents(file: Path, list: Readings, now: Instant) -> Contents {
-  var breaches = List<Observation>()
-  past = read_accounts(file, list, now, saved => {
-    sample = saved.observation(list) else return
-    reading = list[sample.reading]
-    if Side.all.any(side => watch.worst_position(reading, side, sample.numbers) is not none) {
-      breaches.push(sample)
+  rows.each_row(io.reader(samples_file(folder)), list, row => {
+    if row.observation(list) is some(sample) and row.began(list, now) is some(began) {
+      found.add(sample, began)
     }
   })
 
-  Contents { past, breaches }
-}
-
-// Takes in rows that are waiting to be saved, and returns those that the file doesn't already have.
-pub fn Contents.add_waiting(edit self, list: Readings, waiting_rows: Str) -> Text {
-  positions = rows.positions_in(list)
-  var lacking = ""
-  for line in waiting_rows.lines() {
-    waiting = rows.read(line, positions) else panic("the tuner can read its own rows")
-    edit account = @past.accounts.get_or_insert_by(waiting.boot, () => Account.new(list))
-    if account.tracks[waiting.reading].receive(waiting.number) { lacking += "{line}\n" }
-  }
-
-  lacking
+  found
 }
 
 // `known` is none if there was no file.
@@ -95,12 +42,10 @@ pub fn History.open(folder: Path) -> History {
   History { file: samples_file(folder), lock }
 }
 
-// Finds what earlier runs saved, and which limits it broke.
-pub fn History.read_past(edit self, list: Readings, now: Instant) -> (Past, Watch) {
+// Finds what earlier runs saved. Repeats are passed over, so the screen agrees with the report.
+pub fn History.read_at_start(edit self, list: Readings, now: Instant) -> Contents {
   @known = look_at(@file)
-  var found = Review.new(list)
-  past = read_accounts(@file, list, now, saved => add_row(edit found, saved, now))
-  (past, found.watch)
+  contents.read(@file, list, now, :check_first)
 }
 
 // A slow disk mustn't hold up the radio. A write that's abandoned might be done twice if it were
@@ -125,8 +70,11 @@ pub fn History.notice_change(
   file = @file
   found = on_disk(() => look_at(file))
   if found?.stat == @known?.stat { return }
-  contents = on_disk(() => read_contents(file, list, now))
-  (@unsaved, @known) = (recount(contents, @unsaved), found)
+
+  // No rule needs repeats to be checked here and not at the start. It only matters if a sample's
+  // rows disagree, and can then show a breach that a restart or the report would pass over.
+  held = on_disk(() => contents.read(file, list, now, :check_all))
+  (@unsaved, @known) = (recount(held, @unsaved), found)
 }
 
 // Rows that can't be written are kept, and go out with the next ones.

@@ -2,16 +2,14 @@
 import ./boots { Account, Boots, Past }
 import ./excursions { Excursion }
 import ./readings { Readings }
-import ./watch { Limit, Observation, Watch }
-
-data SampleKey { boot: u32, reading: Size, number: u32 }
+import ./watch { Limit, Observation, SampleKey, Watch }
 
 // `checked` counts each reading's samples. The accounts are only for the boots' lengths.
 pub type Review {
   pub readonly list: Readings,
   seen: Set<SampleKey> = Set(),
   accounts: Map<u32, Account> = Map(),
-  pub readonly watch: Watch,
+  watch: Watch,
   pub readonly checked: List<Int>,
 }
   claim @watch.list == @list and @checked.size == @list.size
@@ -36,7 +34,7 @@ pub fn Review.add(edit self, sample: Observation, began: MonotonicTime) {
   }
 
   Observation { boot, reading, number, .. } = sample
-  if not @seen.add(SampleKey { boot, reading, number }) { return }
+  if not @seen.add(sample.key()) { return }
   edit account = @accounts.get_or_insert_by(boot, () => Account.new(@list))
   account.note_sample(@list[reading], number)
   account.note_start(began)

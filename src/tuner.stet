@@ -16,7 +16,7 @@ import ./readings { Reading, Readings }
 import ./recovery { Recovery, Tally }
 import ./sync
 import ./track { Fate }
-import ./watch { Limit, Observation, Watch }
+import ./watch { Limit, LimitBreach, Observation, Watch }
 import ./wire { Frame, Request, Sample, SampleId, Source, Uptime }
 
 pub const request_interval = 1s
@@ -79,17 +79,17 @@ pub type Tuner {
   claim every method { board.never_goes_back(old @board, @board) }
   claim every method { link.order_only_rises(old @link.boot, @link.boot) }
 
+// `past` and `breaches` are from the history file, as for `recount`.
 pub fn Tuner.new(
   list: Readings,
   run: u32,
   now: MonotonicTime,
   take past: Past = Past {},
-  take watched: Watch? = none,
+  breaches: [LimitBreach] = [],
   focus: Focus = none,
 ) -> Tuner {
-  require if watched is some(earlier) { earlier.list == list }
   claim result.focus == focus
-  claim if old watched is some(earlier) { identical(result.watch, earlier) }
+  claim result.watch.has_all(breaches)
   claim every boot: u32 {
     every i in 0..list.size {
       every number in 0..number_limit {
@@ -104,6 +104,8 @@ pub fn Tuner.new(
   }
 
   known = Boots.new(list, past)
+  var watched = Watch.new(list)
+  watched.add_saved(breaches)
   first_budget = Budget.new(plan.budget_for(list, plan.min_rates(list)))
   Tuner {
     list,
@@ -114,7 +116,7 @@ pub fn Tuner.new(
     board: Board.new(list.size),
     recovery: Recovery.new(list, known.current_tracks()),
     boots: known,
-    watch: watched else Watch.new(list),
+    watch: watched,
   }
 }
 
@@ -333,8 +335,8 @@ pub fn Tuner.hear(edit self, datagram: [u8], now: Instant) -> List<Record> {
 }
 
 // The history file has been changed, and now holds `saved`. It may have samples that this run never
-// heard, so `breaches` has those of its samples that break a limit.
-pub fn Tuner.recount(edit self, take saved: Past, breaches: [Observation]) {
+// heard, so `breaches` has all of its own.
+pub fn Tuner.recount(edit self, take saved: Past, breaches: [LimitBreach]) {
   claim every boot: u32 {
     every i in 0..@list.size {
       every number in 0..number_limit {
@@ -344,19 +346,11 @@ pub fn Tuner.recount(edit self, take saved: Past, breaches: [Observation]) {
     }
   }
 
-  claim every each in breaches {
-    @watch.has_checked(each.boot, each.reading, each.number, each.numbers)
-  }
+  claim @watch.has_all(breaches)
 
   @boots.recount(@recovery.tracks, saved)
   @recovery = Recovery.new(@list, @boots.current_tracks())
-  for at, sample in breaches {
-    invariant every done in breaches[..at] {
-      @watch.has_checked(done.boot, done.reading, done.number, done.numbers)
-    }
-
-    @watch.check(sample)
-  }
+  @watch.add_saved(breaches)
 }
 
 pub fn Tuner.alarms(self) -> List<Alarm> {

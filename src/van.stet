@@ -8,7 +8,8 @@ import settings
 import sockets
 import tasks
 import ./display
-import ./history { Contents, History }
+import ./history { History }
+import ./history/contents { Contents }
 import ./history/rows
 import ./instant { Instant }
 import ./plan { Focus }
@@ -38,7 +39,7 @@ shared port Van = Station {
 type Station {
   tuner: Tuner,
   clock: WakingClock,
-  announced: Int,  // how many excursions had started when the bell was last due
+  announced: Int = 0,  // how many excursions had started when the bell was last due
   new_rows: Text = "",
   radio_problem: Text? = none,
   disk_problem: Text? = none,
@@ -59,9 +60,9 @@ fn WakingClock.now(edit self) -> Instant {
 
 fn Station.new(list: Readings, focus: Focus, edit saved: History) -> Station {
   var clock = WakingClock { last: Instant.now() }
-  (past, watched) = saved.read_past(list, clock.last)
-  state = Tuner.new(list, u32(Random.below(1 << 32)), clock.now().time, past, watched, focus)
-  Station { announced: state.watch.started, tuner: state, clock }
+  Contents { past, breaches } = saved.read_at_start(list, clock.last)
+  state = Tuner.new(list, u32(Random.below(1 << 32)), clock.now().time, past, breaches, focus)
+  Station { tuner: state, clock }
 }
 
 fn Station.now(edit self) -> Instant {
@@ -93,11 +94,9 @@ fn Station.begin_save(edit self) -> Text {
 
 // Takes the gaps from a history file that has been changed, and returns the rows that are still to
 // be saved. Those include any that came while the file was being read.
-fn Station.recount(edit self, take contents: Contents, unsaved: Str) -> Text {
-  lacking = contents.add_waiting(@tuner.list, unsaved + replace(edit @new_rows, ""))
-  started = @tuner.watch.started
-  @tuner.recount(contents.past, contents.breaches)
-  @announced += @tuner.watch.started - started  // The bell isn't for what the file already had.
+fn Station.recount(edit self, take held: Contents, unsaved: Str) -> Text {
+  lacking = held.add_waiting(@tuner.list, unsaved + replace(edit @new_rows, ""))
+  @tuner.recount(held.past, held.breaches)
   lacking
 }
 
@@ -225,9 +224,7 @@ fn keep_showing() {
 }
 
 fn save(list: Readings, edit saved: History) {
-  saved.notice_change(list, Van.now(), (take contents, unsaved) => {
-    Van.recount(contents, unsaved)
-  })
+  saved.notice_change(list, Van.now(), (take held, unsaved) => { Van.recount(held, unsaved) })
 
   saved.save()
 }

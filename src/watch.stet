@@ -7,8 +7,22 @@ pub data Limit { reading: Size, side: Side }
 // One sample of the reading that's at this place in the list.
 pub data Observation { boot: u32, reading: Size, number: u32, taken_at: Moment, numbers: List<Int> }
 
+// What makes two samples the same one.
+pub data SampleKey { boot: u32, reading: Size, number: u32 }
+
+pub fn Observation.key(self) -> SampleKey {
+  claim result.boot == @boot and result.reading == @reading and result.number == @number
+
+  SampleKey { boot: @boot, reading: @reading, number: @number }
+}
+
+// A sample's breach, with the limit that it broke and its boot. It leaves out the sample's other
+// numbers, so that a long history's breaches take little memory.
+pub data LimitBreach { limit: Limit, boot: u32, breach: Breach }
+
 // `broken` has each limit that's been broken, with its excursions in each boot that has any.
-// `started` counts the samples that started an excursion, so it doesn't fall when two are joined.
+// `started` counts the samples that started an excursion in `check`, so it doesn't fall when two
+// are joined.
 pub type Watch {
   pub readonly list: Readings,
   pub readonly broken: Map<Limit, Map<u32, Excursions>> = Map(),
@@ -57,6 +71,10 @@ pub spec fn Watch.has_checked(self, boot: u32, reading: Size, number: u32, numbe
   }
 }
 
+pub spec fn Watch.has_all(self, found: [LimitBreach]) -> Bool {
+  every each in found { @breaches(each.limit, each.boot).has(each.breach) }
+}
+
 pub fn Watch.new(list: Readings) -> Watch {
   claim result.list == list and result.broken.is_empty()
 
@@ -89,6 +107,38 @@ pub fn worst_position(reading: Reading, side: Side, numbers: [Int]) -> Size? {
   position
 }
 
+// Returns none if the sample keeps within this limit of its reading.
+pub fn Observation.breach(self, listed: Reading, side: Side) -> LimitBreach? {
+  claim (result is not none) == breaks(listed, side, @numbers)
+  claim if result is some(found) {
+    found.limit == Limit { reading: @reading, side }
+      and found.boot == @boot
+      and (found.breach.number, found.breach.taken_at) == (@number, @taken_at)
+      and worst_position(listed, side, @numbers) == found.breach.position
+      and @numbers.get(found.breach.position) == found.breach.value
+  }
+
+  position = try worst_position(listed, side, @numbers)
+  breach = Breach { number: @number, taken_at: @taken_at, value: @numbers[position], position }
+  LimitBreach { limit: Limit { reading: @reading, side }, boot: @boot, breach }
+}
+
+// Returns true if the breach starts a new excursion.
+fn Watch.add(edit self, found: LimitBreach) -> Bool {
+  require found.limit.reading < @list.size
+  claim every limit: Limit {
+    every boot: u32 {
+      was = (old self).breaches(limit, boot)
+      @breaches(limit, boot)
+        == if limit == found.limit and boot == found.boot { was + [found.breach] } else { was }
+    }
+  }
+
+  (side, period) = (found.limit.side, @list[found.limit.reading].fresh_ms)
+  edit boots = @broken.get_or_insert_by(found.limit, () => Map())
+  boots.get_or_insert_by(found.boot, () => Excursions.new(side, period)).add(found.breach)
+}
+
 fn Watch.check_limit(edit self, side: Side, sample: Observation) {
   require sample.reading < @list.size
 
@@ -108,13 +158,8 @@ fn Watch.check_limit(edit self, side: Side, sample: Observation) {
     }
   }
 
-  reading = @list[sample.reading]
-  position = worst_position(reading, side, sample.numbers) else return
-  edit boots = @broken.get_or_insert(Limit { reading: sample.reading, side }, Map())
-  edit found = boots.get_or_insert(sample.boot, Excursions.new(side, reading.fresh_ms))
-  value = sample.numbers[position]
-  breach = Breach { number: sample.number, taken_at: sample.taken_at, value, position }
-  if found.add(breach) { @started += 1 }
+  found = sample.breach(@list[sample.reading], side) else return
+  if @add(found) { @started += 1 }
 }
 
 pub fn Watch.check(edit self, sample: Observation) {
@@ -123,6 +168,17 @@ pub fn Watch.check(edit self, sample: Observation) {
 
   @check_limit(:low, sample)
   @check_limit(:high, sample)
+}
+
+// Adds breaches from the history file. Their excursions aren't news, so they ring no bell.
+pub fn Watch.add_saved(edit self, saved: [LimitBreach]) {
+  claim @has_all(saved) and @started == old @started
+
+  for at, found in saved {
+    invariant @has_all(saved[..at])
+
+    _ = @add(found)
+  }
 }
 
 test "the worst number is the first that's furthest beyond the limit, and equal is fine" {

@@ -59,8 +59,10 @@ pub fn Row.began(self, list: Readings, now: Instant) -> MonotonicTime? {
 
 // Returns none if the time or the value can't be read.
 pub fn Row.observation(self, list: Readings) -> Observation? {
+  listed = list[@reading]
   var numbers = List<Int>()
-  for word in @value.split(' ') { numbers.push(try list[@reading].read_number(word)) }
-  if numbers.size != list[@reading].count { return none }
+  numbers.reserve(listed.count)
+  for word in @value.split(' ') { numbers.push(try listed.read_number(word)) }
+  if numbers.size != listed.count { return none }
   Observation { boot: @boot, reading: @reading, number: @number, taken_at: try @taken_at, numbers }
 }
