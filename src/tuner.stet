@@ -89,7 +89,7 @@ pub fn Tuner.new(
   focus: Focus = none,
 ) -> Tuner {
   claim result.focus == focus
-  claim result.watch.has_all(breaches)
+  claim result.watch.has_all(breaches) and watch.adds_only(Watch.new(list), result.watch, breaches)
   claim every boot: u32 {
     every i in 0..list.size {
       every number in 0..number_limit {

@@ -75,6 +75,16 @@ pub spec fn Watch.has_all(self, found: [LimitBreach]) -> Bool {
   every each in found { @breaches(each.limit, each.boot).has(each.breach) }
 }
 
+pub spec fn adds_only(before: Watch, after: Watch, found: [LimitBreach]) -> Bool {
+  every limit: Limit {
+    every boot: u32 {
+      every breach in after.breaches(limit, boot) {
+        before.breaches(limit, boot).has(breach) or found.has(LimitBreach { limit, boot, breach })
+      }
+    }
+  }
+}
+
 pub fn Watch.new(list: Readings) -> Watch {
   claim result.list == list and result.broken.is_empty()
 
@@ -172,10 +182,10 @@ pub fn Watch.check(edit self, sample: Observation) {
 
 // Adds breaches from the history file. Their excursions aren't news, so they ring no bell.
 pub fn Watch.add_saved(edit self, saved: [LimitBreach]) {
-  claim @has_all(saved) and @started == old @started
+  claim @has_all(saved) and adds_only(old self, self, saved) and @started == old @started
 
   for at, found in saved {
-    invariant @has_all(saved[..at])
+    invariant @has_all(saved[..at]) and adds_only(old self, self, saved)
 
     _ = @add(found)
   }

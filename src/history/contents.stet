@@ -23,6 +23,10 @@ fn BreachFinder.add(edit self, listed: Reading, sample: Observation) {
   }
 
   claim @found.size >= old @found.size and @found[..old @found.size] == old @found
+  claim every added in @found[old @found.size..] {
+    sample.breach(listed, added.limit.side) == added
+  }
+
   claim if is_passed_over {
     @found == old @found
   } else {
