@@ -60,6 +60,9 @@
 - A noisy link is probed for more, even if it's narrow. That can leave the battery readings up to a
   third older on average, after a sharp fade from the full rates, or on a narrow radio with no
   queue.
+- The budget is never raised while frames are queued for over 200 ms. A delay is taken for a longer
+  trip once it has lasted 30 seconds. If it's over a second, all the frames' trips also have to have
+  been within 200 ms of each other for that long.
 - A new budget reaches the car with the next request, within a second.
 - Three seconds of silence is a dropout, during which only the safety minimums are asked for. The
   budget then resumes at what it was, and is cut as usual if the link has come back narrow. After a
@@ -92,7 +95,8 @@
   clock, and are early by as long as the quickest request has taken to reach the car. A row that a
   crash damaged stays there, and its sample is fetched again.
 - The tuner looks at samples.csv every second, and reads it again if anyone else has changed it in
-  any way. It then counts as received just what the file has and what's waiting to be saved. A
+  any way. It then counts as received just what the file has and what's waiting to be saved. Within
+  five seconds it shows what's lacking, and it fetches again what the car still has. A
   removed file is made anew with the next sample, but a removed folder is a disk that has failed.
 - A changed file takes nothing from the displayed values, the limits' lines or the boots that this
   run knows. Any other boots and breaches in it are added, with no bell.

@@ -23,7 +23,7 @@ test "a recovered sample can start, lengthen or join excursions, and only the fi
   expect found.all.map(each => (each.first.number, each.last.number)) == [(9, 9), (20, 50)]
 }
 
-// The 10-second rule under Limits in README.md, for samples that are in order.
+// The 10-second rule in README.md, for samples that are in order.
 fn plain_excursions(side: Side, period: Int, sorted: [Breach]) -> List<Excursion> {
   var groups = List<List<Breach>>()
   for i, each in sorted {

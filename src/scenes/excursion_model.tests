@@ -34,7 +34,7 @@ fn DrawnRow.excess(self, side: readings.Side, at: Size) -> Int {
   if side is :low { 2 - @numbers[at] } else { @numbers[at] - 7 }
 }
 
-// One limit's excursions, by the rule under Limits in README.md.
+// One limit's excursions, by the 10-second rule in README.md.
 data DrawnLimit { probe: Probe, side: readings.Side, excursions: List<List<DrawnRow>> }
 
 fn DrawnLimit.new(probe: Probe, side: readings.Side, in_order: [DrawnRow]) -> DrawnLimit {
