@@ -184,11 +184,7 @@ pub fn Watch.check(edit self, sample: Observation) {
 pub fn Watch.add_saved(edit self, saved: [LimitBreach]) {
   claim @has_all(saved) and adds_only(old self, self, saved) and @started == old @started
 
-  for at, found in saved {
-    invariant @has_all(saved[..at]) and adds_only(old self, self, saved)
-
-    _ = @add(found)
-  }
+  for found in saved { _ = @add(found) }
 }
 
 test "the worst number is the first that's furthest beyond the limit, and equal is fine" {
