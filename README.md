@@ -145,12 +145,12 @@ The tuner has never met a real car or radio, or a real change of network address
   car isn't answering, and only the battery readings keep coming.
 
 ## What's proved, and what's only tested
-The compiler proves the tuner's decisions for every input: what it asks for, which values and counts
-it shows, and which samples it hands over to be saved. Everything around those decisions is only
-tested. That includes reading the list, the bytes on the air, reading and writing the history file,
-and the text of the screen and the report. So a sample that's handed over isn't proved to be in the
-file. The proofs also know a boot only by its number, and take whoever sends valid frames for the
-car.
+The compiler proves rules about the tuner's decisions, for every input: what it asks for, which
+values and counts it shows, and which samples it hands over to be saved. Everything around those
+decisions is only tested. That includes reading the list, the bytes on the air, reading and writing
+the history file, and the text of the screen and the report. So a sample that's handed over isn't
+proved to be in the file. The proofs also know a boot only by its number, and take whoever sends
+valid frames for the car.
 
 **The tuner never asks for more than its budget, and the battery comes first.** Nothing else gets a
 share until every safety minimum is met. A focus comes next, never slows its own reading, and lasts
@@ -170,16 +170,17 @@ old are only tested.
 apart from the car's last second. A sample counts as received only if it was handed over to be saved
 or was found in the file, and it isn't handed over twice unless the file is changed. One from the
 current boot is lost only if the car has said that it's gone, though while a boot number is
-repeated, all that's missing is shown as lost. So is all that wasn't received of the other boots.
-Noticing that the file has changed, telling missing from lost after that, and guessing how far the
-car has got before the first contact are only tested.
+repeated, all that's missing is shown as lost. All that wasn't received of the other boots is lost
+too. Noticing that the file has changed, telling missing from lost after that, and guessing how far
+the car has got before the first contact are only tested.
 
 **No broken limit is forgotten.** Each sample that's handed over is in an excursion of every limit
 that it breaks, and so is each one that's read from the file, unless it's a repeat. The excursions
 follow the 10-second rule in any order of arrival. Every broken limit gets a line, which is an ALARM
 exactly when the displayed value breaks it. The report lists every excursion, counts each sample
-that it read once, and changes no file. The times, the report's totals, the bell, and the lines'
-figures, order and cut at six are only tested.
+that it read once, and changes no file. Getting each of the file's samples to that check is only
+tested. So are the times, the report's totals, the bell, and the lines' figures, order and cut at
+six.
 
 **An answer restores contact.** Every request has all the rates, and an answer to one that the tuner
 is still waiting for puts the link up, unless the car has the wrong list or a repeated boot number.

@@ -81,7 +81,7 @@ test "after a dropout the budget comes back in full" {
   expect budget.current == 1000
 }
 
-test "after a long queue, the budget only resumes at a reboot, or once the queue is seen to be gone" {
+test "after a long queue, the budget only resumes at a reboot, or once the queue is gone" {
   var budget = budget_at(1000)
   has_rebooted = each(false, true)
   expect budget.follow([(500, 0, 2s)]) == [400]
